@@ -1,0 +1,20 @@
+# Notes
+
+## Open questions
+- **May I go while someone I yield to is itself held up?** Decided: no. Slipping in would keep more
+  zones busy, but a movement that needs two zones could then wait forever, whatever its priority.
+- **What happens to a conflicting pair that no rule settles?** Decided: neither has right of way, so
+  neither waits for the other while that one is held. If both could go, the tie-break picks one.
+- **Is a pair "settled" if only arrival or waiting time separates it?** Decided: no, since two can
+  arrive together. It's listed, apart from the cases that no rule ever settles.
+- **Is waiting time separate from arrival?** Decided: no. It's the time from arrival until now.
+
+## Rules that must always hold
+1. Two movements that share a zone are never released together, and nobody is released into a zone
+   that's in use.
+2. A movement that's under way is never revoked.
+3. If nothing is moving and someone is waiting, at least one is released.
+4. Circular yielding is always broken, by the declared tie-break, and reported.
+5. Nobody goes ahead of someone they must yield to, except to break a circle that's really there.
+6. Everyone who is waiting is either released or told whom they're waiting for.
+7. A conflicting pair of movements that isn't listed as unsettled is always settled by a rule.

@@ -1,0 +1,3 @@
+# yields
+
+A Stet package that picks which waiting movements may proceed together. See SPEC.md.
