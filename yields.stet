@@ -3,6 +3,8 @@
 
 pub module
 
+part rules, checks
+
 import ./zones
 
 // A way through the shared space, or a kind of job. It holds all of its zones from its release
@@ -12,30 +14,49 @@ pub data Movement { name: Text, zones: List<Text>, approach: Text = "" }
 // Two different movements, in the order they were defined, and the zones that they share.
 pub data Conflict { first: Text, second: Text, zones: List<Text> }
 
-pub type PolicyError = duplicate_movement(Text)
+// Someone's wish to make a movement. `arrived` is when they began to wait for it.
+pub data Request { id: Text, movement: Text, class: Text = "", arrived: Moment }
 
-PolicyError is Shown {
+pub type RequestError = unknown_movement(Request) | unknown_class(Request)
+
+RequestError is Shown {
   fn text(self) -> Text {
     match self {
-      :duplicate_movement(name) => "the movement \"{name}\" is defined twice"
+      :unknown_movement(request) =>
+        "\"{request.id}\" asks for the unknown movement \"{request.movement}\""
+      :unknown_class(request) => "\"{request.id}\" has the unknown class \"{request.class}\""
     }
   }
 }
 
-pub type Policy { movements: Map<Text, Movement> }
+pub type Policy { movements: Map<Text, Movement>, classes: Set<Text>, rules: List<Rule> }
 
-pub fn Policy.new(movements: [Movement]) -> Policy fails PolicyError {
-  Policy { movements: by_name(movements) }
-}
-
-fn by_name(movements: [Movement]) -> Map<Text, Movement> fails PolicyError {
-  var named = Map<Text, Movement>()
-  for movement in movements {
-    if named.has(movement.name) { fail :duplicate_movement(movement.name) }
-    named[movement.name] = movement
+// With no classes, there's just the unnamed one that a Request has by default.
+pub fn Policy.new(movements: [Movement], take rules: List<Rule>, classes: [Text] = []) -> Policy
+    fails PolicyError {
+  named = by_name(movements)
+  known_classes = if classes.is_empty() {
+    Set<Text>.of([""])
+  } else {
+    distinct_names(:class, classes)
   }
 
-  named
+  vocabulary = Vocabulary(movements, known_classes)
+  for rule in rules { vocabulary.check_rule(rule) }
+
+  Policy { movements: named, classes: known_classes, rules }
+}
+
+// Says which of two requests the rules would have yield, whether or not their movements conflict.
+pub fn Policy.ruling(self, first: Request, second: Request, now: Moment) -> Ruling
+    fails RequestError {
+  ruling_between(@rules, @party(first), @party(second), now)
+}
+
+fn Policy.party(self, request: Request) -> Party fails RequestError {
+  movement = @movements.get(request.movement) else fail :unknown_movement(request)
+  if not @classes.has(request.class) { fail :unknown_class(request) }
+  Party { request, movement }
 }
 
 // Lists each pair of different movements that share a zone.

@@ -1,0 +1,88 @@
+// Refuses a policy with a slip in it. A rule that misspells a name would otherwise never apply, and
+// nobody would be told.
+
+part of yields
+
+pub type Kind = movement | class | approach
+
+pub type PolicyError = unknown(Kind, Text) | repeated(Kind, Text) | negative_time(Duration)
+
+PolicyError is Shown {
+  fn text(self) -> Text {
+    match self {
+      :unknown(kind, name) => "the policy names the {kind.name} \"{name}\", which isn't defined"
+      :repeated(kind, name) => "the {kind.name} \"{name}\" is listed twice"
+      :negative_time(time) => "a rule has the negative time {time}"
+    }
+  }
+}
+
+fn by_name(movements: [Movement]) -> Map<Text, Movement> fails PolicyError {
+  var named = Map<Text, Movement>()
+  for movement in movements {
+    if named.has(movement.name) { fail :repeated(:movement, movement.name) }
+    named[movement.name] = movement
+  }
+
+  named
+}
+
+fn distinct_names(kind: Kind, names: [Text]) -> Set<Text> fails PolicyError {
+  var seen = Set<Text>()
+  for name in names {
+    if not seen.add(name) { fail :repeated(kind, name) }
+  }
+
+  seen
+}
+
+// The names that a policy's rules may use.
+type Vocabulary { movements: Set<Text>, classes: Set<Text>, approaches: Set<Text> }
+
+fn Vocabulary.new(movements: [Movement], take classes: Set<Text>) -> Vocabulary {
+  Vocabulary {
+    movements: Set.of(movements.map(movement => movement.name)),
+    classes,
+    approaches: Set.of(movements.map(movement => movement.approach)),
+  }
+}
+
+fn Vocabulary.check_rule(self, rule: Rule) fails PolicyError {
+  match rule {
+    :yields(lower, higher) => {
+      @check_group(lower)
+      @check_group(higher)
+    }
+    :by_class(order) => @check_order(:class, order)
+    :by_approach(order) => @check_order(:approach, order)
+    :first_come(time) | :overdue(time) => check_time(time)
+  }
+}
+
+fn Vocabulary.check_group(self, group: Group) fails PolicyError {
+  if group.classes is some(names) { @check_names(:class, names) }
+  if group.approaches is some(names) { @check_names(:approach, names) }
+  if group.movements is some(names) { @check_names(:movement, names) }
+  check_time(group.waited_at_least)
+}
+
+fn Vocabulary.check_order(self, kind: Kind, order: [Text]) fails PolicyError {
+  @check_names(kind, order)
+  _ = distinct_names(kind, order)
+}
+
+fn Vocabulary.check_names(self, kind: Kind, names: [Text]) fails PolicyError {
+  for name in names {
+    is_known = match kind {
+      :movement => @movements.has(name)
+      :class => @classes.has(name)
+      :approach => @approaches.has(name)
+    }
+
+    if not is_known { fail :unknown(kind, name) }
+  }
+}
+
+fn check_time(time: Duration) fails PolicyError {
+  if time < 0s { fail :negative_time(time) }
+}

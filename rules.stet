@@ -1,0 +1,94 @@
+// The rules of right of way, and which of two requests they tell to yield.
+
+part of yields
+
+// The requests that meet all of these conditions. One that's left out admits everyone.
+pub data Group {
+  classes: List<Text>? = none,
+  approaches: List<Text>? = none,
+  movements: List<Text>? = none,
+  waited_at_least: Duration = 0s,
+}
+
+// Of two conflicting requests, the first rule that tells one to yield, and not the other, decides.
+pub type Rule =
+  // Anyone in the first group yields to anyone in the second.
+  | yields(Group, Group)
+  // Each class yields to those listed before it, and an unlisted one to all that are listed.
+  | by_class(List<Text>)
+  // The same, for approaches.
+  | by_approach(List<Text>)
+  // Whoever arrived later, by more than this margin, yields.
+  | first_come(Duration)
+  // Anyone who has waited this long goes before all who arrived after them.
+  | overdue(Duration)
+
+// Which of two requests yields, and the position of the rule that says so.
+pub type Ruling = first_yields(Int) | second_yields(Int) | unsettled
+
+// A request, with its movement looked up.
+type Party { request: read Request, movement: read Movement }
+
+fn ruling_between(rules: [Rule], first: Party, second: Party, now: Moment) -> Ruling {
+  claim match result {
+    :first_yields(at) => is_deciding(rules, at, first, second, now)
+    :second_yields(at) => is_deciding(rules, at, second, first, now)
+    :unsettled => is_silent(rules, first, second, now)
+  }
+
+  for at, rule in rules {
+    invariant is_silent(rules[..at], first, second, now)
+
+    first_yields = rule.tells_to_yield(first, second, now)
+    if first_yields != rule.tells_to_yield(second, first, now) {
+      return if first_yields { :first_yields(at) } else { :second_yields(at) }
+    }
+  }
+
+  :unsettled
+}
+
+// Whether the rule at `at` is the first to tell the two apart, and has `party` yield to `other`.
+spec fn is_deciding(rules: [Rule], at: Int, party: Party, other: Party, now: Moment) -> Bool {
+  0 <= at < rules.size
+    and is_silent(rules[..at], party, other, now)
+    and rules[at].tells_to_yield(party, other, now)
+    and not rules[at].tells_to_yield(other, party, now)
+}
+
+spec fn is_silent(rules: [Rule], first: Party, second: Party, now: Moment) -> Bool {
+  every rule in rules {
+    rule.tells_to_yield(first, second, now) == rule.tells_to_yield(second, first, now)
+  }
+}
+
+fn Rule.tells_to_yield(self, party: Party, other: Party, now: Moment) -> Bool {
+  match self {
+    :yields(lower, higher) => lower.admits(party, now) and higher.admits(other, now)
+    :by_class(order) => rank(order, party.request.class) > rank(order, other.request.class)
+    :by_approach(order) =>
+      rank(order, party.movement.approach) > rank(order, other.movement.approach)
+    :first_come(margin) => party.request.arrived - other.request.arrived > margin
+    :overdue(limit) =>
+      other.request.has_waited(limit, now) and party.request.arrived > other.request.arrived
+  }
+}
+
+fn Group.admits(self, party: Party, now: Moment) -> Bool {
+  is_among(@classes, party.request.class)
+    and is_among(@approaches, party.movement.approach)
+    and is_among(@movements, party.request.movement)
+    and party.request.has_waited(@waited_at_least, now)
+}
+
+fn is_among(names: List<Text>?, name: Text) -> Bool {
+  if names is some(listed) { listed.has(name) } else { true }
+}
+
+fn rank(order: [Text], name: Text) -> Int { order.find(name) else order.size }
+
+// Everyone has waited 0s, so that a clock which runs ahead doesn't put its owner outside every
+// group.
+fn Request.has_waited(self, time: Duration, now: Moment) -> Bool {
+  time == 0s or now - @arrived >= time
+}
