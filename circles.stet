@@ -1,0 +1,71 @@
+// Breaks circular yielding. Those who wait are numbered from 0, and in any circle the lowest number
+// wins: it stops yielding to the next member, who yields to it instead.
+
+import graph { Graph }
+
+// Everyone's place in one line. Each stands behind all whom they yield to, except that a circle's
+// winner stands ahead of those that it passed. The circles are in order of their winners.
+pub data Line { places: List<Int>, circles: List<Circle> }
+
+// `members` is a shortest circle through the winner, who is first. `passed` has the next member of
+// every circle that it wins, of which there can be too many to list.
+pub data Circle { members: List<Int>, passed: List<Int> }
+
+// A knot is a largest set whose members all yield to each other, directly or not, in rising order.
+// Someone who is in no circle is a knot of one.
+type Knot = List<Int>
+
+pub fn line_up(yields_to: [List<Int>]) -> Line {
+  claim result.places.size == yields_to.size
+
+  count = yields_to.size
+  var places = List.filled(count, 0), circles = List<Circle>()
+  var numbering = Numbering { within: List.filled(count, none) }
+
+  // The knot that's next in line is on top.
+  var pending = knots(List.filled_by(count, i => i), Graph.of_lists(yields_to))
+  for place in 0..count {
+    knot = pending.pop() else panic("everyone without a place is in a knot")
+    winner = knot[0]
+    places[winner] = place
+    if knot.size == 1 { continue }
+
+    circles.push(circle_won_in(knot, numbering.graph_among(knot, yields_to)))
+    rest = knot[1..]
+    pending.append(knots(rest, numbering.graph_among(rest, yields_to)))
+  }
+
+  circles.sort_by(circle => circle.members[0])
+  Line { places, circles }
+}
+
+// Splits the members into knots, each of which comes before those that it yields to.
+fn knots(members: [Int], among: Graph) -> List<Knot> {
+  components = among.strongly_connected_components().to_lists()
+  components.reversed().map(nodes => nodes.map(node => members[node]).sorted())
+}
+
+fn circle_won_in(knot: Knot, among: Graph) -> Circle {
+  path = among.shortest_path(0, node => node == 0) else panic("a knot's members are in circles")
+  Circle {
+    members: path[..path.size - 1].map(node => knot[node]),
+    passed: among.successors(0).map(node => knot[node]),
+  }
+}
+
+// Scratch space with an item for everyone, all none between calls. It's kept so that a small knot
+// in a large crowd costs only its own size.
+type Numbering { within: List<Int?> }
+
+// Returns the yielding among just these members, whose nodes are their positions in `members`.
+fn Numbering.graph_among(edit self, members: [Int], yields_to: [List<Int>]) -> Graph {
+  for node, member in members { @within[member] = node }
+  among = Graph.of(members, (edges, member) => {
+    for other in yields_to[member] {
+      if @within[other] is some(node) { edges.add(node) }
+    }
+  })
+
+  for member in members { @within[member] = none }
+  among
+}

@@ -1,0 +1,81 @@
+import sim
+
+test "without a circle, everyone stands behind those that they yield to" {
+  expect line_up([[2], [0, 2], []]) == Line { places: [1, 2, 0], circles: [] }
+  expect line_up([]) == Line { places: [], circles: [] }
+}
+
+test "a circle's winner still yields to someone outside it" {
+  line = line_up([[1, 3], [2], [0], []])
+  expect line.places == [1, 3, 2, 0]
+  expect line.circles == [Circle { members: [0, 1, 2], passed: [1] }]
+}
+
+test "a circle that's left when another is broken is broken too" {
+  line = line_up([[1], [2], [0, 3], [1]])
+  expect line.circles
+    == [Circle { members: [0, 1, 2], passed: [1] }, Circle { members: [1, 2, 3], passed: [2] }]
+}
+
+test "one long circle is broken once" {
+  line = line_up(List.filled_by(20_000, i => [(i + 1) % 20_000]))
+  expect line.circles.size == 1 and line.circles[0].members.size == 20_000
+}
+
+// The fewest steps from `start` to `winner`, by way of higher numbers only.
+fn steps_back(yields_to: [List<Int>], start: Int, winner: Int) -> Int? {
+  var reached: List<Int> = [start]
+  for steps in 0..yields_to.size {
+    if reached.has(winner) { return steps }
+    reached = Set.of(reached.filter(i => i > winner).flat_map(i => yields_to[i])).keys()
+  }
+
+  none
+}
+
+fn expect_exact_breaks(yields_to: [List<Int>]) {
+  line = line_up(yields_to)
+  expect line.places.sorted() == List.filled_by(yields_to.size, i => i)
+
+  var reported = 0
+  for i, others in yields_to {
+    passed = others.filter(j => steps_back(yields_to, j, i) is not none)
+    expect others.filter(j => line.places[i] < line.places[j]) == passed
+    shortest = passed.filter_map(j => steps_back(yields_to, j, i)).min() else continue
+
+    Circle { members, passed: said } = line.circles[reported]
+    reported += 1
+    expect said == passed and members[0] == i and members.min() == i
+    expect members.size == shortest + 1
+    for at, member in members {
+      expect yields_to[member].has(members[(at + 1) % members.size])
+    }
+  }
+
+  expect line.circles.size == reported
+}
+
+// Each pair has three choices: one yields, the other does, or neither.
+fn crowd(count: Size, choose: fn(Int) -> Int) -> List<List<Int>> {
+  var yields_to = List.filled(count, List<Int>()), pair = 0
+  for i in 0..count {
+    for j in 0..i {
+      choice = choose(pair)
+      if choice == 0 { yields_to[i].push(j) } else if choice == 1 { yields_to[j].push(i) }
+      pair += 1
+    }
+  }
+
+  yields_to
+}
+
+test "every way that five can yield is broken exactly where a circle's lowest member yields" {
+  set_time_limit(120s)
+  for code in 0..3.pow(10) {
+    expect_exact_breaks(crowd(5, pair => code / 3.pow(pair) % 3))
+  }
+}
+
+test "larger crowds are too" (sparseness: u8) {
+  expect_exact_breaks(crowd(14, _ => Sim.below(2 + sparseness % 12)))
+}
