@@ -59,6 +59,14 @@ fn Vocabulary.check_rule(self, rule: Rule) fails PolicyError {
   }
 }
 
+fn Vocabulary.check_tie_break(self, step: TieBreak) fails PolicyError {
+  match step {
+    :longest_wait => {}
+    :by_class(order) => @check_order(:class, order)
+    :by_approach(order) => @check_order(:approach, order)
+  }
+}
+
 fn Vocabulary.check_group(self, group: Group) fails PolicyError {
   if group.classes is some(names) { @check_names(:class, names) }
   if group.approaches is some(names) { @check_names(:approach, names) }

@@ -7,6 +7,9 @@ import graph { Graph }
 // winner stands ahead of those that it passed. The circles are in order of their winners.
 pub data Line { places: List<Int>, circles: List<Circle> }
 
+// No two places are the same, but the number is added so that a proof needn't show that.
+pub fn Line.place(self, i: Int) -> (Int, Int) { (@places[i], i) }
+
 // `members` is a shortest circle through the winner, who is first. `passed` has the next member of
 // every circle that it wins, of which there can be too many to list.
 pub data Circle { members: List<Int>, passed: List<Int> }

@@ -23,6 +23,10 @@ pub type Rule =
   // Anyone who has waited this long goes before all who arrived after them.
   | overdue(Duration)
 
+// What decides who wins a circle, and who goes when no rule settles a pair. A policy has a list of
+// these, each of which only matters if those before it tie. After them all, the lower id wins.
+pub type TieBreak = longest_wait | by_class(List<Text>) | by_approach(List<Text>)
+
 // Which of two requests yields, and the position of the rule that says so.
 pub type Ruling = first_yields(Int) | second_yields(Int) | unsettled
 
@@ -83,6 +87,15 @@ fn Group.admits(self, party: Party, now: Moment) -> Bool {
 
 fn is_among(names: List<Text>?, name: Text) -> Bool {
   if names is some(listed) { listed.has(name) } else { true }
+}
+
+// The lower score wins.
+fn TieBreak.score(self, party: Party) -> Int {
+  match self {
+    :longest_wait => party.request.arrived.micros()
+    :by_class(order) => rank(order, party.request.class)
+    :by_approach(order) => rank(order, party.movement.approach)
+  }
 }
 
 fn rank(order: [Text], name: Text) -> Int { order.find(name) else order.size }

@@ -3,8 +3,9 @@
 
 pub module
 
-part rules, checks
+part rules, checks, scene
 
+import ./circles { Line }
 import ./zones
 
 // A way through the shared space, or a kind of job. It holds all of its zones from its release
@@ -17,7 +18,34 @@ pub data Conflict { first: Text, second: Text, zones: List<Text> }
 // Someone's wish to make a movement. `arrived` is when they began to wait for it.
 pub data Request { id: Text, movement: Text, class: Text = "", arrived: Moment }
 
-pub type RequestError = unknown_movement(Request) | unknown_class(Request)
+// Each waiting request is in `go` or in `held`.
+pub data Decision {
+  go: List<Request>,      // These are in tie-break order.
+  held: List<Held>,       // None of these comes before one that it waits for.
+  circles: List<Circle>,  // These are in their winners' tie-break order.
+}
+
+pub data Held { request: Request, waits_for: List<Wait> }
+
+// The id of someone who shares a zone with a held request, and why they come first.
+pub data Wait { id: Text, reason: Reason }
+
+pub type Reason =
+  // They're already moving.
+  | under_way
+  // The rule at this position gives them right of way.
+  | rule(Int)
+  // The rule at this position has them yield, but it was set aside because they won a circle.
+  | circle(Int)
+  // No rule settles the pair, and they go now.
+  | unsettled
+
+// Circular yielding that was broken. Each member yields to the next, and the last to the first, who
+// is the winner. The winner no longer yields to those in `passed`: the second member, and the next
+// member of any other circle that it wins.
+pub data Circle { members: List<Text>, passed: List<Text> }
+
+pub type RequestError = unknown_movement(Request) | unknown_class(Request) | repeated_id(Text)
 
 RequestError is Shown {
   fn text(self) -> Text {
@@ -25,15 +53,25 @@ RequestError is Shown {
       :unknown_movement(request) =>
         "\"{request.id}\" asks for the unknown movement \"{request.movement}\""
       :unknown_class(request) => "\"{request.id}\" has the unknown class \"{request.class}\""
+      :repeated_id(id) => "two requests have the id \"{id}\""
     }
   }
 }
 
-pub type Policy { movements: Map<Text, Movement>, classes: Set<Text>, rules: List<Rule> }
+pub type Policy {
+  movements: Map<Text, Movement>,
+  classes: Set<Text>,
+  rules: List<Rule>,
+  tie_break: List<TieBreak>,
+}
 
 // With no classes, there's just the unnamed one that a Request has by default.
-pub fn Policy.new(movements: [Movement], take rules: List<Rule>, classes: [Text] = []) -> Policy
-    fails PolicyError {
+pub fn Policy.new(
+  movements: [Movement],
+  take rules: List<Rule>,
+  take tie_break: List<TieBreak>,
+  classes: [Text] = [],
+) -> Policy fails PolicyError {
   named = by_name(movements)
   known_classes = if classes.is_empty() {
     Set<Text>.of([""])
@@ -43,8 +81,34 @@ pub fn Policy.new(movements: [Movement], take rules: List<Rule>, classes: [Text]
 
   vocabulary = Vocabulary(movements, known_classes)
   for rule in rules { vocabulary.check_rule(rule) }
+  for step in tie_break { vocabulary.check_tie_break(step) }
 
-  Policy { movements: named, classes: known_classes, rules }
+  Policy { movements: named, classes: known_classes, rules, tie_break }
+}
+
+// Says who may go now, and whom each of the others is waiting for. The order of the two lists
+// makes no difference.
+pub fn Policy.decide(self, moving: [Request], waiting: [Request], now: Moment) -> Decision
+    fails RequestError {
+  check_ids(moving, waiting)
+  Scene(@in_tie_break_order(waiting), @in_tie_break_order(moving), @rules, now).decide()
+}
+
+fn check_ids(moving: [Request], waiting: [Request]) fails RequestError {
+  var ids = Set<Text>()
+  for request in moving {
+    if not ids.add(request.id) { fail :repeated_id(request.id) }
+  }
+
+  for request in waiting {
+    if not ids.add(request.id) { fail :repeated_id(request.id) }
+  }
+}
+
+fn Policy.in_tie_break_order(self, requests: [Request]) -> List<Party> fails RequestError {
+  var parties = requests.map(request => @party(request))
+  parties.sort_by(party => (@tie_break.map(step => step.score(party)), party.request.id[..]))
+  parties
 }
 
 // Says which of two requests the rules would have yield, whether or not their movements conflict.

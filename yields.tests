@@ -7,6 +7,7 @@ test "movements conflict when they share a zone" {
       Movement { name: "think", zones: [] },
     ],
     rules: [],
+    tie_break: [],
   )
 
   expect policy.conflicts() == [

@@ -1,5 +1,5 @@
 // A crossroads for the tests. Traffic keeps right, and each quarter of the junction is a zone.
-import yields { Group, Movement, Policy, Request, Rule }
+import yields { Group, Movement, Policy, Request, Rule, TieBreak }
 
 pub const movements: List<Movement> = [
   Movement { name: "north", approach: "N", zones: ["nw", "sw"] },
@@ -8,8 +8,8 @@ pub const movements: List<Movement> = [
   Movement { name: "west", approach: "W", zones: ["sw", "se"] },
 ]
 
-pub fn crossroads(rules: List<Rule>) -> Policy {
-  Policy.new(movements, rules, classes: ["car", "bus", "ambulance"])
+pub fn crossroads(rules: List<Rule>, tie_break: List<TieBreak> = [:longest_wait]) -> Policy {
+  Policy.new(movements, rules, tie_break, classes: ["car", "bus", "ambulance"])
 }
 
 pub fn gives_way(from: Text, to: Text) -> Rule {

@@ -72,6 +72,8 @@ test "an arrival in the future hasn't waited, and is still bound by the rules" {
 test "a policy can't misspell a name" {
   expect crossroads([gives_way("N", "w")]) fails :unknown(:approach, "w")
   expect crossroads([:by_approach(["N", "X"])]) fails :unknown(:approach, "X")
+  expect crossroads([], [:by_class(["tram"])]) fails :unknown(:class, "tram")
+  expect crossroads([], [:by_approach(["X"])]) fails :unknown(:approach, "X")
   expect crossroads([:by_class(["tram"])]) fails :unknown(:class, "tram")
   expect crossroads([:yields(Group { classes: ["van"] }, Group {})]) fails :unknown(:class, "van")
   expect crossroads([:yields(Group {}, Group { movements: ["up"] })]) fails :unknown(
@@ -81,8 +83,8 @@ test "a policy can't misspell a name" {
 }
 
 test "a policy can't repeat a name" {
-  expect Policy.new(movements + [movements[1]], []) fails :repeated(:movement, "east")
-  expect Policy.new(movements, [], classes: ["car", "car"]) fails :repeated(:class, "car")
+  expect Policy.new(movements + [movements[1]], [], []) fails :repeated(:movement, "east")
+  expect Policy.new(movements, [], [], classes: ["car", "car"]) fails :repeated(:class, "car")
   expect crossroads([:by_class(["bus", "car", "bus"])]) fails :repeated(:class, "bus")
 }
 
@@ -99,5 +101,5 @@ test "a request has to name a known movement and class" {
 
 test "a policy needs no classes" {
   request = Request { id: "a", movement: "north", arrived: at(0) }
-  expect Policy.new(movements, []).ruling(request, request, at(0)) == :unsettled
+  expect Policy.new(movements, [], []).ruling(request, request, at(0)) == :unsettled
 }
