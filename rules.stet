@@ -79,10 +79,14 @@ fn Rule.tells_to_yield(self, party: Party, other: Party, now: Moment) -> Bool {
 }
 
 fn Group.admits(self, party: Party, now: Moment) -> Bool {
+  @describes(party) and party.request.has_waited(@waited_at_least, now)
+}
+
+// Whether the party meets the conditions that time can't change.
+fn Group.describes(self, party: Party) -> Bool {
   is_among(@classes, party.request.class)
     and is_among(@approaches, party.movement.approach)
     and is_among(@movements, party.request.movement)
-    and party.request.has_waited(@waited_at_least, now)
 }
 
 fn is_among(names: List<Text>?, name: Text) -> Bool {
@@ -103,5 +107,5 @@ fn rank(order: [Text], name: Text) -> Int { order.find(name) else order.size }
 // Everyone has waited 0s, so that a clock which runs ahead doesn't put its owner outside every
 // group.
 fn Request.has_waited(self, time: Duration, now: Moment) -> Bool {
-  time == 0s or now - @arrived >= time
+  time <= 0s or now - @arrived >= time
 }

@@ -3,7 +3,7 @@
 
 pub module
 
-part rules, checks, scene
+part rules, checks, scene, gaps
 
 import ./circles { Line }
 import ./zones

@@ -1,0 +1,68 @@
+// Finds the conflicts that the rules leave open, before any traffic does.
+
+part of yields
+
+// Two conflicting movements, and each pair of classes for which the rules may not settle them.
+pub data Gap { conflict: Conflict, cases: List<Case> }
+
+// If `depends_on_timing` is true, a rule settles the case for some arrivals and waiting times, but
+// not when both have just arrived. If it's false, no rule ever does.
+pub data Case { first_class: Text, second_class: Text, depends_on_timing: Bool }
+
+// Lists the pairs of different movements that share a zone, and that the rules don't always settle.
+pub fn Policy.unsettled(self) -> List<Gap> {
+  var gaps = List<Gap>()
+  for conflict in @conflicts() {
+    cases = @open_cases(@movement(conflict.first), @movement(conflict.second))
+    if not cases.is_empty() { gaps.push(Gap { conflict, cases }) }
+  }
+
+  gaps
+}
+
+fn Policy.movement(self, name: Text) -> read Movement {
+  @movements.get(name) else panic("a conflict is between the policy's own movements")
+}
+
+fn Policy.open_cases(self, first: Movement, second: Movement) -> List<Case> {
+  classes = @classes.keys()
+  classes.flat_map(
+    first_class => classes.filter_map(
+      second_class => @open_case(first, first_class, second, second_class)
+    )
+  )
+}
+
+// It's enough to try two who have both just arrived. A rule that settles those doesn't look at the
+// time, so it settles every other timing too.
+fn Policy.open_case(
+  self,
+  first: Movement,
+  first_class: Text,
+  second: Movement,
+  second_class: Text,
+) -> Case? {
+  now = Moment.epoch()
+  first_request = Request { id: "", movement: first.name, class: first_class, arrived: now }
+  second_request = Request { id: "", movement: second.name, class: second_class, arrived: now }
+  one = Party { request: first_request, movement: first }
+  other = Party { request: second_request, movement: second }
+  if ruling_between(@rules, one, other, now) is not :unsettled { return none }
+
+  depends_on_timing = @rules.any(rule => rule.can_settle_by_timing(one, other))
+  Case { first_class, second_class, depends_on_timing }
+}
+
+fn Rule.can_settle_by_timing(self, one: Party, other: Party) -> Bool {
+  match self {
+    :yields(lower, higher) => {
+      forward = lower.describes(one) and higher.describes(other)
+      backward = lower.describes(other) and higher.describes(one)
+
+      // If it fits both ways round, only a difference in the waits that it asks for can help.
+      forward != backward or (forward and lower.waited_at_least != higher.waited_at_least)
+    }
+    :by_class(_) | :by_approach(_) => false
+    :first_come(_) | :overdue(_) => true
+  }
+}
