@@ -1,0 +1,92 @@
+// Times the package on large crowds, and checks what it can of each answer.
+import random
+import yields { Decision, Group, Movement, Policy, Request, Rule }
+
+const classes: List<Text> = ["picker", "forklift", "urgent"]
+const now = Moment.epoch()
+
+data WrongAnswer { job: Text }
+
+fn timed<T, E>(job: Str, work: fn() -> T fails E) -> T fails E {
+  start = Clock.monotonic()
+  answer = work()
+  Console.print("{job}: {(Clock.monotonic() - start).ms()} ms")
+  answer
+}
+
+fn crowd(count: Size, movement_of: fn(Int) -> Text) -> List<Request> {
+  var rng = random.new(1)
+  List.filled_by(count, i => Request {
+    id: "robot {i}",
+    movement: movement_of(i),
+    class: classes[i % 3],
+    arrived: now - rng.below(60_000) * 1ms,
+  })
+}
+
+// A grid of cells, with a movement from each to each of its four neighbors.
+fn warehouse(side: Size) {
+  var movements = List<Movement>()
+  for x in 0..side {
+    for y in 0..side {
+      for (approach, dx, dy) in [("N", 0, 1), ("E", -1, 0), ("S", 0, -1), ("W", 1, 0)] {
+        zones: List<Text> = ["{x},{y}", "{x + dx},{y + dy}"]
+        movements.push(Movement { name: "{x},{y} {approach}", approach, zones })
+      }
+    }
+  }
+
+  rules: List<Rule> = [:by_class(["urgent"]), :first_come(20s), :by_approach(["N", "E", "S", "W"])]
+  policy = timed(
+    "a policy of {movements.size} movements",
+    () => Policy.new(movements, rules, [:longest_wait], classes),
+  )
+  gaps = timed("its unsettled pairs", () => policy.unsettled())
+  waiting = crowd(side * side, i => movements[4 * i + i * i / 7 % 4].name)
+  decision = timed("{waiting.size} robots on its grid", () => policy.decide([], waiting, now))
+  if gaps.is_empty()
+      or decision.go.is_empty()
+      or decision.go.size + decision.held.size != waiting.size {
+    fail WrongAnswer { job: "warehouse" }
+  }
+}
+
+// Everyone wants the same machine, so every pair conflicts.
+fn one_machine(job: Str, count: Size, rules: List<Rule>) -> Decision {
+  policy =
+    Policy.new([Movement { name: "press", zones: ["press"] }], rules, [:longest_wait], classes)
+  waiting = crowd(count, _ => "press")
+  decision = timed("{count} jobs at one machine, {job}", () => policy.decide([], waiting, now))
+  if decision.go.size != 1 or decision.held.size != count - 1 { fail WrongAnswer { job } }
+  decision
+}
+
+// A right-of-way table with a row for each pair of neighbors, around a ring.
+fn ring(size: Size) {
+  movements =
+    List.filled_by(size, i => Movement { name: "m{i}", zones: ["z{i}", "z{(i + 1) % size}"] })
+  rules: List<Rule> = List.filled_by(
+    size,
+    i => :yields(Group { movements: ["m{i}"] }, Group { movements: ["m{(i + 1) % size}"] }),
+  )
+  policy = Policy.new(movements, rules, [:longest_wait], classes)
+  waiting = crowd(size, i => "m{i}")
+  gaps = timed("unsettled pairs under {size} rules", () => policy.unsettled())
+  decision = timed("{size} robots under {size} rules", () => policy.decide([], waiting, now))
+  if not gaps.is_empty() or decision.circles.map(circle => circle.members.size) != [size] {
+    fail WrongAnswer { job: "ring" }
+  }
+}
+
+fn main() {
+  ring(1000)
+  warehouse(100)
+  _ = one_machine("first come, first served", 1000, [:first_come(0s)])
+
+  going_round: List<Rule> = List.filled_by(
+    3,
+    i => :yields(Group { classes: [classes[i]] }, Group { classes: [classes[(i + 1) % 3]] }),
+  )
+  knotted = one_machine("nearly all in circles", 1000, going_round)
+  if knotted.circles.size < 900 { fail WrongAnswer { job: "circles" } }
+}
