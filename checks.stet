@@ -18,6 +18,14 @@ PolicyError is Shown {
 }
 
 fn by_name(movements: [Movement]) -> Map<Text, Movement> fails PolicyError {
+  claim if succeeds {
+    every movement in movements { result.get(movement.name) == movement }
+  }
+
+  claim if succeeds {
+    every name, movement in result { movement.name == name and movements.has(movement) }
+  }
+
   var named = Map<Text, Movement>()
   for movement in movements {
     if named.has(movement.name) { fail :repeated(:movement, movement.name) }
@@ -28,6 +36,10 @@ fn by_name(movements: [Movement]) -> Map<Text, Movement> fails PolicyError {
 }
 
 fn distinct_names(kind: Kind, names: [Text]) -> Set<Text> fails PolicyError {
+  claim if succeeds {
+    every name: Text { result.has(name) == names.has(name) }
+  }
+
   var seen = Set<Text>()
   for name in names {
     if not seen.add(name) { fail :repeated(kind, name) }

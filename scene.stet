@@ -10,27 +10,33 @@ type Scene {
   rules: [Rule],
   now: Moment,
 }
+  claim @waiting_count <= @parties.size and @rivals.size == @parties.size
+  claim every i, others in @rivals {
+    every j: Int { others.has(j) == are_rivals(@parties, i, j) }
+  }
+
+spec fn are_rivals(parties: [Party], i: Int, j: Int) -> Bool {
+  0 <= i < parties.size
+    and 0 <= j < parties.size
+    and i != j
+    and zones.overlap(parties[i].movement.zones, parties[j].movement.zones)
+}
 
 fn Scene.new(take queue: List<Party>, moving: [Party], rules: [Rule], now: Moment) -> Scene {
+  claim identical(result.parties, old queue + moving) and result.waiting_count == old queue.size
+  claim identical(result.rules, rules) and result.now == now
+
   waiting_count = queue.size
   parties = queue + moving
   rivals = zones.rivals(parties.map(party => party.movement.zones[..]))
   Scene { parties, waiting_count, rivals, rules, now }
 }
 
-fn Scene.decide(self) -> Decision {
-  line = circles.line_up(List.filled_by(@waiting_count, i => @yields_to(i)))
-  goes = @releases(line)
-  positions = List.filled_by(@waiting_count, i => i)
-  held = positions.filter(i => not goes[i]).sorted_by(i => line.place(i))
-  Decision {
-    go: positions.filter(i => goes[i]).map(i => @parties[i].request),
-    held: held.map(i => Held { request: @parties[i].request, waits_for: @waits(i, line, goes) }),
-    circles: line.circles.map(circle => Circle {
-      members: @ids(circle.members),
-      passed: @ids(circle.passed),
-    }),
-  }
+// Puts those who wait in an order that follows the rules wherever they don't go round.
+fn Scene.line_up(self) -> Line {
+  claim result.places.size == @waiting_count
+
+  circles.line_up(List.filled_by(@waiting_count, i => @yields_to(i)))
 }
 
 fn Scene.yields_to(self, i: Int) -> List<Int> {
@@ -40,16 +46,64 @@ fn Scene.yields_to(self, i: Int) -> List<Int> {
 // Says for each who waits whether they go. They're taken in tie-break order, which is what picks
 // between two who could both go and whom no rule tells apart.
 fn Scene.releases(self, line: Line) -> List<Bool> {
+  proved require line.places.size == @waiting_count
+  claim result.size == @waiting_count and @is_settled(line, result)
+
   var goes = List<Bool>()
   for i in 0..@waiting_count {
+    invariant goes.size == i and @is_settled(line, goes)
+
     is_free = @rivals[i].all(j => @reason(i, j, line, goes) is none)
+    proof @settle_next(line, goes, is_free)
     goes.push(is_free)
   }
 
   goes
 }
 
+fn Scene.released(self, goes: [Bool]) -> List<Request> {
+  proved require goes.size == @waiting_count
+  claim @lists_released(result, goes)
+
+  positions(goes, true).map(i => @parties[i].request)
+}
+
+fn Scene.held(self, line: Line, goes: [Bool]) -> List<Held> {
+  proved require goes.size == @waiting_count == line.places.size
+  claim @lists_held(result, line, goes)
+  claim if @has_distinct_ids() { has_no_circle(result) }
+
+  order = held_in_line(line, goes)
+  held = order.map(i => Held { request: @parties[i].request, waits_for: @waits(i, line, goes) })
+  proof @waits_lead_forward(held, order, line, goes)
+  held
+}
+
+fn held_in_line(line: Line, goes: [Bool]) -> List<Int> {
+  proved require goes.size == line.places.size
+  claim is_held_in_line(result, line, goes)
+
+  positions(goes, false).sorted_by(i => line.place(i))
+}
+
+fn positions(flags: [Bool], wanted: Bool) -> List<Int> {
+  claim result.size == flags.count_of(wanted)
+  claim every i: Int {
+    result.has(i) == (0 <= i < flags.size and flags[i] == wanted)
+  }
+
+  var found = List<Int>()
+  for i, flag in flags {
+    if flag == wanted { found.push(i) }
+  }
+
+  found
+}
+
 fn Scene.waits(self, i: Int, line: Line, goes: [Bool]) -> List<Wait> {
+  proved require 0 <= i < @waiting_count == line.places.size
+  claim @lists_waits(result, i, line, goes)
+
   @rivals[i].filter_map(j => Wait {
     id: @parties[j].request.id,
     reason: try @reason(i, j, line, goes),
@@ -58,6 +112,14 @@ fn Scene.waits(self, i: Int, line: Line, goes: [Bool]) -> List<Wait> {
 
 // Why i has to wait for its rival j, if it has to. `goes` covers those who are decided so far.
 fn Scene.reason(self, i: Int, j: Int, line: Line, goes: [Bool]) -> Reason? {
+  claim if 0 <= i < @waiting_count <= line.places.size and are_rivals(@parties, i, j) {
+    if result is some(reason) {
+      @is_held_by(i, j, line, goes) and @explains(reason, i, j)
+    } else {
+      not @is_held_by(i, j, line, goes)
+    }
+  }
+
   if j >= @waiting_count { return :under_way }
 
   is_behind = line.place(j) < line.place(i)
@@ -71,6 +133,10 @@ fn Scene.reason(self, i: Int, j: Int, line: Line, goes: [Bool]) -> Reason? {
 
 fn Scene.ruling(self, i: Int, j: Int) -> Ruling {
   ruling_between(@rules, @parties[i], @parties[j], @now)
+}
+
+fn Scene.report(self, circle: circles.Circle) -> Circle {
+  Circle { members: @ids(circle.members), passed: @ids(circle.passed) }
 }
 
 fn Scene.ids(self, positions: [Int]) -> List<Text> { positions.map(i => @parties[i].request.id) }

@@ -3,7 +3,7 @@
 
 pub module
 
-part rules, checks, scene, gaps
+part rules, checks, scene, gaps, promises, proofs/scene
 
 import ./circles { Line }
 import ./zones
@@ -72,6 +72,19 @@ pub fn Policy.new(
   take tie_break: List<TieBreak>,
   classes: [Text] = [],
 ) -> Policy fails PolicyError {
+  claim if succeeds {
+    every movement in movements { result.definition(movement.name) == movement }
+  }
+
+  claim if succeeds { result.rules == old rules }
+  claim if succeeds {
+    every request: Request {
+      result.knows(request)
+        == (movements.any(movement => movement.name == request.movement)
+          and if classes.is_empty() { request.class == "" } else { classes.has(request.class) })
+    }
+  }
+
   named = by_name(movements)
   known_classes = if classes.is_empty() {
     Set<Text>.of([""])
@@ -90,24 +103,51 @@ pub fn Policy.new(
 // makes no difference.
 pub fn Policy.decide(self, moving: [Request], waiting: [Request], now: Moment) -> Decision
     fails RequestError {
-  check_ids(moving, waiting)
-  Scene(@in_tie_break_order(waiting), @in_tie_break_order(moving), @rules, now).decide()
-}
+  spec everyone = waiting + moving
 
-fn check_ids(moving: [Request], waiting: [Request]) fails RequestError {
-  var ids = Set<Text>()
-  for request in moving {
-    if not ids.add(request.id) { fail :repeated_id(request.id) }
+  claim succeeds
+    == (everyone.all_distinct(request => request.id)
+      and every request in everyone { @knows(request) })
+  claim if succeeds { result.is_safe(self, moving) }
+  claim if succeeds { result.leaves_alone(moving) and result.accounts_for(waiting) }
+  claim if succeeds and moving.is_empty() and not waiting.is_empty() { result.go.size > 0 }
+  claim if succeeds { result.is_explained(self, moving, waiting, now) }
+  claim if succeeds { result.follows_rules(self, waiting, now) }
+  claim if succeeds { has_no_circle(result.held) }
+
+  check_ids(waiting + moving)
+  scene = Scene(@in_tie_break_order(waiting), @in_tie_break_order(moving), @rules, now)
+  proof scene.is_for_its_parties(self, moving, waiting)
+  line = scene.line_up()
+  goes = scene.releases(line)
+  decision = Decision {
+    go: scene.released(goes),
+    held: scene.held(line, goes),
+    circles: line.circles.map(circle => scene.report(circle)),
   }
 
-  for request in waiting {
+  proof scene.keeps_promises(self, moving, waiting, line, goes, decision)
+  decision
+}
+
+fn check_ids(requests: [Request]) fails RequestError {
+  claim succeeds == requests.all_distinct(request => request.id)
+
+  var ids = Set<Text>()
+  for request in requests {
     if not ids.add(request.id) { fail :repeated_id(request.id) }
   }
 }
 
 fn Policy.in_tie_break_order(self, requests: [Request]) -> List<Party> fails RequestError {
+  claim succeeds == every request in requests { @knows(request) }
+  claim if succeeds { @are_parties_for(result, requests) }
+
   var parties = requests.map(request => @party(request))
+  spec unsorted = parties
+  prove unsorted.map(party => party.request) == requests
   parties.sort_by(party => (@tie_break.map(step => step.score(party)), party.request.id[..]))
+  proof permutation_map(parties, unsorted, party => party.request)
   parties
 }
 

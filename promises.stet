@@ -1,0 +1,111 @@
+// The terms in which the package's claims are stated. None of this is compiled.
+
+part of yields
+
+// The movement as the policy defines it.
+pub spec fn Policy.definition(self, name: Text) -> Movement {
+  @movements.get(name) else Movement { name, zones: [] }
+}
+
+pub spec fn Policy.knows(self, request: Request) -> Bool {
+  @movements.has(request.movement) and @classes.has(request.class)
+}
+
+// Whether two different requests need the same zone.
+pub spec fn Policy.clash(self, first: Request, second: Request) -> Bool {
+  first.id != second.id
+    and zones.overlap(@definition(first.movement).zones, @definition(second.movement).zones)
+}
+
+// Whether the rule at this position is the first to tell the two apart, and has `request` yield.
+pub spec fn Policy.must_yield(
+  self,
+  rule: Int,
+  request: Request,
+  other: Request,
+  now: Moment,
+) -> Bool {
+  is_deciding(@rules, rule, @as_party(request), @as_party(other), now)
+}
+
+pub spec fn Policy.leaves_open(self, first: Request, second: Request, now: Moment) -> Bool {
+  is_silent(@rules, @as_party(first), @as_party(second), now)
+}
+
+spec fn Policy.as_party(self, request: Request) -> Party {
+  Party { request, movement: @definition(request.movement) }
+}
+
+pub spec fn Decision.has_wait(self, request: Request, other: Request, reason: Reason) -> Bool {
+  any held in @held {
+    held.request == request and held.waits_for.has(Wait { id: other.id, reason })
+  }
+}
+
+// No zone is given to two, or taken from someone who is moving.
+pub spec fn Decision.is_safe(self, policy: Policy, moving: [Request]) -> Bool {
+  every request in @go {
+    (every other in @go { not policy.clash(request, other) })
+      and every other in moving { not policy.clash(request, other) }
+  }
+}
+
+// Everyone who waits is released or held, just once.
+pub spec fn Decision.accounts_for(self, waiting: [Request]) -> Bool {
+  @go.size + @held.size == waiting.size and every request in waiting {
+    @go.has(request) != any held in @held { held.request == request }
+  }
+}
+
+// Nothing is decided about anyone who is moving.
+pub spec fn Decision.leaves_alone(self, moving: [Request]) -> Bool {
+  every other in moving {
+    (every request in @go { request.id != other.id })
+      and every held in @held { held.request.id != other.id }
+  }
+}
+
+// Everyone who is held waits for someone, and each wait is for someone in the way, for a true
+// reason.
+pub spec fn Decision.is_explained(
+  self,
+  policy: Policy,
+  moving: [Request],
+  waiting: [Request],
+  now: Moment,
+) -> Bool {
+  every held in @held {
+    held.waits_for.size > 0 and every wait in held.waits_for {
+      any other in moving + waiting {
+        other.id == wait.id and policy.clash(held.request, other) and match wait.reason {
+          :under_way => moving.has(other)
+          :rule(rule) => waiting.has(other) and policy.must_yield(rule, held.request, other, now)
+          :circle(rule) => waiting.has(other) and policy.must_yield(rule, other, held.request, now)
+          :unsettled => @go.has(other) and policy.leaves_open(held.request, other, now)
+        }
+      }
+    }
+  }
+}
+
+// Whoever must yield is held for that reason, unless the other is told that it lost in a circle.
+pub spec fn Decision.follows_rules(self, policy: Policy, waiting: [Request], now: Moment) -> Bool {
+  every request in waiting {
+    every other in waiting {
+      every rule in 0..policy.rules.size {
+        if policy.clash(request, other) and policy.must_yield(rule, request, other, now) {
+          @has_wait(request, other, :rule(rule)) or @has_wait(other, request, :circle(rule))
+        }
+      }
+    }
+  }
+}
+
+// Nobody waits for themselves or for someone later in the list, so the waits can't go round.
+pub spec fn has_no_circle(held: [Held]) -> Bool {
+  every later in 0..held.size {
+    every earlier in 0..=later {
+      every wait in held[earlier].waits_for { wait.id != held[later].request.id }
+    }
+  }
+}
