@@ -11,8 +11,27 @@ pub data Case { first_class: Text, second_class: Text, depends_on_timing: Bool }
 
 // Lists the pairs of different movements that share a zone, and that the rules don't always settle.
 pub fn Policy.unsettled(self) -> List<Gap> {
+  claim every first: Request {
+    every second: Request {
+      every now: Moment {
+        if @knows(first)
+            and @knows(second)
+            and @conflict(first.movement, second.movement)
+            and @leaves_open(first, second, now) {
+          lists_gap(result, first, second) or lists_gap(result, second, first)
+        }
+      }
+    }
+  } by {
+    @open_pair_is_listed(result, @conflicts(), first, second, now)
+    @open_pair_is_listed(result, @conflicts(), second, first, now)
+  }
+
+  conflicts = @conflicts()
   var gaps = List<Gap>()
-  for conflict in @conflicts() {
+  for at, conflict in conflicts {
+    invariant every done in conflicts[..at] { @covers(gaps, done) }
+
     cases = @open_cases(@movement(conflict.first), @movement(conflict.second))
     if not cases.is_empty() { gaps.push(Gap { conflict, cases }) }
   }
@@ -25,6 +44,8 @@ fn Policy.movement(self, name: Text) -> read Movement {
 }
 
 fn Policy.open_cases(self, first: Movement, second: Movement) -> List<Case> {
+  claim @has_open_cases(result, first, second)
+
   classes = @classes.keys()
   classes.flat_map(
     first_class => classes.filter_map(
@@ -42,15 +63,23 @@ fn Policy.open_case(
   second: Movement,
   second_class: Text,
 ) -> Case? {
-  now = Moment.epoch()
-  first_request = Request { id: "", movement: first.name, class: first_class, arrived: now }
-  second_request = Request { id: "", movement: second.name, class: second_class, arrived: now }
+  claim (result is not none) == @is_open_on_arrival(first, first_class, second, second_class)
+  claim if result is some(case) {
+    case.first_class == first_class and case.second_class == second_class
+  }
+
+  first_request = just_arrived(first.name, first_class)
+  second_request = just_arrived(second.name, second_class)
   one = Party { request: first_request, movement: first }
   other = Party { request: second_request, movement: second }
-  if ruling_between(@rules, one, other, now) is not :unsettled { return none }
+  if ruling_between(@rules, one, other, Moment.epoch()) is not :unsettled { return none }
 
   depends_on_timing = @rules.any(rule => rule.can_settle_by_timing(one, other))
   Case { first_class, second_class, depends_on_timing }
+}
+
+fn just_arrived(movement: Text, class: Text) -> Request {
+  Request { id: "", movement, class, arrived: Moment.epoch() }
 }
 
 fn Rule.can_settle_by_timing(self, one: Party, other: Party) -> Bool {

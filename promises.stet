@@ -109,3 +109,30 @@ pub spec fn has_no_circle(held: [Held]) -> Bool {
     }
   }
 }
+
+// Whether these are two different movements of the policy's that share a zone.
+pub spec fn Policy.conflict(self, first: Text, second: Text) -> Bool {
+  first != second
+    and @movements.has(first)
+    and @movements.has(second)
+    and zones.overlap(@definition(first).zones, @definition(second).zones)
+}
+
+pub spec fn lists_conflict(conflicts: [Conflict], first: Text, second: Text) -> Bool {
+  any conflict in conflicts { conflict.first == first and conflict.second == second }
+}
+
+// Whether a gap has the movements and the classes of these two requests, in this order.
+pub spec fn lists_gap(gaps: [Gap], first: Request, second: Request) -> Bool {
+  any gap in gaps {
+    gap.conflict.first == first.movement
+      and gap.conflict.second == second.movement
+      and has_case(gap.cases, first.class, second.class)
+  }
+}
+
+pub spec fn has_case(cases: [Case], first_class: Text, second_class: Text) -> Bool {
+  any case in cases {
+    case.first_class == first_class and case.second_class == second_class
+  }
+}

@@ -3,7 +3,7 @@
 
 pub module
 
-part rules, checks, scene, gaps, promises, proofs/scene
+part rules, checks, scene, gaps, promises, proofs/scene, proofs/gaps
 
 import ./circles { Line }
 import ./zones
@@ -64,6 +64,7 @@ pub type Policy {
   rules: List<Rule>,
   tie_break: List<TieBreak>,
 }
+  claim every name, movement in @movements { movement.name == name }
 
 // With no classes, there's just the unnamed one that a Request has by default.
 pub fn Policy.new(
@@ -154,6 +155,15 @@ fn Policy.in_tie_break_order(self, requests: [Request]) -> List<Party> fails Req
 // Says which of two requests the rules would have yield, whether or not their movements conflict.
 pub fn Policy.ruling(self, first: Request, second: Request, now: Moment) -> Ruling
     fails RequestError {
+  claim succeeds == (@knows(first) and @knows(second))
+  claim if succeeds {
+    match result {
+      :first_yields(rule) => @must_yield(rule, first, second, now)
+      :second_yields(rule) => @must_yield(rule, second, first, now)
+      :unsettled => @leaves_open(first, second, now)
+    }
+  }
+
   ruling_between(@rules, @party(first), @party(second), now)
 }
 
@@ -165,18 +175,25 @@ fn Policy.party(self, request: Request) -> Party fails RequestError {
 
 // Lists each pair of different movements that share a zone.
 pub fn Policy.conflicts(self) -> List<Conflict> {
-  movements = @movements.values()
-  var conflicts = List<Conflict>()
-  for i, rivals in zones.rivals(movements.map(movement => movement.zones[..])) {
-    for j in rivals {
-      if i < j { conflicts.push(conflict_between(movements[i], movements[j])) }
+  claim every conflict in result { @conflict(conflict.first, conflict.second) }
+  claim every first: Text {
+    every second: Text {
+      if @conflict(first, second) {
+        lists_conflict(result, first, second) or lists_conflict(result, second, first)
+      }
     }
   }
 
+  movements = @movements.values()
+  pairs = zones.rival_pairs(movements.map(movement => movement.zones[..]))
+  conflicts = pairs.map(((i, j)) => conflict_between(movements[i], movements[j]))
+  proof @conflicts_are_complete(movements, pairs, conflicts)
   conflicts
 }
 
 fn conflict_between(first: Movement, second: Movement) -> Conflict {
+  claim result.first == first.name and result.second == second.name
+
   shared = Set.of(first.zones).intersection(Set.of(second.zones))
   Conflict { first: first.name, second: second.name, zones: shared.into_list() }
 }

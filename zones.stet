@@ -14,6 +14,26 @@ pub fn rivals(occupants: [[Text]]) -> List<List<Int>> {
   List.filled_by(occupants.size, i => rivals_of(i, occupants, users))
 }
 
+// Returns each pair of positions that share a zone, with the lower one first.
+pub fn rival_pairs(occupants: [[Text]]) -> List<(Int, Int)> {
+  claim every pair: (Int, Int) { result.has(pair) == is_rival_pair(pair, occupants) }
+
+  var pairs = List<(Int, Int)>()
+  for i, others in rivals(occupants) {
+    invariant every pair: (Int, Int) {
+      pairs.has(pair) == (pair.0 < i and is_rival_pair(pair, occupants))
+    }
+
+    pairs.append(others.filter(j => i < j).map(j => (i, j)))
+  }
+
+  pairs
+}
+
+pub spec fn is_rival_pair(pair: (Int, Int), occupants: [[Text]]) -> Bool {
+  0 <= pair.0 < pair.1 < occupants.size and overlap(occupants[pair.0], occupants[pair.1])
+}
+
 // Whether `others` has all the occupants that share a zone with the one at i, and nothing else.
 pub spec fn are_rivals_of(i: Int, others: [Int], occupants: [[Text]]) -> Bool {
   0 <= i < occupants.size and every j: Int {

@@ -1,0 +1,100 @@
+// Why trying one timing for each pair finds every gap.
+
+part of yields
+
+// Whether the rules leave this case open when both have just arrived.
+spec fn Policy.is_open_on_arrival(
+  self,
+  first: Movement,
+  first_class: Text,
+  second: Movement,
+  second_class: Text,
+) -> Bool {
+  is_silent(
+    @rules,
+    Party { request: just_arrived(first.name, first_class), movement: first },
+    Party { request: just_arrived(second.name, second_class), movement: second },
+    Moment.epoch(),
+  )
+}
+
+spec fn Policy.has_open_cases(self, cases: [Case], first: Movement, second: Movement) -> Bool {
+  every first_class in @classes {
+    every second_class in @classes {
+      if @is_open_on_arrival(first, first_class, second, second_class) {
+        has_case(cases, first_class, second_class)
+      }
+    }
+  }
+}
+
+spec fn Policy.covers(self, gaps: [Gap], conflict: Conflict) -> Bool {
+  first = @definition(conflict.first)
+  second = @definition(conflict.second)
+  @has_open_cases([], first, second) or any gap in gaps {
+    gap.conflict == conflict and @has_open_cases(gap.cases, first, second)
+  }
+}
+
+proof fn Policy.open_pair_is_listed(
+  self,
+  gaps: [Gap],
+  conflicts: [Conflict],
+  first: Request,
+  second: Request,
+  now: Moment,
+) {
+  require every conflict in conflicts { @covers(gaps, conflict) }
+  claim if @knows(first)
+      and @knows(second)
+      and @leaves_open(first, second, now)
+      and lists_conflict(conflicts, first.movement, second.movement) {
+    lists_gap(gaps, first, second)
+  }
+
+  if @knows(first) and @knows(second) and @leaves_open(first, second, now) {
+    @is_open_on_arrival_too(first, second, now)
+  }
+}
+
+proof fn Policy.is_open_on_arrival_too(self, first: Request, second: Request, now: Moment) {
+  require @leaves_open(first, second, now)
+  claim @is_open_on_arrival(
+    @definition(first.movement),
+    first.class,
+    @definition(second.movement),
+    second.class,
+  )
+}
+
+proof fn Policy.conflicts_are_complete(
+  self,
+  movements: [Movement],
+  pairs: [(Int, Int)],
+  conflicts: [Conflict],
+) {
+  require identical(movements, @movements.values()[..]), conflicts.size == pairs.size
+  require every pair: (Int, Int) {
+    pairs.has(pair) == zones.is_rival_pair(pair, movements.map(movement => movement.zones[..]))
+  }
+
+  require every at, pair in pairs {
+    0 <= pair.0 < pair.1 < movements.size
+      and conflicts[at].first == movements[pair.0].name
+      and conflicts[at].second == movements[pair.1].name
+  }
+
+  claim every first: Text {
+    every second: Text {
+      if @conflict(first, second) {
+        lists_conflict(conflicts, first, second) or lists_conflict(conflicts, second, first)
+      }
+    }
+  } by {
+    prove movements.has(@definition(first)) and movements.has(@definition(second))
+    if movements.find(@definition(first)) is some(i)
+        and movements.find(@definition(second)) is some(j) {
+      prove pairs.has((i, j)) or pairs.has((j, i))
+    }
+  }
+}
