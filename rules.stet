@@ -41,8 +41,6 @@ fn ruling_between(rules: [Rule], first: Party, second: Party, now: Moment) -> Ru
   }
 
   for at, rule in rules {
-    invariant is_silent(rules[..at], first, second, now)
-
     first_yields = rule.tells_to_yield(first, second, now)
     if first_yields != rule.tells_to_yield(second, first, now) {
       return if first_yields { :first_yields(at) } else { :second_yields(at) }

@@ -51,6 +51,7 @@ fn Scene.releases(self, line: Line) -> List<Bool> {
 
   var goes = List<Bool>()
   for i in 0..@waiting_count {
+    // A later release never holds an earlier one, since the earlier would have held it first.
     invariant goes.size == i and @is_settled(line, goes)
 
     is_free = @rivals[i].all(j => @reason(i, j, line, goes) is none)

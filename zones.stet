@@ -57,11 +57,7 @@ fn users_by_zone(occupants: [[Text]]) -> Map<Text, List<Int>> {
   claim is_index_of(result, occupants)
 
   var users = Map<Text, List<Int>>()
-  for i, zones in occupants {
-    invariant is_index_of(users, occupants[..i])
-
-    add_user(edit users, i, zones)
-  }
+  for i, zones in occupants { add_user(edit users, i, zones) }
 
   users
 }

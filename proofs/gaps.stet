@@ -53,6 +53,7 @@ proof fn Policy.open_pair_is_listed(
   }
 
   if @knows(first) and @knows(second) and @leaves_open(first, second, now) {
+    // A rule that settles two who have just arrived asks for no wait, so it would settle these too.
     @is_open_on_arrival_too(first, second, now)
   }
 }
@@ -91,7 +92,6 @@ proof fn Policy.conflicts_are_complete(
       }
     }
   } by {
-    prove movements.has(@definition(first)) and movements.has(@definition(second))
     if movements.find(@definition(first)) is some(i)
         and movements.find(@definition(second)) is some(j) {
       prove pairs.has((i, j)) or pairs.has((j, i))

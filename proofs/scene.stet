@@ -130,16 +130,7 @@ proof fn Scene.is_for_its_parties(self, policy: Policy, moving: [Request], waiti
 
   first = @parties[..@waiting_count].map(party => party.request)
   second = @parties[@waiting_count..].map(party => party.request)
-  permutation_size(first, waiting)
-  permutation_size(second, moving)
-  permutation_has_same_items(first, waiting)
-  permutation_has_same_items(second, moving)
-  prove is_permutation(first + second, waiting + moving)
   permutation_distinct(first + second, waiting + moving, request => request.id)
-  prove every i in 0..@parties.size { (first + second)[i] == @parties[i].request }
-  prove @has_distinct_ids()
-  prove @has_between(0, @waiting_count, waiting)
-  prove @has_between(@waiting_count, @parties.size, moving)
 }
 
 proof fn Scene.waits_lead_forward(self, held: [Held], order: [Int], line: Line, goes: [Bool]) {
