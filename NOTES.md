@@ -18,3 +18,17 @@
 5. Nobody goes ahead of someone they must yield to, except to break a circle that's really there.
 6. Everyone who is waiting is either released or told whom they're waiting for.
 7. A conflicting pair of movements that isn't listed as unsettled is always settled by a rule.
+
+## Other rules that a user would notice
+- Two requests for the same movement conflict, if it has a zone. `conflicts` and `unsettled` list
+  only different movements, since every movement would otherwise be listed against itself.
+- A movement with no zones conflicts with nothing.
+- Requests on one approach aren't a queue. If one can't pass another, submit only the one in front.
+- Two who are already moving in the same zone are accepted, and both go on holding their zones.
+- An id stands for one request, so it can't be both moving and waiting.
+- An arrival later than `now` is accepted, so that one fast clock can't stop everyone. It has
+  waited no time, and is later than the arrivals before it.
+- Names are compared exactly, and ids are ordered as text, so "r10" is lower than "r2".
+- In a Group, a list that's left out admits everyone, and an empty list admits nobody.
+- A circle is broken and reported even if its members are held up anyway, and again in each call
+  for as long as it lasts.

@@ -1,3 +1,111 @@
 # yields
 
-A Stet package that picks which waiting movements may proceed together. See SPEC.md.
+A Stet package that decides who yields to whom: warehouse robots at a crossing, simulated traffic,
+or jobs that share equipment. You define movements, the zones each occupies, and ordered rules. Given
+who is moving and who is waiting, it says who may go now and whom each of the others is waiting for.
+It keeps no state and reads no clock, so call it again whenever someone arrives or finishes, or time
+passes.
+
+Add it with `stet add PATH/TO/THIS/FOLDER local/yields`, and then:
+
+```stet
+import local/yields { Group, Movement, Policy, Request }
+
+fn main() {
+  policy = Policy.new(
+    movements: [
+      Movement { name: "along", approach: "aisle", zones: ["crossing"] },
+      Movement { name: "across", approach: "bay", zones: ["crossing", "door"] },
+    ],
+    rules: [
+      :overdue(30s),
+      :by_class(["forklift"]),
+      :yields(Group { approaches: ["bay"] }, Group { approaches: ["aisle"] }),
+    ],
+    tie_break: [:longest_wait],
+    classes: ["picker", "forklift"],
+  )
+
+  now = Clock.now()
+  waiting = [
+    Request { id: "Ada", movement: "across", class: "picker", arrived: now - 9s },
+    Request { id: "Bo", movement: "along", class: "picker", arrived: now - 2s },
+  ]
+
+  // Next time, pass those who were released as `moving`, until they've left their zones.
+  decision = policy.decide(moving: [], waiting: waiting, now: now)
+  for request in decision.go { Console.print("{request.id} goes") }
+  for held in decision.held {
+    for wait in held.waits_for { Console.print("{held.request.id} waits for {wait.id}") }
+  }
+}
+```
+
+This prints `Bo goes` and `Ada waits for Bo`. [demo/main.stet](demo/main.stet) follows a crossing
+over several seconds, with a circle and a gap in its rules.
+
+| Call | What it returns |
+|-|-|
+| `Policy.new(movements, rules, tie_break, classes)` | A policy. It fails if a rule uses an undefined name or a negative time, or a name is defined or ranked twice. `classes` is optional. |
+| `decide(moving, waiting, now)` | `go`, `held` (each with whom it waits for, and why) and `circles`. It fails on an unknown movement or class, or a repeated id. |
+| `unsettled()` | The conflicting pairs of movements that the rules don't always settle, and for which classes. `depends_on_timing` marks a case that's settled for some arrivals and waits. |
+| `conflicts()` | Every pair of movements that share a zone. Zones aren't declared, so look here for a misspelled one. |
+| `ruling(first, second, now)` | Which of two requests yields, and by which rule. |
+
+## Rules
+For two requests that share a zone, the first rule that tells one to yield, and not the other,
+decides. Answers name a rule by its position, from 0.
+
+| Rule | Who yields |
+|-|-|
+| `:yields(a, b)` | Anyone in group `a`, to anyone in group `b`. A `Group` can ask for `classes`, `approaches`, `movements` and `waited_at_least`, and `Group {}` is everyone. |
+| `:by_class(order)`, `:by_approach(order)` | Whoever is listed later. The unlisted come last, and are level. |
+| `:first_come(margin)` | Whoever arrived later by more than the margin. |
+| `:overdue(time)` | The later arrival, once the earlier has waited that long. |
+
+You wait for everyone you yield to, even while they're held up themselves. Priority can starve the
+lower side, so put `:overdue` first if everyone has to get a turn.
+
+## Circles and ties
+The tie-break is a list of `:longest_wait`, `:by_class(order)` and `:by_approach(order)`, tried in
+order, and then the lowest id. It has two jobs.
+
+- **Yielding goes round in a circle.** The member who is first by the tie-break stops yielding to
+  the next member, who waits for it instead. `circles` has an entry for each such winner, with its
+  shortest circle and everyone it passed. A winner still waits for whatever else is in its way.
+- **No rule settles a pair, and both could go.** The one who is first by the tie-break goes.
+
+## What's proved
+For every policy and every call that returns:
+
+- No two who share a zone are released together, and nobody is released into a zone that someone
+  moving occupies.
+- Nobody who is moving is held or released again. Everyone waiting is either released or held, once.
+- If nothing is moving and someone is waiting, at least one is released.
+- The waits in an answer never form a circle.
+- Everyone held waits for someone. Each wait names someone who shares a zone, and who is moving, is
+  on the stated side of the deciding rule, or is released with no rule between them.
+- Whoever must yield to someone waiting is held, unless that other is told that the rule was set
+  aside for a circle.
+- `decide` fails only on an unknown movement or class, or a repeated id.
+- `conflicts` has just the pairs that share a zone. Any two requests for different, conflicting
+  movements that `unsettled` doesn't list are settled by a rule, whatever their timing.
+
+## What's only tested
+- What each kind of rule means, and that the tie-break picks the winner.
+- That a rule is set aside only in a real circle, and that `circles` reports it. The circle finder is
+  tried on every way that five can yield, and whole decisions are compared with a plain version on
+  10,000 random policies.
+- That a list of waits leaves out nobody who is moving or released, and that the order of `moving`
+  and `waiting` makes no difference.
+- That `unsettled` lists nothing needlessly, and `depends_on_timing`.
+- That nobody starves with `:overdue` first, as long as movements end.
+- Which policies are refused, and that calls end without a panic. Indexes that aren't proved in range
+  are checked at run time.
+
+## Speed
+Time grows with the conflicting pairs times the rules tried for each. As measured by
+[test/large.stet](test/large.stet), 10,000 robots on a grid take about 30 ms, and 1,000 under a table
+of 1,000 rules take 60 ms. A crowd that all wants one zone is the worst case, since every pair
+conflicts: 1,000 take 0.1 s. If nearly all of them are in circles too, that's about 1 s, and it
+grows with the cube of the crowd.
