@@ -101,6 +101,28 @@ pub spec fn Decision.follows_rules(self, policy: Policy, waiting: [Request], now
   }
 }
 
+// A list of waits has everyone who is moving in the held request's zones, and everyone released
+// into them whom no rule tells apart from it. `follows_rules` covers those whom a rule does.
+pub spec fn Decision.names_everyone_in_the_way(
+  self,
+  policy: Policy,
+  moving: [Request],
+  now: Moment,
+) -> Bool {
+  every held in @held {
+    (every other in moving {
+      if policy.clash(held.request, other) {
+        held.waits_for.has(Wait { id: other.id, reason: :under_way })
+      }
+    })
+      and every other in @go {
+        if policy.clash(held.request, other) and policy.leaves_open(held.request, other, now) {
+          held.waits_for.has(Wait { id: other.id, reason: :unsettled })
+        }
+      }
+  }
+}
+
 // Nobody waits for themselves or for someone later in the list, so the waits can't go round.
 pub spec fn has_no_circle(held: [Held]) -> Bool {
   every later in 0..held.size {

@@ -114,6 +114,7 @@ pub fn Policy.decide(self, moving: [Request], waiting: [Request], now: Moment) -
   claim if succeeds and moving.is_empty() and not waiting.is_empty() { result.go.size > 0 }
   claim if succeeds { result.is_explained(self, moving, waiting, now) }
   claim if succeeds { result.follows_rules(self, waiting, now) }
+  claim if succeeds { result.names_everyone_in_the_way(self, moving, now) }
   claim if succeeds { has_no_circle(result.held) }
 
   check_ids(waiting + moving)

@@ -171,6 +171,7 @@ proof fn Scene.keeps_promises(
   claim if moving.is_empty() and not waiting.is_empty() { decision.go.size > 0 }
   claim decision.is_explained(policy, moving, waiting, @now)
   claim decision.follows_rules(policy, waiting, @now)
+  claim decision.names_everyone_in_the_way(policy, moving, @now)
 
   @releases_no_rivals(line, goes)
   @releases_someone(line, goes)
