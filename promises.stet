@@ -32,6 +32,11 @@ pub spec fn Policy.leaves_open(self, first: Request, second: Request, now: Momen
   is_silent(@rules, @as_party(first), @as_party(second), now)
 }
 
+// Whether `request` is before `other` by the policy's tie-break.
+pub spec fn Policy.wins_tie(self, request: Request, other: Request) -> Bool {
+  is_ahead(@tie_break, @as_party(request), @as_party(other))
+}
+
 spec fn Policy.as_party(self, request: Request) -> Party {
   Party { request, movement: @definition(request.movement) }
 }
@@ -121,6 +126,22 @@ pub spec fn Decision.names_everyone_in_the_way(
         }
       }
   }
+}
+
+// Those released are in tie-break order. Whoever is held with no rule against them, and nobody
+// moving in their way, lost the tie-break to someone whom they wait for.
+pub spec fn Decision.follows_tie_break(self, policy: Policy) -> Bool {
+  (every later in 0..@go.size {
+    every earlier in 0..later { policy.wins_tie(@go[earlier], @go[later]) }
+  })
+    and every held in @held {
+      if every wait in held.waits_for { wait.reason == :unsettled } {
+        any other in @go {
+          policy.wins_tie(other, held.request)
+            and held.waits_for.has(Wait { id: other.id, reason: :unsettled })
+        }
+      }
+    }
 }
 
 // Nobody waits for themselves or for someone later in the list, so the waits can't go round.

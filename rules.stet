@@ -91,6 +91,34 @@ fn is_among(names: List<Text>?, name: Text) -> Bool {
   if names is some(listed) { listed.has(name) } else { true }
 }
 
+// Whether `party` wins a tie against `other`. This says what a tie-break means without the scores
+// that the code sorts by.
+spec fn is_ahead(tie_break: [TieBreak], party: Party, other: Party) -> Bool {
+  opaque
+  deciding = tie_break.first_where(step => step.prefers(party, other) or step.prefers(other, party))
+  if deciding is some(step) {
+    step.prefers(party, other)
+  } else {
+    party.request.id < other.request.id
+  }
+}
+
+spec fn TieBreak.prefers(self, party: Party, other: Party) -> Bool {
+  match self {
+    :longest_wait => party.request.arrived < other.request.arrived
+    :by_class(order) => is_listed_before(order, party.request.class, other.request.class)
+    :by_approach(order) => is_listed_before(order, party.movement.approach, other.movement.approach)
+  }
+}
+
+spec fn is_listed_before(order: [Text], name: Text, other: Text) -> Bool {
+  any at in 0..order.size { order[at] == name and not order[..at + 1].has(other) }
+}
+
+fn scores(tie_break: [TieBreak], party: Party) -> List<Int> {
+  tie_break.map(step => step.score(party))
+}
+
 // The lower score wins.
 fn TieBreak.score(self, party: Party) -> Int {
   match self {

@@ -48,11 +48,12 @@ fn Scene.yields_to(self, i: Int) -> List<Int> {
 fn Scene.releases(self, line: Line) -> List<Bool> {
   proved require line.places.size == @waiting_count
   claim result.size == @waiting_count and @is_settled(line, result)
+  claim @favors_earlier(line, result)
 
   var goes = List<Bool>()
   for i in 0..@waiting_count {
     // A later release never holds an earlier one, since the earlier would have held it first.
-    invariant goes.size == i and @is_settled(line, goes)
+    invariant goes.size == i and @is_settled(line, goes) and @favors_earlier(line, goes)
 
     is_free = @rivals[i].all(j => @reason(i, j, line, goes) is none)
     proof @settle_next(line, goes, is_free)
@@ -64,7 +65,7 @@ fn Scene.releases(self, line: Line) -> List<Bool> {
 
 fn Scene.released(self, goes: [Bool]) -> List<Request> {
   proved require goes.size == @waiting_count
-  claim @lists_released(result, goes)
+  claim @lists_released(result, goes) and @keeps_order(result)
 
   positions(goes, true).map(i => @parties[i].request)
 }
@@ -88,7 +89,7 @@ fn held_in_line(line: Line, goes: [Bool]) -> List<Int> {
 }
 
 fn positions(flags: [Bool], wanted: Bool) -> List<Int> {
-  claim result.size == flags.count_of(wanted)
+  claim result.size == flags.count_of(wanted) and result.strictly_sorted((i, j) => i < j)
   claim every i: Int {
     result.has(i) == (0 <= i < flags.size and flags[i] == wanted)
   }

@@ -3,7 +3,7 @@
 
 pub module
 
-part rules, checks, scene, gaps, promises, proofs/scene, proofs/gaps
+part rules, checks, scene, gaps, promises, proofs/scene, proofs/ties, proofs/gaps
 
 import ./circles { Line }
 import ./zones
@@ -77,7 +77,10 @@ pub fn Policy.new(
     every movement in movements { result.definition(movement.name) == movement }
   }
 
-  claim if succeeds { result.rules == old rules }
+  claim if succeeds {
+    result.rules == old rules and result.tie_break == old tie_break
+  }
+
   claim if succeeds {
     every request: Request {
       result.knows(request)
@@ -115,11 +118,13 @@ pub fn Policy.decide(self, moving: [Request], waiting: [Request], now: Moment) -
   claim if succeeds { result.is_explained(self, moving, waiting, now) }
   claim if succeeds { result.follows_rules(self, waiting, now) }
   claim if succeeds { result.names_everyone_in_the_way(self, moving, now) }
+  claim if succeeds { result.follows_tie_break(self) }
   claim if succeeds { has_no_circle(result.held) }
 
   check_ids(waiting + moving)
   scene = Scene(@in_tie_break_order(waiting), @in_tie_break_order(moving), @rules, now)
   proof scene.is_for_its_parties(self, moving, waiting)
+  proof scene.ranks_by_position(self, moving, waiting)
   line = scene.line_up()
   goes = scene.releases(line)
   decision = Decision {
@@ -129,6 +134,7 @@ pub fn Policy.decide(self, moving: [Request], waiting: [Request], now: Moment) -
   }
 
   proof scene.keeps_promises(self, moving, waiting, line, goes, decision)
+  proof scene.follows_tie_break(self, moving, waiting, line, goes, decision)
   decision
 }
 
@@ -143,13 +149,16 @@ fn check_ids(requests: [Request]) fails RequestError {
 
 fn Policy.in_tie_break_order(self, requests: [Request]) -> List<Party> fails RequestError {
   claim succeeds == every request in requests { @knows(request) }
-  claim if succeeds { @are_parties_for(result, requests) }
+  claim if succeeds {
+    @are_parties_for(result, requests) and is_in_order(@tie_break, result)
+  }
 
   var parties = requests.map(request => @party(request))
   spec unsorted = parties
   prove unsorted.map(party => party.request) == requests
-  parties.sort_by(party => (@tie_break.map(step => step.score(party)), party.request.id[..]))
+  parties.sort_by(party => (scores(@tie_break, party), party.request.id[..]))
   proof permutation_map(parties, unsorted, party => party.request)
+  proof sorting_follows_tie_break(@tie_break, parties)
   parties
 }
 

@@ -24,6 +24,7 @@ proof fn Scene.settle_next(self, line: Line, goes: [Bool], is_free: Bool) {
   require @is_settled(line, goes), goes.size < @waiting_count
   require is_free == every j in @rivals[goes.size] { not @is_held_by(goes.size, j, line, goes) }
   claim @is_settled(line, goes + [is_free])
+  claim if @favors_earlier(line, goes) { @favors_earlier(line, goes + [is_free]) }
 }
 
 spec fn Scene.explains(self, reason: Reason, i: Int, j: Int) -> Bool {
