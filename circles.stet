@@ -2,6 +2,8 @@
 // wins: it stops yielding to the next member, who yields to it instead.
 
 import graph { Graph }
+import ./knots { Finder, Knot }
+import ./walks { is_well_formed }
 
 // Everyone's place in one line. Each stands behind all whom they yield to, except that a circle's
 // winner stands ahead of those that it passed. The circles are in order of their winners.
@@ -14,38 +16,31 @@ pub fn Line.place(self, i: Int) -> (Int, Int) { (@places[i], i) }
 // every circle that it wins, of which there can be too many to list.
 pub data Circle { members: List<Int>, passed: List<Int> }
 
-// A knot is a largest set whose members all yield to each other, directly or not, in rising order.
-// Someone who is in no circle is a knot of one.
-type Knot = List<Int>
-
 pub fn line_up(yields_to: [List<Int>]) -> Line {
+  proved require is_well_formed(yields_to)
   claim result.places.size == yields_to.size
 
   count = yields_to.size
   var places = List.filled(count, 0), circles = List<Circle>()
-  var numbering = Numbering { within: List.filled(count, none) }
+  var numbering = Numbering { within: List.filled(count, none) }, finder = Finder(yields_to)
 
   // The knot that's next in line is on top.
-  var pending = knots(List.filled_by(count, i => i), Graph.of_lists(yields_to))
+  var pending = finder.knots(List.filled_by(count, i => i))
   for place in 0..count {
+    invariant identical(finder.yields_to, yields_to)
+    invariant every knot in pending { knots.is_knot(yields_to, knot) }
+
     knot = pending.pop() else panic("everyone without a place is in a knot")
     winner = knot[0]
     places[winner] = place
     if knot.size == 1 { continue }
 
     circles.push(circle_won_in(knot, numbering.graph_among(knot, yields_to)))
-    rest = knot[1..]
-    pending.append(knots(rest, numbering.graph_among(rest, yields_to)))
+    pending.append(finder.knots(knot[1..]))
   }
 
   circles.sort_by(circle => circle.members[0])
   Line { places, circles }
-}
-
-// Splits the members into knots, each of which comes before those that it yields to.
-fn knots(members: [Int], among: Graph) -> List<Knot> {
-  components = among.strongly_connected_components().to_lists()
-  components.reversed().map(nodes => nodes.map(node => members[node]).sorted())
 }
 
 fn circle_won_in(knot: Knot, among: Graph) -> Circle {

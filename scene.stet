@@ -40,6 +40,9 @@ fn Scene.line_up(self) -> Line {
 }
 
 fn Scene.yields_to(self, i: Int) -> List<Int> {
+  proved require 0 <= i < @waiting_count
+  claim every j in result { 0 <= j < @waiting_count and j != i }
+
   @rivals[i].filter(j => j < @waiting_count and @ruling(i, j) is :first_yields(_))
 }
 

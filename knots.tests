@@ -1,0 +1,29 @@
+import graph { Graph }
+import sim
+
+test "a knot comes before those that it yields to" {
+  yields_to: List<List<Int>> = [[3], [4], [0, 1], [2], [], [2]]
+  var finder = Finder(yields_to)
+  expect finder.knots([0, 1, 2, 3, 4, 5]) == [[5], [0, 2, 3], [1], [4]]
+}
+
+test "a search ignores those who aren't its members, whatever was searched before" {
+  yields_to: List<List<Int>> = [[1], [2], [0]]
+  var finder = Finder(yields_to)
+  expect finder.knots([0, 1, 2]) == [[0, 1, 2]]
+  expect finder.knots([1, 2]) == [[1], [2]]
+  expect finder.knots([]).is_empty()
+}
+
+fn any_crowd(count: Size, sparseness: u8) -> List<List<Int>> {
+  everyone = List.filled_by(count, i => i)
+  everyone.map(i => everyone.filter(j => j != i and Sim.below(2 + sparseness % 30) == 0))
+}
+
+test "the knots are the graph library's components" (sparseness: u8) {
+  yields_to = any_crowd(20, sparseness)
+  components = Graph.of_lists(yields_to).strongly_connected_components().to_lists()
+  var finder = Finder(yields_to)
+  expect finder.knots(List.filled_by(20, i => i))
+    == components.reversed().map(each => each.sorted())
+}

@@ -1,0 +1,83 @@
+// What it means to yield to someone through others, for the claims about knots and circles. Those
+// who wait are numbered from 0, and `yields_to` lists for each whom they yield to. None of this is
+// compiled.
+
+pub spec fn is_well_formed(yields_to: [List<Int>]) -> Bool {
+  every i, others in yields_to {
+    every j in others { 0 <= j < yields_to.size and j != i }
+  }
+}
+
+pub spec fn yields(yields_to: [List<Int>], i: Int, j: Int) -> Bool {
+  0 <= i < yields_to.size and yields_to[i].has(j)
+}
+
+// Whether each stop yields to the next.
+pub spec fn is_walk(yields_to: [List<Int>], stops: [Int]) -> Bool {
+  stops.size > 0 and every at in 1..stops.size { yields(yields_to, stops[at - 1], stops[at]) }
+}
+
+// This has a type of its own so that `any` and `every` cover walks of any length.
+pub spec data Walk { stops: List<Int> }
+
+pub spec fn Walk.leads(self, yields_to: [List<Int>], among: [Int], from: Int, to: Int) -> Bool {
+  is_walk(yields_to, @stops)
+    and @stops[0] == from
+    and @stops[@stops.size - 1] == to
+    and every stop in @stops { among.has(stop) }
+}
+
+// Whether a walk leads from one to the other, without leaving `among`.
+pub spec fn reaches(yields_to: [List<Int>], among: [Int], from: Int, to: Int) -> Bool {
+  opaque
+  any walk: Walk { walk.leads(yields_to, among, from, to) }
+}
+
+pub proof fn reaches_by(walk: Walk, yields_to: [List<Int>], among: [Int], from: Int, to: Int) {
+  claim if walk.leads(yields_to, among, from, to) { reaches(yields_to, among, from, to) }
+}
+
+pub proof fn reaches_directly(yields_to: [List<Int>], among: [Int], from: Int, to: Int) {
+  require among.has(from), among.has(to), from == to or yields(yields_to, from, to)
+  claim reaches(yields_to, among, from, to)
+
+  reaches_by(
+    Walk { stops: if from == to { [from] } else { [from, to] } },
+    yields_to,
+    among,
+    from,
+    to,
+  )
+}
+
+pub proof fn reaches_through(yields_to: [List<Int>], among: [Int], from: Int, via: Int, to: Int) {
+  require reaches(yields_to, among, from, via), reaches(yields_to, among, via, to)
+  claim reaches(yields_to, among, from, to)
+
+  prove every first: Walk {
+    every second: Walk {
+      if first.leads(yields_to, among, from, via) and second.leads(yields_to, among, via, to) {
+        reaches(yields_to, among, from, to)
+      }
+    }
+  } by {
+    joined = Walk { stops: first.stops + second.stops[1..] }
+    prove is_walk(yields_to, joined.stops)
+    reaches_by(joined, yields_to, among, from, to)
+  }
+}
+
+// What each stop passes on to the next is true of all later stops.
+pub proof fn carries_on(stops: [Int], holds: fn(Int) -> Bool) {
+  require every at in 1..stops.size {
+    if holds(stops[at - 1]) { holds(stops[at]) }
+  }
+
+  claim every later in 0..stops.size {
+    every earlier in 0..=later {
+      if holds(stops[earlier]) { holds(stops[later]) }
+    }
+  }
+
+  if stops.size > 0 { carries_on(stops[..stops.size - 1], holds) }
+}
