@@ -1,7 +1,6 @@
 // Breaks circular yielding. Those who wait are numbered from 0, and in any circle the lowest number
 // wins: it stops yielding to the next member, who yields to it instead.
 
-import graph { Graph }
 import ./knots { Finder, Knot }
 import ./walks { is_well_formed }
 
@@ -22,7 +21,7 @@ pub fn line_up(yields_to: [List<Int>]) -> Line {
 
   count = yields_to.size
   var places = List.filled(count, 0), circles = List<Circle>()
-  var numbering = Numbering { within: List.filled(count, none) }, finder = Finder(yields_to)
+  var finder = Finder(yields_to)
 
   // The knot that's next in line is on top.
   var pending = finder.knots(List.filled_by(count, i => i))
@@ -35,35 +34,10 @@ pub fn line_up(yields_to: [List<Int>]) -> Line {
     places[winner] = place
     if knot.size == 1 { continue }
 
-    circles.push(circle_won_in(knot, numbering.graph_among(knot, yields_to)))
+    circles.push(Circle { members: finder.circle_in(knot), passed: finder.next_in(knot) })
     pending.append(finder.knots(knot[1..]))
   }
 
   circles.sort_by(circle => circle.members[0])
   Line { places, circles }
-}
-
-fn circle_won_in(knot: Knot, among: Graph) -> Circle {
-  path = among.shortest_path(0, node => node == 0) else panic("a knot's members are in circles")
-  Circle {
-    members: path[..path.size - 1].map(node => knot[node]),
-    passed: among.successors(0).map(node => knot[node]),
-  }
-}
-
-// Scratch space with an item for everyone, all none between calls. It's kept so that a small knot
-// in a large crowd costs only its own size.
-type Numbering { within: List<Int?> }
-
-// Returns the yielding among just these members, whose nodes are their positions in `members`.
-fn Numbering.graph_among(edit self, members: [Int], yields_to: [List<Int>]) -> Graph {
-  for node, member in members { @within[member] = node }
-  among = Graph.of(members, (edges, member) => {
-    for other in yields_to[member] {
-      if @within[other] is some(node) { edges.add(node) }
-    }
-  })
-
-  for member in members { @within[member] = none }
-  among
 }

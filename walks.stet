@@ -17,6 +17,13 @@ pub spec fn is_walk(yields_to: [List<Int>], stops: [Int]) -> Bool {
   stops.size > 0 and every at in 1..stops.size { yields(yields_to, stops[at - 1], stops[at]) }
 }
 
+// Whether each yields to the next and the last to the first, who is the lowest.
+pub spec fn is_circle(yields_to: [List<Int>], members: [Int]) -> Bool {
+  is_walk(yields_to, members)
+    and yields(yields_to, members[members.size - 1], members[0])
+    and every member in members { members[0] <= member }
+}
+
 // This has a type of its own so that `any` and `every` cover walks of any length.
 pub spec data Walk { stops: List<Int> }
 
@@ -80,4 +87,27 @@ pub proof fn carries_on(stops: [Int], holds: fn(Int) -> Bool) {
   }
 
   if stops.size > 0 { carries_on(stops[..stops.size - 1], holds) }
+}
+
+pub proof fn carries_to(
+  yields_to: [List<Int>],
+  among: [Int],
+  from: Int,
+  to: Int,
+  holds: fn(Int) -> Bool,
+) {
+  require reaches(yields_to, among, from, to), holds(from)
+  require every i in among {
+    every j in among {
+      if holds(i) and yields(yields_to, i, j) { holds(j) }
+    }
+  }
+
+  claim holds(to)
+
+  prove every walk: Walk {
+    if walk.leads(yields_to, among, from, to) { holds(to) }
+  } by {
+    carries_on(walk.stops, holds)
+  }
 }
