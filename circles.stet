@@ -1,8 +1,10 @@
 // Breaks circular yielding. Those who wait are numbered from 0, and in any circle the lowest number
 // wins: it stops yielding to the next member, who yields to it instead.
 
-import ./knots { Finder, Knot }
-import ./walks { is_well_formed }
+part proofs/circles
+
+import ./knots { Finder, Knot, are_stacked, has_member }
+import ./walks { Walk, is_circle, is_well_formed, yields }
 
 // Everyone's place in one line. Each stands behind all whom they yield to, except that a circle's
 // winner stands ahead of those that it passed. The circles are in order of their winners.
@@ -15,27 +17,82 @@ pub fn Line.place(self, i: Int) -> (Int, Int) { (@places[i], i) }
 // every circle that it wins, of which there can be too many to list.
 pub data Circle { members: List<Int>, passed: List<Int> }
 
+// Whether i's yielding to j is the first step of a circle whose lowest member is i.
+pub spec fn passes(yields_to: [List<Int>], i: Int, j: Int) -> Bool {
+  opaque
+  any walk: Walk { starts_circle(walk, yields_to, i, j) }
+}
+
+pub spec fn starts_circle(walk: Walk, yields_to: [List<Int>], i: Int, j: Int) -> Bool {
+  is_circle(yields_to, walk.stops)
+    and walk.stops.size > 1
+    and walk.stops[0] == i
+    and walk.stops[1] == j
+}
+
+// Whether i stands ahead of just those that it passes, and behind the others that it yields to.
+pub spec fn stands_right(yields_to: [List<Int>], places: [Int], i: Int) -> Bool {
+  0 <= i < places.size == yields_to.size and every j in yields_to[i] {
+    0 <= j < places.size
+      and if passes(yields_to, i, j) { places[i] < places[j] } else { places[j] < places[i] }
+  }
+}
+
+pub spec fn Circle.is_true(self, yields_to: [List<Int>]) -> Bool {
+  is_circle(yields_to, @members)
+    and @members.size > 1
+    and @members.all_distinct(i => i)
+    and every j: Int { @passed.has(j) == passes(yields_to, @members[0], j) }
+}
+
+// Whether there's a circle for i, unless it passes nobody.
+pub spec fn is_reported(yields_to: [List<Int>], circles: [Circle], i: Int) -> Bool {
+  (any circle in circles { circle.members.first() == i })
+    or every j: Int { not passes(yields_to, i, j) }
+}
+
+pub spec fn Line.is_for(self, yields_to: [List<Int>]) -> Bool {
+  @places.size == yields_to.size
+    and (every i in 0..yields_to.size {
+      stands_right(yields_to, @places, i) and is_reported(yields_to, @circles, i)
+    })
+    and (every circle in @circles { circle.is_true(yields_to) })
+    and every later in 0..@circles.size {
+      every earlier in 0..later { @circles[earlier].members[0] < @circles[later].members[0] }
+    }
+}
+
 pub fn line_up(yields_to: [List<Int>]) -> Line {
   proved require is_well_formed(yields_to)
-  claim result.places.size == yields_to.size
+  claim result.is_for(yields_to)
 
+  // Everyone is behind the last place until they get one.
   count = yields_to.size
-  var places = List.filled(count, 0), circles = List<Circle>()
-  var finder = Finder(yields_to)
+  var places = List.filled(count, count), circles = List<Circle>(), finder = Finder(yields_to)
 
   // The knot that's next in line is on top.
   var pending = finder.knots(List.filled_by(count, i => i))
   for place in 0..count {
     invariant identical(finder.yields_to, yields_to)
-    invariant every knot in pending { knots.is_knot(yields_to, knot) }
+    invariant places.count_of(count) == count - place
+    invariant is_pending(yields_to, pending, places)
+    invariant are_placed(yields_to, places, place) and are_reported(yields_to, places, circles)
 
-    knot = pending.pop() else panic("everyone without a place is in a knot")
+    proof takes_top(yields_to, pending, places)
+    spec pending_before = pending
+    spec places_before = places
+    spec circles_before = circles
+    knot = pending.pop() else never
     winner = knot[0]
     places[winner] = place
-    if knot.size == 1 { continue }
+    if knot.size > 1 {
+      circles.push(Circle { members: finder.circle_in(knot), passed: finder.next_in(knot) })
+      pending.append(finder.knots(knot[1..]))
+    }
 
-    circles.push(Circle { members: finder.circle_in(knot), passed: finder.next_in(knot) })
-    pending.append(finder.knots(knot[1..]))
+    proof stays_pending(yields_to, pending_before, places_before, pending, place)
+    proof stays_placed(yields_to, places_before, knot, place)
+    proof stays_reported(yields_to, places_before, circles_before, circles, winner, place)
   }
 
   circles.sort_by(circle => circle.members[0])
