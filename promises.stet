@@ -37,6 +37,41 @@ pub spec fn Policy.wins_tie(self, request: Request, other: Request) -> Bool {
   is_ahead(@tie_break, @as_party(request), @as_party(other))
 }
 
+// Whether the two share a zone, and some rule decides that `request` yields.
+pub spec fn Policy.gives_way(self, request: Request, other: Request, now: Moment) -> Bool {
+  @clash(request, other) and any rule in 0..@rules.size { @must_yield(rule, request, other, now) }
+}
+
+// Some requests in a row. This has a type of its own so that `any` covers rows of any length.
+pub spec data Round { members: List<Request> }
+
+// Whether these are all waiting, each gives way to the next and the last to the first, and the
+// first wins the tie-break against the rest.
+pub spec fn Policy.is_circle(self, members: [Request], waiting: [Request], now: Moment) -> Bool {
+  members.size > 1
+    and (every at in 1..members.size { @gives_way(members[at - 1], members[at], now) })
+    and @gives_way(members[members.size - 1], members[0], now)
+    and every member in members {
+      waiting.has(member) and (member == members[0] or @wins_tie(members[0], member))
+    }
+}
+
+// Whether `request` wins a circle in which `other` is the next member.
+pub spec fn Policy.passes(
+  self,
+  request: Request,
+  other: Request,
+  waiting: [Request],
+  now: Moment,
+) -> Bool {
+  opaque
+  any round: Round {
+    @is_circle(round.members, waiting, now)
+      and round.members[0] == request
+      and round.members[1] == other
+  }
+}
+
 spec fn Policy.as_party(self, request: Request) -> Party {
   Party { request, movement: @definition(request.movement) }
 }
@@ -100,6 +135,26 @@ pub spec fn Decision.follows_rules(self, policy: Policy, waiting: [Request], now
       every rule in 0..policy.rules.size {
         if policy.clash(request, other) and policy.must_yield(rule, request, other, now) {
           @has_wait(request, other, :rule(rule)) or @has_wait(other, request, :circle(rule))
+        }
+      }
+    }
+  }
+}
+
+// A rule is set aside between each circle's winner and its next member, and nowhere else.
+pub spec fn Decision.breaks_just_the_circles(
+  self,
+  policy: Policy,
+  waiting: [Request],
+  now: Moment,
+) -> Bool {
+  every request in waiting {
+    every other in waiting {
+      every rule in 0..policy.rules.size {
+        if policy.clash(request, other) and policy.must_yield(rule, request, other, now) {
+          is_set_aside = policy.passes(request, other, waiting, now)
+          @has_wait(other, request, :circle(rule)) == is_set_aside
+            and @has_wait(request, other, :rule(rule)) != is_set_aside
         }
       }
     }

@@ -32,16 +32,16 @@ fn Scene.new(take queue: List<Party>, moving: [Party], rules: [Rule], now: Momen
   Scene { parties, waiting_count, rivals, rules, now }
 }
 
-// Puts those who wait in an order that follows the rules wherever they don't go round.
-fn Scene.line_up(self) -> Line {
-  claim result.places.size == @waiting_count
+// Lists, for each who waits, the others whom the rules have them yield to.
+fn Scene.yielding(self) -> List<List<Int>> {
+  claim @is_yielding(result)
 
-  circles.line_up(List.filled_by(@waiting_count, i => @yields_to(i)))
+  List.filled_by(@waiting_count, i => @yields_to(i))
 }
 
 fn Scene.yields_to(self, i: Int) -> List<Int> {
   proved require 0 <= i < @waiting_count
-  claim every j in result { 0 <= j < @waiting_count and j != i }
+  claim every j: Int { result.has(j) == @must_yield(i, j) }
 
   @rivals[i].filter(j => j < @waiting_count and @ruling(i, j) is :first_yields(_))
 }

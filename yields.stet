@@ -3,9 +3,10 @@
 
 pub module
 
-part rules, checks, scene, gaps, promises, proofs/scene, proofs/ties, proofs/gaps
+part rules, checks, scene, gaps, promises, proofs/scene, proofs/ties, proofs/rounds, proofs/gaps
 
 import ./circles { Line }
+import ./walks { Walk }
 import ./zones
 
 // A way through the shared space, or a kind of job. It holds all of its zones from its release
@@ -119,13 +120,15 @@ pub fn Policy.decide(self, moving: [Request], waiting: [Request], now: Moment) -
   claim if succeeds { result.follows_rules(self, waiting, now) }
   claim if succeeds { result.names_everyone_in_the_way(self, moving, now) }
   claim if succeeds { result.follows_tie_break(self) }
+  claim if succeeds { result.breaks_just_the_circles(self, waiting, now) }
   claim if succeeds { has_no_circle(result.held) }
 
   check_ids(waiting + moving)
   scene = Scene(@in_tie_break_order(waiting), @in_tie_break_order(moving), @rules, now)
   proof scene.is_for_its_parties(self, moving, waiting)
   proof scene.ranks_by_position(self, moving, waiting)
-  line = scene.line_up()
+  yields_to = scene.yielding()
+  line = circles.line_up(yields_to)
   goes = scene.releases(line)
   decision = Decision {
     go: scene.released(goes),
@@ -135,6 +138,8 @@ pub fn Policy.decide(self, moving: [Request], waiting: [Request], now: Moment) -
 
   proof scene.keeps_promises(self, moving, waiting, line, goes, decision)
   proof scene.follows_tie_break(self, moving, waiting, line, goes, decision)
+  proof scene.agrees_on_passing(self, moving, waiting, yields_to)
+  proof scene.breaks_just_the_circles(self, moving, waiting, yields_to, line, goes, decision)
   decision
 }
 

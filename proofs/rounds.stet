@@ -1,0 +1,227 @@
+// Why the circles of positions in circles.stet are the circles of requests in the promises.
+
+part of yields
+
+spec fn Scene.must_yield(self, i: Int, j: Int) -> Bool {
+  i < @waiting_count
+    and j < @waiting_count
+    and are_rivals(@parties, i, j)
+    and any rule in 0..@rules.size { is_deciding(@rules, rule, @parties[i], @parties[j], @now) }
+}
+
+spec fn Scene.is_yielding(self, yields_to: [List<Int>]) -> Bool {
+  yields_to.size == @waiting_count
+    and walks.is_well_formed(yields_to)
+    and every i in 0..@waiting_count {
+      every j in 0..@waiting_count { walks.yields(yields_to, i, j) == @must_yield(i, j) }
+    }
+}
+
+// Whether the scene's positions stand for the waiting requests, in ties and in yielding.
+spec fn Scene.stands_for(self, policy: Policy, waiting: [Request], yields_to: [List<Int>]) -> Bool {
+  @has_distinct_ids()
+    and @has_between(0, @waiting_count, waiting)
+    and @is_ranked(policy)
+    and yields_to.size == @waiting_count
+    and walks.is_well_formed(yields_to)
+    and every i in 0..@waiting_count {
+      every j in 0..@waiting_count {
+        walks.yields(yields_to, i, j)
+          == policy.gives_way(@parties[i].request, @parties[j].request, @now)
+      }
+    }
+}
+
+spec fn Scene.are_at(self, members: [Request], stops: [Int]) -> Bool {
+  members.size == stops.size and every at, i in stops {
+    0 <= i < @waiting_count and @parties[i].request == members[at]
+  }
+}
+
+proof fn Scene.agrees_on_circle(
+  self,
+  policy: Policy,
+  waiting: [Request],
+  yields_to: [List<Int>],
+  members: [Request],
+  stops: [Int],
+) {
+  require @stands_for(policy, waiting, yields_to), @are_at(members, stops), stops.size > 1
+  claim policy.is_circle(members, waiting, @now) == walks.is_circle(yields_to, stops)
+}
+
+spec fn Scene.requests_at(self, stops: [Int]) -> [Request] {
+  require every i in stops { 0 <= i < @waiting_count }
+  claim @are_at(result, stops)
+
+  last = stops.last() else return []
+  @requests_at(stops[..stops.size - 1]) + [@parties[last].request]
+}
+
+proof fn Scene.passes_as_requests(
+  self,
+  policy: Policy,
+  waiting: [Request],
+  yields_to: [List<Int>],
+  walk: Walk,
+  i: Int,
+  j: Int,
+) {
+  require @stands_for(policy, waiting, yields_to), circles.starts_circle(walk, yields_to, i, j)
+  claim policy.passes(@parties[i].request, @parties[j].request, waiting, @now)
+
+  prove every stop in walk.stops { 0 <= stop < @waiting_count }
+
+  round = Round { members: @requests_at(walk.stops) }
+  @agrees_on_circle(policy, waiting, yields_to, round.members, walk.stops)
+  policy.passes_by(round, waiting, @now)
+}
+
+proof fn Policy.passes_by(self, round: Round, waiting: [Request], now: Moment) {
+  require @is_circle(round.members, waiting, now)
+  claim @passes(round.members[0], round.members[1], waiting, now)
+}
+
+proof fn Scene.passes_as_positions(
+  self,
+  policy: Policy,
+  waiting: [Request],
+  yields_to: [List<Int>],
+  round: Round,
+  i: Int,
+  j: Int,
+) {
+  require @stands_for(policy, waiting, yields_to), policy.is_circle(round.members, waiting, @now)
+  require @are_at(round.members[..2], [i, j])
+  claim circles.passes(yields_to, i, j)
+
+  walk = Walk {
+    stops: round.members.map(
+      member => @parties.find_where(party => party.request == member) else 0
+    ),
+  }
+
+  prove @are_at(round.members, walk.stops)
+  @agrees_on_circle(policy, waiting, yields_to, round.members, walk.stops)
+  circles.passes_by(walk, yields_to, i, j)
+}
+
+spec fn Scene.passes_alike(
+  self,
+  policy: Policy,
+  waiting: [Request],
+  yields_to: [List<Int>],
+) -> Bool {
+  every i in 0..@waiting_count {
+    every j in 0..@waiting_count {
+      circles.passes(yields_to, i, j)
+        == policy.passes(@parties[i].request, @parties[j].request, waiting, @now)
+    }
+  }
+}
+
+proof fn Scene.agrees_on_pair(
+  self,
+  policy: Policy,
+  waiting: [Request],
+  yields_to: [List<Int>],
+  i: Int,
+  j: Int,
+) {
+  require @stands_for(policy, waiting, yields_to), 0 <= i < @waiting_count, 0 <= j < @waiting_count
+  claim circles.passes(yields_to, i, j)
+    == policy.passes(@parties[i].request, @parties[j].request, waiting, @now)
+
+  request = @parties[i].request
+  other = @parties[j].request
+  prove every walk: Walk {
+    if circles.starts_circle(walk, yields_to, i, j) { policy.passes(request, other, waiting, @now) }
+  } by {
+    @passes_as_requests(policy, waiting, yields_to, walk, i, j)
+  }
+
+  prove every round: Round {
+    if policy.is_circle(round.members, waiting, @now)
+        and round.members[0] == request
+        and round.members[1] == other {
+      circles.passes(yields_to, i, j)
+    }
+  } by {
+    @passes_as_positions(policy, waiting, yields_to, round, i, j)
+  }
+}
+
+proof fn Scene.agrees_on_passing(
+  self,
+  policy: Policy,
+  moving: [Request],
+  waiting: [Request],
+  yields_to: [List<Int>],
+) {
+  require @is_for(policy, moving, waiting), @is_ranked(policy), @is_yielding(yields_to)
+  claim @stands_for(policy, waiting, yields_to)
+  claim @passes_alike(policy, waiting, yields_to)
+
+  prove @stands_for(policy, waiting, yields_to)
+  prove every i in 0..@waiting_count {
+    every j in 0..@waiting_count {
+      circles.passes(yields_to, i, j)
+        == policy.passes(@parties[i].request, @parties[j].request, waiting, @now)
+    }
+  } by {
+    @agrees_on_pair(policy, waiting, yields_to, i, j)
+  }
+}
+
+proof fn Scene.invents_no_wait(
+  self,
+  i: Int,
+  j: Int,
+  reason: Reason,
+  line: Line,
+  goes: [Bool],
+  decision: Decision,
+) {
+  require @has_distinct_ids(), @lists_held(decision.held, line, goes)
+  require 0 <= i < @parties.size, 0 <= j < @parties.size
+  claim if decision.has_wait(@parties[i].request, @parties[j].request, reason) {
+    @is_held_by(i, j, line, goes)
+  }
+}
+
+proof fn Scene.breaks_just_the_circles(
+  self,
+  policy: Policy,
+  moving: [Request],
+  waiting: [Request],
+  yields_to: [List<Int>],
+  line: Line,
+  goes: [Bool],
+  decision: Decision,
+) {
+  require @led_to(policy, moving, waiting, line, goes, decision)
+  require @is_yielding(yields_to), line.is_for(yields_to), @passes_alike(policy, waiting, yields_to)
+  claim decision.breaks_just_the_circles(policy, waiting, @now)
+
+  prove every i in 0..@waiting_count {
+    every j in 0..@waiting_count {
+      every rule in 0..@rules.size {
+        if are_rivals(@parties, i, j)
+            and is_deciding(@rules, rule, @parties[i], @parties[j], @now) {
+          decision.has_wait(@parties[j].request, @parties[i].request, :circle(rule))
+              == circles.passes(yields_to, i, j)
+            and decision.has_wait(@parties[i].request, @parties[j].request, :rule(rule))
+              != circles.passes(yields_to, i, j)
+        }
+      }
+    }
+  } by {
+    prove walks.yields(yields_to, i, j) and circles.stands_right(yields_to, line.places, i)
+    prove @is_held_by(j, i, line, goes) == circles.passes(yields_to, i, j)
+    prove @is_held_by(i, j, line, goes) != circles.passes(yields_to, i, j)
+    @reports_wait(i, j, :rule(rule), line, goes, decision)
+    @reports_wait(j, i, :circle(rule), line, goes, decision)
+    @invents_no_wait(i, j, :rule(rule), line, goes, decision)
+    @invents_no_wait(j, i, :circle(rule), line, goes, decision)
+  }
+}
