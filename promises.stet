@@ -161,6 +161,50 @@ pub spec fn Decision.breaks_just_the_circles(
   }
 }
 
+// Every circle's winner has one entry, in tie-break order, and each entry is true.
+pub spec fn Policy.are_reported(self, entries: [Circle], waiting: [Request], now: Moment) -> Bool {
+  (every entry in entries {
+    any round: Round { @is_entry_for(entry, round.members, waiting, now) }
+  })
+    and (every request in waiting {
+      every other in waiting {
+        if @passes(request, other, waiting, now) {
+          any entry in entries { entry.is_won_by(request) and entry.passed.has(other.id) }
+        }
+      }
+    })
+    and every later in 0..entries.size {
+      every earlier in 0..later {
+        every request in waiting {
+          every other in waiting {
+            if entries[earlier].is_won_by(request) and entries[later].is_won_by(other) {
+              @wins_tie(request, other)
+            }
+          }
+        }
+      }
+    }
+}
+
+pub spec fn Circle.is_won_by(self, request: Request) -> Bool { @members.first() == request.id }
+
+// Whether the entry names the members of this circle, once each, and only those whom its winner
+// passes.
+pub spec fn Policy.is_entry_for(
+  self,
+  entry: Circle,
+  members: [Request],
+  waiting: [Request],
+  now: Moment,
+) -> Bool {
+  @is_circle(members, waiting, now)
+    and entry.members == members.map(member => member.id)
+    and entry.members.all_distinct(id => id)
+    and every id in entry.passed {
+      any other in waiting { other.id == id and @passes(members[0], other, waiting, now) }
+    }
+}
+
 // A list of waits has everyone who is moving in the held request's zones, and everyone released
 // into them whom no rule tells apart from it. `follows_rules` covers those whom a rule does.
 pub spec fn Decision.names_everyone_in_the_way(

@@ -141,6 +141,8 @@ fn Scene.ruling(self, i: Int, j: Int) -> Ruling {
 }
 
 fn Scene.report(self, circle: circles.Circle) -> Circle {
+  claim @is_report_of(result, circle)
+
   Circle { members: @ids(circle.members), passed: @ids(circle.passed) }
 }
 

@@ -121,6 +121,7 @@ pub fn Policy.decide(self, moving: [Request], waiting: [Request], now: Moment) -
   claim if succeeds { result.names_everyone_in_the_way(self, moving, now) }
   claim if succeeds { result.follows_tie_break(self) }
   claim if succeeds { result.breaks_just_the_circles(self, waiting, now) }
+  claim if succeeds { @are_reported(result.circles, waiting, now) }
   claim if succeeds { has_no_circle(result.held) }
 
   check_ids(waiting + moving)
@@ -140,6 +141,7 @@ pub fn Policy.decide(self, moving: [Request], waiting: [Request], now: Moment) -
   proof scene.follows_tie_break(self, moving, waiting, line, goes, decision)
   proof scene.agrees_on_passing(self, moving, waiting, yields_to)
   proof scene.breaks_just_the_circles(self, moving, waiting, yields_to, line, goes, decision)
+  proof scene.reports_circles(self, waiting, yields_to, line, decision.circles)
   decision
 }
 

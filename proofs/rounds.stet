@@ -225,3 +225,84 @@ proof fn Scene.breaks_just_the_circles(
     @invents_no_wait(j, i, :circle(rule), line, goes, decision)
   }
 }
+
+spec fn Scene.are_ids_at(self, ids: [Text], positions: [Int]) -> Bool {
+  ids.size == positions.size
+    and every at, i in positions { 0 <= i < @parties.size and ids[at] == @parties[i].request.id }
+}
+
+spec fn Scene.is_report_of(self, entry: Circle, circle: circles.Circle) -> Bool {
+  @are_ids_at(entry.members, circle.members) and @are_ids_at(entry.passed, circle.passed)
+}
+
+proof fn Scene.reports_truly(
+  self,
+  policy: Policy,
+  waiting: [Request],
+  yields_to: [List<Int>],
+  entry: Circle,
+  circle: circles.Circle,
+) {
+  require @stands_for(policy, waiting, yields_to), @passes_alike(policy, waiting, yields_to)
+  require circle.is_true(yields_to), @is_report_of(entry, circle)
+  claim any round: Round { policy.is_entry_for(entry, round.members, waiting, @now) }
+
+  prove every i in circle.members { 0 <= i < @waiting_count }
+  prove every j in circle.passed { 0 <= j < @waiting_count }
+
+  round = Round { members: @requests_at(circle.members) }
+  @agrees_on_circle(policy, waiting, yields_to, round.members, circle.members)
+  prove every at, id in entry.passed {
+    any other in waiting {
+      other.id == id and policy.passes(round.members[0], other, waiting, @now)
+    }
+  } by {
+    j = circle.passed[at]
+    prove circles.passes(yields_to, circle.members[0], j) and waiting.has(@parties[j].request)
+    prove policy.passes(round.members[0], @parties[j].request, waiting, @now)
+  }
+
+  prove policy.is_entry_for(entry, round.members, waiting, @now)
+}
+
+proof fn Scene.reports_circles(
+  self,
+  policy: Policy,
+  waiting: [Request],
+  yields_to: [List<Int>],
+  line: Line,
+  entries: [Circle],
+) {
+  require @stands_for(policy, waiting, yields_to), @passes_alike(policy, waiting, yields_to)
+  require line.is_for(yields_to), entries.size == line.circles.size
+  require every at, entry in entries { @is_report_of(entry, line.circles[at]) }
+  claim policy.are_reported(entries, waiting, @now)
+
+  prove every at, entry in entries {
+    any round: Round { policy.is_entry_for(entry, round.members, waiting, @now) }
+  } by {
+    @reports_truly(policy, waiting, yields_to, entry, line.circles[at])
+  }
+
+  prove every at, entry in entries {
+    every i in 0..@waiting_count {
+      entry.is_won_by(@parties[i].request) == (line.circles[at].members[0] == i)
+    }
+  }
+
+  prove every i in 0..@waiting_count {
+    every j in 0..@waiting_count {
+      if circles.passes(yields_to, i, j) {
+        any entry in entries {
+          entry.is_won_by(@parties[i].request) and entry.passed.has(@parties[j].request.id)
+        }
+      }
+    }
+  } by {
+    prove circles.is_reported(yields_to, line.circles, i)
+    if line.circles.find_where(circle => circle.members.first() == i) is some(at) {
+      prove line.circles[at].passed.has(j)
+      prove entries[at].passed.has(@parties[j].request.id)
+    }
+  }
+}
