@@ -11,7 +11,11 @@ import ./walks { Walk, is_circle, is_well_formed, yields }
 pub data Line { places: List<Int>, circles: List<Circle> }
 
 // No two places are the same, but the number is added so that a proof needn't show that.
-pub fn Line.place(self, i: Int) -> (Int, Int) { (@places[i], i) }
+pub fn Line.place(self, i: Int) -> (Int, Int) {
+  require 0 <= i < @places.size
+
+  (@places[i], i)
+}
 
 // `members` is a shortest circle through the winner, who is first. `passed` has the next member of
 // every circle that it wins, of which there can be too many to list.
@@ -42,6 +46,8 @@ pub spec fn Circle.is_true(self, yields_to: [List<Int>]) -> Bool {
   is_circle(yields_to, @members)
     and @members.size > 1
     and @members.all_distinct(i => i)
+    and (every i in @members { 0 <= i < yields_to.size })
+    and (every j in @passed { 0 <= j < yields_to.size })
     and every j: Int { @passed.has(j) == passes(yields_to, @members[0], j) }
 }
 

@@ -11,6 +11,7 @@ pub data Case { first_class: Text, second_class: Text, depends_on_timing: Bool }
 
 // Lists the pairs of different movements that share a zone, and that the rules don't always settle.
 pub fn Policy.unsettled(self) -> List<Gap> {
+  claim terminates
   claim every first: Request {
     every second: Request {
       every now: Moment {
@@ -40,7 +41,9 @@ pub fn Policy.unsettled(self) -> List<Gap> {
 }
 
 fn Policy.movement(self, name: Text) -> read Movement {
-  @movements.get(name) else panic("a conflict is between the policy's own movements")
+  proved require @movements.has(name)
+
+  @movements.get(name) else never
 }
 
 fn Policy.open_cases(self, first: Movement, second: Movement) -> List<Case> {

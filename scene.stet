@@ -117,12 +117,11 @@ fn Scene.waits(self, i: Int, line: Line, goes: [Bool]) -> List<Wait> {
 
 // Why i has to wait for its rival j, if it has to. `goes` covers those who are decided so far.
 fn Scene.reason(self, i: Int, j: Int, line: Line, goes: [Bool]) -> Reason? {
-  claim if 0 <= i < @waiting_count <= line.places.size and are_rivals(@parties, i, j) {
-    if result is some(reason) {
-      @is_held_by(i, j, line, goes) and @explains(reason, i, j)
-    } else {
-      not @is_held_by(i, j, line, goes)
-    }
+  proved require 0 <= i < @waiting_count <= line.places.size and are_rivals(@parties, i, j)
+  claim if result is some(reason) {
+    @is_held_by(i, j, line, goes) and @explains(reason, i, j)
+  } else {
+    not @is_held_by(i, j, line, goes)
   }
 
   if j >= @waiting_count { return :under_way }
@@ -137,13 +136,20 @@ fn Scene.reason(self, i: Int, j: Int, line: Line, goes: [Bool]) -> Reason? {
 }
 
 fn Scene.ruling(self, i: Int, j: Int) -> Ruling {
+  proved require are_rivals(@parties, i, j)
+
   ruling_between(@rules, @parties[i], @parties[j], @now)
 }
 
 fn Scene.report(self, circle: circles.Circle) -> Circle {
+  proved require @has_all(circle.members) and @has_all(circle.passed)
   claim @is_report_of(result, circle)
 
   Circle { members: @ids(circle.members), passed: @ids(circle.passed) }
 }
 
-fn Scene.ids(self, positions: [Int]) -> List<Text> { positions.map(i => @parties[i].request.id) }
+fn Scene.ids(self, positions: [Int]) -> List<Text> {
+  proved require @has_all(positions)
+
+  positions.map(i => @parties[i].request.id)
+}

@@ -3,6 +3,10 @@
 
 pub module
 
+// A controller that stopped here would release nobody, so every call has to come back. Each
+// public function also claims that it terminates.
+must not panic
+
 part rules, checks, scene, gaps, promises, proofs/scene, proofs/ties, proofs/rounds, proofs/gaps
 
 import ./circles { Line }
@@ -74,6 +78,7 @@ pub fn Policy.new(
   take tie_break: List<TieBreak>,
   classes: [Text] = [],
 ) -> Policy fails PolicyError {
+  claim terminates
   claim if succeeds {
     every movement in movements { result.definition(movement.name) == movement }
   }
@@ -110,6 +115,7 @@ pub fn Policy.decide(self, moving: [Request], waiting: [Request], now: Moment) -
     fails RequestError {
   spec everyone = waiting + moving
 
+  claim terminates
   claim succeeds
     == (everyone.all_distinct(request => request.id)
       and every request in everyone { @knows(request) })
@@ -172,6 +178,7 @@ fn Policy.in_tie_break_order(self, requests: [Request]) -> List<Party> fails Req
 // Says which of two requests the rules would have yield, whether or not their movements conflict.
 pub fn Policy.ruling(self, first: Request, second: Request, now: Moment) -> Ruling
     fails RequestError {
+  claim terminates
   claim succeeds == (@knows(first) and @knows(second))
   claim if succeeds {
     match result {
@@ -192,6 +199,7 @@ fn Policy.party(self, request: Request) -> Party fails RequestError {
 
 // Lists each pair of different movements that share a zone.
 pub fn Policy.conflicts(self) -> List<Conflict> {
+  claim terminates
   claim every conflict in result { @conflict(conflict.first, conflict.second) }
   claim every first: Text {
     every second: Text {
@@ -211,6 +219,7 @@ pub fn Policy.conflicts(self) -> List<Conflict> {
 fn conflict_between(first: Movement, second: Movement) -> Conflict {
   claim result.first == first.name and result.second == second.name
 
-  shared = Set.of(first.zones).intersection(Set.of(second.zones))
-  Conflict { first: first.name, second: second.name, zones: shared.into_list() }
+  theirs = Set.of(second.zones)
+  shared = Set.of(first.zones).into_list().filter(zone => theirs.has(zone))
+  Conflict { first: first.name, second: second.name, zones: shared }
 }

@@ -226,6 +226,10 @@ proof fn Scene.breaks_just_the_circles(
   }
 }
 
+spec fn Scene.has_all(self, positions: [Int]) -> Bool {
+  every i in positions { 0 <= i < @parties.size }
+}
+
 spec fn Scene.are_ids_at(self, ids: [Text], positions: [Int]) -> Bool {
   ids.size == positions.size
     and every at, i in positions { 0 <= i < @parties.size and ids[at] == @parties[i].request.id }
