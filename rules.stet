@@ -65,6 +65,17 @@ spec fn is_silent(rules: [Rule], first: Party, second: Party, now: Moment) -> Bo
 }
 
 fn Rule.tells_to_yield(self, party: Party, other: Party, now: Moment) -> Bool {
+  // The other claims are stated with this function, so this one says what each rule means.
+  claim result == match self {
+    :yields(lower, higher) => lower.has(party, now) and higher.has(other, now)
+    :by_class(order) => is_listed_before(order, other.request.class, party.request.class)
+    :by_approach(order) => is_listed_before(order, other.movement.approach, party.movement.approach)
+    :first_come(margin) =>
+      other.request.arrived.micros() + margin.micros() < party.request.arrived.micros()
+    :overdue(limit) => other.request.micros_waited(now) >= limit.micros()
+      and other.request.arrived < party.request.arrived
+  }
+
   match self {
     :yields(lower, higher) => lower.admits(party, now) and higher.admits(other, now)
     :by_class(order) => rank(order, party.request.class) > rank(order, other.request.class)
@@ -75,6 +86,15 @@ fn Rule.tells_to_yield(self, party: Party, other: Party, now: Moment) -> Bool {
       other.request.has_waited(limit, now) and party.request.arrived > other.request.arrived
   }
 }
+
+spec fn Group.has(self, party: Party, now: Moment) -> Bool {
+  (if @classes is some(names) { names.has(party.request.class) })
+    and (if @approaches is some(names) { names.has(party.movement.approach) })
+    and (if @movements is some(names) { names.has(party.request.movement) })
+    and party.request.micros_waited(now) >= @waited_at_least.micros()
+}
+
+spec fn Request.micros_waited(self, now: Moment) -> Int { max(now.micros() - @arrived.micros(), 0) }
 
 fn Group.admits(self, party: Party, now: Moment) -> Bool {
   @describes(party) and party.request.has_waited(@waited_at_least, now)
