@@ -18,6 +18,7 @@ PolicyError is Shown {
 }
 
 fn by_name(movements: [Movement]) -> Map<Text, Movement> fails PolicyError {
+  claim succeeds == movements.all_distinct(movement => movement.name)
   claim if succeeds {
     every movement in movements { result.get(movement.name) == movement }
   }
@@ -27,7 +28,11 @@ fn by_name(movements: [Movement]) -> Map<Text, Movement> fails PolicyError {
   }
 
   var named = Map<Text, Movement>()
-  for movement in movements {
+  for at, movement in movements {
+    invariant every name: Text {
+      named.has(name) == any done in movements[..at] { done.name == name }
+    }
+
     if named.has(movement.name) { fail :repeated(:movement, movement.name) }
     named[movement.name] = movement
   }
@@ -36,6 +41,7 @@ fn by_name(movements: [Movement]) -> Map<Text, Movement> fails PolicyError {
 }
 
 fn distinct_names(kind: Kind, names: [Text]) -> Set<Text> fails PolicyError {
+  claim succeeds == names.all_distinct(name => name)
   claim if succeeds {
     every name: Text { result.has(name) == names.has(name) }
   }
@@ -92,14 +98,18 @@ fn Vocabulary.check_order(self, kind: Kind, order: [Text]) fails PolicyError {
 }
 
 fn Vocabulary.check_names(self, kind: Kind, names: [Text]) fails PolicyError {
-  for name in names {
-    is_known = match kind {
-      :movement => @movements.has(name)
-      :class => @classes.has(name)
-      :approach => @approaches.has(name)
-    }
+  claim succeeds == every name in names { @has(kind, name) }
 
-    if not is_known { fail :unknown(kind, name) }
+  for name in names {
+    if not @has(kind, name) { fail :unknown(kind, name) }
+  }
+}
+
+fn Vocabulary.has(self, kind: Kind, name: Text) -> Bool {
+  match kind {
+    :movement => @movements.has(name)
+    :class => @classes.has(name)
+    :approach => @approaches.has(name)
   }
 }
 

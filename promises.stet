@@ -2,6 +2,60 @@
 
 part of yields
 
+// Whether no name is undefined, or is defined or ranked twice, and no time is negative.
+pub spec fn is_valid_policy(
+  movements: [Movement],
+  rules: [Rule],
+  tie_break: [TieBreak],
+  classes: [Text],
+) -> Bool {
+  movements.all_distinct(movement => movement.name)
+    and classes.all_distinct(class => class)
+    and (every rule in rules { rule.is_valid(movements, classes) })
+    and every step in tie_break { step.is_valid(movements, classes) }
+}
+
+spec fn Rule.is_valid(self, movements: [Movement], classes: [Text]) -> Bool {
+  match self {
+    :yields(lower, higher) =>
+      lower.is_valid(movements, classes) and higher.is_valid(movements, classes)
+    :by_class(order) => is_ranking(:class, order, movements, classes)
+    :by_approach(order) => is_ranking(:approach, order, movements, classes)
+    :first_come(time) | :overdue(time) => time >= 0s
+  }
+}
+
+spec fn TieBreak.is_valid(self, movements: [Movement], classes: [Text]) -> Bool {
+  match self {
+    :longest_wait => true
+    :by_class(order) => is_ranking(:class, order, movements, classes)
+    :by_approach(order) => is_ranking(:approach, order, movements, classes)
+  }
+}
+
+spec fn Group.is_valid(self, movements: [Movement], classes: [Text]) -> Bool {
+  (if @classes is some(names) { are_defined(:class, names, movements, classes) })
+    and (if @approaches is some(names) { are_defined(:approach, names, movements, classes) })
+    and (if @movements is some(names) { are_defined(:movement, names, movements, classes) })
+    and @waited_at_least >= 0s
+}
+
+spec fn is_ranking(kind: Kind, order: [Text], movements: [Movement], classes: [Text]) -> Bool {
+  are_defined(kind, order, movements, classes) and order.all_distinct(name => name)
+}
+
+spec fn are_defined(kind: Kind, names: [Text], movements: [Movement], classes: [Text]) -> Bool {
+  every name in names { is_defined(kind, name, movements, classes) }
+}
+
+spec fn is_defined(kind: Kind, name: Text, movements: [Movement], classes: [Text]) -> Bool {
+  match kind {
+    :movement => movements.any(movement => movement.name == name)
+    :approach => movements.any(movement => movement.approach == name)
+    :class => if classes.is_empty() { name == "" } else { classes.has(name) }
+  }
+}
+
 // The movement as the policy defines it.
 pub spec fn Policy.definition(self, name: Text) -> Movement {
   @movements.get(name) else Movement { name, zones: [] }

@@ -79,6 +79,7 @@ pub fn Policy.new(
   classes: [Text] = [],
 ) -> Policy fails PolicyError {
   claim terminates
+  claim succeeds == is_valid_policy(movements, old rules, old tie_break, classes)
   claim if succeeds {
     every movement in movements { result.definition(movement.name) == movement }
   }
@@ -103,6 +104,12 @@ pub fn Policy.new(
   }
 
   vocabulary = Vocabulary(movements, known_classes)
+  prove every kind: Kind {
+    every name: Text {
+      vocabulary.has(kind, name) == is_defined(kind, name, movements, classes)
+    }
+  }
+
   for rule in rules { vocabulary.check_rule(rule) }
   for step in tie_break { vocabulary.check_tie_break(step) }
 
