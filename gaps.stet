@@ -12,6 +12,7 @@ pub data Case { first_class: Text, second_class: Text, depends_on_timing: Bool }
 // Lists the pairs of different movements that share a zone, and that the rules don't always settle.
 pub fn Policy.unsettled(self) -> List<Gap> {
   claim terminates
+  claim every gap in result { @is_real(gap) }
   claim every first: Request {
     every second: Request {
       every now: Moment {
@@ -32,6 +33,7 @@ pub fn Policy.unsettled(self) -> List<Gap> {
   var gaps = List<Gap>()
   for at, conflict in conflicts {
     invariant every done in conflicts[..at] { @covers(gaps, done) }
+    invariant every gap in gaps { @is_real(gap) }
 
     cases = @open_cases(@movement(conflict.first), @movement(conflict.second))
     if not cases.is_empty() { gaps.push(Gap { conflict, cases }) }
@@ -48,6 +50,11 @@ fn Policy.movement(self, name: Text) -> read Movement {
 
 fn Policy.open_cases(self, first: Movement, second: Movement) -> List<Case> {
   claim @has_open_cases(result, first, second)
+  claim every case in result {
+    @classes.has(case.first_class)
+      and @classes.has(case.second_class)
+      and @is_open_on_arrival(first, case.first_class, second, case.second_class)
+  }
 
   classes = @classes.keys()
   classes.flat_map(

@@ -318,6 +318,30 @@ pub spec fn lists_conflict(conflicts: [Conflict], first: Text, second: Text) -> 
   any conflict in conflicts { conflict.first == first and conflict.second == second }
 }
 
+// Whether the gap is a conflict, and no rule settles any of its cases when both have just arrived.
+pub spec fn Policy.is_real(self, gap: Gap) -> Bool {
+  @conflict(gap.conflict.first, gap.conflict.second)
+    and gap.cases.size > 0
+    and every case in gap.cases {
+      now = Moment.epoch()
+      first = Request {
+        id: "",
+        movement: gap.conflict.first,
+        class: case.first_class,
+        arrived: now,
+      }
+
+      second = Request {
+        id: "",
+        movement: gap.conflict.second,
+        class: case.second_class,
+        arrived: now,
+      }
+
+      @knows(first) and @knows(second) and @leaves_open(first, second, now)
+    }
+}
+
 // Whether a gap has the movements and the classes of these two requests, in this order.
 pub spec fn lists_gap(gaps: [Gap], first: Request, second: Request) -> Bool {
   any gap in gaps {
