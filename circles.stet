@@ -79,7 +79,6 @@ pub fn line_up(yields_to: [List<Int>]) -> Line {
   // The knot that's next in line is on top.
   var pending = finder.knots(List.filled_by(count, i => i))
   for place in 0..count {
-    invariant identical(finder.yields_to, yields_to)
     invariant places.count_of(count) == count - place
     invariant is_pending(yields_to, pending, places)
     invariant are_placed(yields_to, places, place) and are_reported(yields_to, places, circles)

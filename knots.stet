@@ -232,7 +232,6 @@ fn Search.next_unseen(edit self, members: [Int]) -> Int? {
   others = @yields_to[step.member]
   while step.followed < others.size {
     invariant @is_step(step, @open.size, members) and step.at == @path[@path.size - 1].at
-    invariant step.member == @path[@path.size - 1].member
 
     match @marks[others[step.followed]] {
       :unseen => break

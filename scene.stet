@@ -43,7 +43,14 @@ fn Scene.yields_to(self, i: Int) -> List<Int> {
   proved require 0 <= i < @waiting_count
   claim every j: Int { result.has(j) == @must_yield(i, j) }
 
-  @rivals[i].filter(j => j < @waiting_count and @ruling(i, j) is :first_yields(_))
+  @rivals[i].filter(j => @has_to_yield(i, j))
+}
+
+fn Scene.has_to_yield(self, i: Int, j: Int) -> Bool {
+  proved require i < @waiting_count and are_rivals(@parties, i, j)
+  claim result == @must_yield(i, j)
+
+  j < @waiting_count and @ruling(i, j) is :first_yields(_)
 }
 
 // Says for each who waits whether they go. They're taken in tie-break order, which is what picks

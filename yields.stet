@@ -177,7 +177,6 @@ fn Policy.in_tie_break_order(self, requests: [Request]) -> List<Party> fails Req
   spec unsorted = parties
   prove unsorted.map(party => party.request) == requests
   parties.sort_by(party => (scores(@tie_break, party), party.request.id[..]))
-  proof permutation_map(parties, unsorted, party => party.request)
   proof sorting_follows_tie_break(@tie_break, parties)
   parties
 }

@@ -58,28 +58,12 @@ proof fn takes_top(yields_to: [List<Int>], pending: [Knot], places: [Int]) {
   require is_pending(yields_to, pending, places), places.has(places.size)
   claim pending.size > 0 and is_next(yields_to, places, pending[pending.size - 1])
 
-  if places.find(places.size) is some(i) { prove has_member(pending, i) }
   knot = pending[pending.size - 1]
-  prove is_closed(yields_to, places, knot)
   prove every j in knot {
     if yields(yields_to, knot[0], j) { passes(yields_to, knot[0], j) }
   } by {
     winner_passes(yields_to, knot, j)
   }
-
-  prove every j: Int {
-    every walk: Walk {
-      if starts_circle(walk, yields_to, knot[0], j) {
-        knot.has(j) and yields(yields_to, knot[0], j)
-      }
-    }
-  } by {
-    prove is_whole(walk, yields_to, places)
-  }
-}
-
-pub proof fn passes_by(walk: Walk, yields_to: [List<Int>], i: Int, j: Int) {
-  claim if starts_circle(walk, yields_to, i, j) { passes(yields_to, i, j) }
 }
 
 proof fn winner_passes(yields_to: [List<Int>], knot: [Int], j: Int) {
@@ -87,13 +71,11 @@ proof fn winner_passes(yields_to: [List<Int>], knot: [Int], j: Int) {
   require knot.has(j), yields(yields_to, knot[0], j)
   claim passes(yields_to, knot[0], j)
 
-  prove walks.reaches(yields_to, knot, j, knot[0])
   prove every back: Walk {
     if back.leads(yields_to, knot, j, knot[0]) { passes(yields_to, knot[0], j) }
   } by {
     circle = Walk { stops: [knot[0]] + back.stops[..back.stops.size - 1] }
     prove starts_circle(circle, yields_to, knot[0], j)
-    passes_by(circle, yields_to, knot[0], j)
   }
 }
 
@@ -120,30 +102,14 @@ proof fn stays_pending(
   placed = places.with_item_at(knot[0], place)
   prove every k in top..after.size {
     every i in after[k] { knot.has(i) and i != knot[0] }
-  } by {
-    prove has_member(after[top..], i)
   }
 
   prove are_stacked(yields_to, after)
-  prove every i: Int {
-    has_member(after, i) == (has_member(before[..top], i) or has_member(after[top..], i))
-  }
 
-  prove every i: Int {
-    has_member(before, i) == (has_member(before[..top], i) or knot.has(i))
-  }
-
-  prove every i: Int { has_member(after, i) == is_unplaced(placed, i) }
   prove every walk: Walk { is_whole(walk, yields_to, placed) } by {
-    prove is_whole(walk, yields_to, places)
     if is_circle(yields_to, walk.stops) and is_unplaced(placed, walk.stops[0]) {
       // A circle that had the winner would be inside its knot, where nobody is lower.
       walks.carries_on(walk.stops, i => knot.has(i))
-      prove if walk.stops.has(knot[0]) {
-        knot.has(walk.stops[walk.stops.size - 1]) and knot.has(walk.stops[0])
-      }
-
-      prove not walk.stops.has(knot[0])
     }
   }
 }

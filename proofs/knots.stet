@@ -107,7 +107,6 @@ proof fn Search.all_reach(self, member: Int, members: [Int]) {
 
   walks.reaches_directly(@yields_to, members, member, member)
   if @path.size > 0 {
-    walks.reaches_directly(@yields_to, members, @last().member, member)
     prove every i in @open { reaches(@yields_to, members, i, member) } by {
       walks.reaches_through(@yields_to, members, i, @last().member, member)
     }
@@ -126,17 +125,9 @@ proof fn Search.joins_previous(self, members: [Int]) {
   step = @last()
   previous = @path[@path.size - 2]
   prove @is_step(previous, step.at, members)
-  walks.reaches_through(@yields_to, members, step.member, @open[step.low], previous.member)
-  walks.reaches_through(@yields_to, members, previous.member, step.member, @open[step.low])
-  prove every at in 0..@open.size { reaches(@yields_to, members, @open[at], previous.member) } by {
-    walks.reaches_through(@yields_to, members, @open[at], step.member, previous.member)
-  }
 
-  prove every at in step.at..@open.size {
-    reaches(@yields_to, members, previous.member, @open[at])
-  } by {
-    walks.reaches_through(@yields_to, members, previous.member, step.member, @open[at])
-  }
+  // The last member leads back to someone earlier, and everyone earlier leads to the previous one.
+  walks.reaches_through(@yields_to, members, step.member, @open[step.low], previous.member)
 }
 
 proof fn Search.closes_knot(self, knot: [Int], members: [Int]) {
@@ -150,13 +141,7 @@ proof fn Search.closes_knot(self, knot: [Int], members: [Int]) {
   claim every i in knot { @leads_no_lower(i, @last().at) }
 
   step = @last()
-  prove every i: Int {
-    knot.has(i) == (0 <= i < @marks.size and @marks[i] is :at(at) and at >= step.at)
-  }
-
   prove every i in knot { @leads_no_lower(i, step.at) }
-  prove @open[step.at..].all_distinct(i => i)
-  permutation_distinct(knot, @open[step.at..], i => i)
   prove every i in knot {
     every j in knot { reaches(@yields_to, knot, i, j) }
   } by {
@@ -165,7 +150,6 @@ proof fn Search.closes_knot(self, knot: [Int], members: [Int]) {
       if walk.leads(@yields_to, members, i, j) { reaches(@yields_to, knot, i, j) }
     } by {
       @stays_in_knot(walk, knot, members, i, j)
-      walks.reaches_by(walk, @yields_to, knot, i, j)
     }
   }
 }
@@ -183,7 +167,8 @@ proof fn Search.stays_in_knot(self, walk: Walk, knot: [Int], members: [Int], fro
   claim walk.leads(@yields_to, knot, from, to)
 
   walks.carries_on(walk.stops, i => @is_outside(i))
-  prove every i in walk.stops { not @is_outside(i) }
+
+  // The last stop isn't outside, so none is, and each leads to another in the knot.
   walks.carries_on(walk.stops, i => knot.has(i))
 }
 

@@ -70,16 +70,8 @@ proof fn Scene.passes_as_requests(
   require @stands_for(policy, waiting, yields_to), circles.starts_circle(walk, yields_to, i, j)
   claim policy.passes(@parties[i].request, @parties[j].request, waiting, @now)
 
-  prove every stop in walk.stops { 0 <= stop < @waiting_count }
-
   round = Round { members: @requests_at(walk.stops) }
   @agrees_on_circle(policy, waiting, yields_to, round.members, walk.stops)
-  policy.passes_by(round, waiting, @now)
-}
-
-proof fn Policy.passes_by(self, round: Round, waiting: [Request], now: Moment) {
-  require @is_circle(round.members, waiting, now)
-  claim @passes(round.members[0], round.members[1], waiting, now)
 }
 
 proof fn Scene.passes_as_positions(
@@ -101,9 +93,7 @@ proof fn Scene.passes_as_positions(
     ),
   }
 
-  prove @are_at(round.members, walk.stops)
   @agrees_on_circle(policy, waiting, yields_to, round.members, walk.stops)
-  circles.passes_by(walk, yields_to, i, j)
 }
 
 spec fn Scene.passes_alike(
@@ -162,7 +152,6 @@ proof fn Scene.agrees_on_passing(
   claim @stands_for(policy, waiting, yields_to)
   claim @passes_alike(policy, waiting, yields_to)
 
-  prove @stands_for(policy, waiting, yields_to)
   prove every i in 0..@waiting_count {
     every j in 0..@waiting_count {
       circles.passes(yields_to, i, j)
@@ -251,9 +240,6 @@ proof fn Scene.reports_truly(
   require circle.is_true(yields_to), @is_report_of(entry, circle)
   claim any round: Round { policy.is_entry_for(entry, round.members, waiting, @now) }
 
-  prove every i in circle.members { 0 <= i < @waiting_count }
-  prove every j in circle.passed { 0 <= j < @waiting_count }
-
   round = Round { members: @requests_at(circle.members) }
   @agrees_on_circle(policy, waiting, yields_to, round.members, circle.members)
   prove every at, id in entry.passed {
@@ -263,7 +249,6 @@ proof fn Scene.reports_truly(
   } by {
     j = circle.passed[at]
     prove circles.passes(yields_to, circle.members[0], j) and waiting.has(@parties[j].request)
-    prove policy.passes(round.members[0], @parties[j].request, waiting, @now)
   }
 
   prove policy.is_entry_for(entry, round.members, waiting, @now)

@@ -8,10 +8,6 @@ spec fn is_in_order(tie_break: [TieBreak], parties: [Party]) -> Bool {
   }
 }
 
-proof fn lower_score_is_preferred(step: TieBreak, party: Party, other: Party) {
-  claim step.prefers(party, other) == (step.score(party) < step.score(other))
-}
-
 proof fn lower_key_is_ahead(tie_break: [TieBreak], party: Party, other: Party) {
   claim is_ahead(tie_break, party, other)
     == ((scores(tie_break, party), party.request.id[..])
@@ -20,9 +16,6 @@ proof fn lower_key_is_ahead(tie_break: [TieBreak], party: Party, other: Party) {
   prove every step in tie_break {
     step.prefers(party, other) == (step.score(party) < step.score(other))
       and step.prefers(other, party) == (step.score(other) < step.score(party))
-  } by {
-    lower_score_is_preferred(step, party, other)
-    lower_score_is_preferred(step, other, party)
   }
 }
 
@@ -45,9 +38,6 @@ proof fn one_is_ahead(tie_break: [TieBreak], party: Party, other: Party) {
   } else {
     is_ahead(tie_break, party, other) != is_ahead(tie_break, other, party)
   }
-
-  lower_key_is_ahead(tie_break, party, other)
-  lower_key_is_ahead(tie_break, other, party)
 }
 
 // Whether, of two who wait, the one at the lower position wins a tie.
@@ -108,4 +98,16 @@ proof fn Scene.follows_tie_break(
   require @led_to(policy, moving, waiting, line, goes, decision)
   require @is_ranked(policy), @favors_earlier(line, goes), @keeps_order(decision.go)
   claim decision.follows_tie_break(policy)
+
+  // Whoever has only unsettled waits was held by the release of someone at a lower position.
+  prove every held in decision.held {
+    every i in 0..@waiting_count {
+      if @is_entry_for(held, i, line, goes)
+          and every wait in held.waits_for { wait.reason == :unsettled } {
+        any j in 0..i {
+          goes[j] and held.waits_for.has(Wait { id: @parties[j].request.id, reason: :unsettled })
+        }
+      }
+    }
+  }
 }
