@@ -18,6 +18,8 @@
 5. Nobody goes ahead of someone they must yield to, except to break a circle that's really there.
 6. Everyone who is waiting is either released or told whom they're waiting for.
 7. A conflicting pair of movements that isn't listed as unsettled is always settled by a rule.
+8. A list of waits leaves out nobody who is moving in the held request's zones.
+9. No call panics or runs forever.
 
 ## Other rules that a user would notice
 - Two requests for the same movement conflict, if it has a zone. `conflicts` and `unsettled` list

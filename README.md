@@ -76,36 +76,58 @@ order, and then the lowest id. It has two jobs.
 - **No rule settles a pair, and both could go.** The one who is first by the tie-break goes.
 
 ## What's proved
-For every policy and every call that returns:
+These hold for every policy and every input. [promises.stet](promises.stet) has their exact terms.
 
+**Every call comes back.** None panics or runs forever. `decide` fails just when there's an unknown
+movement or class, or a repeated id. `Policy.new` fails just in the cases in the table above, and
+otherwise keeps the movements, classes, rules and tie-break that it was given.
+
+**Who goes**
 - No two who share a zone are released together, and nobody is released into a zone that someone
   moving occupies.
 - Nobody who is moving is held or released again. Everyone waiting is either released or held, once.
 - If nothing is moving and someone is waiting, at least one is released.
+- Each kind of rule means what its table says, and the first that tells two apart decides.
+- `go` is in tie-break order. Whoever is held with no rule against them, and nobody moving in their
+  way, lost the tie-break to someone who is released and whom they wait for.
+
+**Circles**
+- In every circle, the member who is first by the tie-break stops yielding to the next, who waits
+  for it instead. No rule is set aside anywhere else: all others who must yield are held for it.
+- `circles` has one entry for each such winner, in tie-break order, and no others. Its `members` are
+  a real circle that the winner wins, and `passed` has just those that it stopped yielding to.
 - The waits in an answer never form a circle.
+
+**Waits**
 - Everyone held waits for someone. Each wait names someone who shares a zone, and who is moving, is
   on the stated side of the deciding rule, or is released with no rule between them.
-- Whoever must yield to someone waiting is held, unless that other is told that the rule was set
-  aside for a circle.
-- `decide` fails only on an unknown movement or class, or a repeated id.
-- `conflicts` has just the pairs that share a zone. Any two requests for different, conflicting
-  movements that `unsettled` doesn't list are settled by a rule, whatever their timing.
+- A list of waits leaves out nobody who is moving in the held request's zones, who has right of way
+  over it or passed it, or who is released into its zones with no rule between them.
+
+**Conflicts**
+- `conflicts` has just the pairs that share a zone.
+- Any two requests for different, conflicting movements that `unsettled` doesn't list are settled by
+  a rule, whatever their timing. Each case that it lists is open when both have just arrived.
+
+**Where the proofs stop.** Each is about one call, and takes your word for who is moving. They don't
+cover running out of memory, or how long a call takes. They rely on Stet's standard library, of
+which a few facts, such as that a sort only looks at its own items, are assumed. No rule is left to
+a check at run time.
 
 ## What's only tested
-- What each kind of rule means, and that the tie-break picks the winner.
-- That a rule is set aside only in a real circle, and that `circles` reports it. The circle finder is
-  tried on every way that five can yield, and whole decisions are compared with a plain version on
-  10,000 random policies.
-- That a list of waits leaves out nobody who is moving or released, and that the order of `moving`
-  and `waiting` makes no difference.
-- That `unsettled` lists nothing needlessly, and `depends_on_timing`.
+- That a reported circle is a shortest one through its winner. The circle finder is tried on every
+  way that five can yield, and compared with Stet's `graph` library on larger crowds.
+- That no list of waits or of those passed names anyone twice, and that the order of `moving` and
+  `waiting` makes no difference. Whole decisions are compared with a plain version on 10,000 random
+  policies.
 - That nobody starves with `:overdue` first, as long as movements end.
-- Which policies are refused, and that calls end without a panic. Indexes that aren't proved in range
-  are checked at run time.
+- `depends_on_timing`, the zones that a conflict names, and the order of `conflicts` and `unsettled`,
+  with no pair twice.
+- Which error a refused policy or request gets, and its wording.
 
 ## Speed
 Time grows with the conflicting pairs times the rules tried for each. As measured by
 [test/large.stet](test/large.stet), 10,000 robots on a grid take about 30 ms, and 1,000 under a table
 of 1,000 rules take 60 ms. A crowd that all wants one zone is the worst case, since every pair
-conflicts: 1,000 take 0.1 s. If nearly all of them are in circles too, that's about 1 s, and it
+conflicts: 1,000 take 0.1 s. If nearly all of them are in circles too, that's about 0.3 s, and it
 grows with the cube of the crowd.
