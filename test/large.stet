@@ -6,12 +6,22 @@ const classes: List<Text> = ["picker", "forklift", "urgent"]
 const now = Moment.epoch()
 
 data WrongAnswer { job: Text }
+data TooSlow { job: Text }
 
 fn timed<T, E>(job: Str, work: fn() -> T fails E) -> T fails E {
   start = Clock.monotonic()
   answer = work()
   Console.print("{job}: {(Clock.monotonic() - start).ms()} ms")
   answer
+}
+
+// Fails if the work takes over 50 times as long as the usual work, which is of the same size.
+fn compare<E>(job: Str, usual: fn() fails E, work: fn() fails E) fails E | TooSlow {
+  start = Clock.monotonic()
+  usual()
+  middle = Clock.monotonic()
+  timed(job, () => work())
+  if Clock.monotonic() - middle > (middle - start) * 50 { fail TooSlow { job } }
 }
 
 fn crowd(count: Size, movement_of: fn(Int) -> Text) -> List<Request> {
@@ -25,7 +35,7 @@ fn crowd(count: Size, movement_of: fn(Int) -> Text) -> List<Request> {
 }
 
 // A grid of cells, with a movement from each to each of its four neighbors.
-fn warehouse(side: Size) {
+fn grid(side: Size) -> List<Movement> {
   var movements = List<Movement>()
   for x in 0..side {
     for y in 0..side {
@@ -36,6 +46,11 @@ fn warehouse(side: Size) {
     }
   }
 
+  movements
+}
+
+fn warehouse(side: Size) {
+  movements = grid(side)
   rules: List<Rule> = [:by_class(["urgent"]), :first_come(20s), :by_approach(["N", "E", "S", "W"])]
   policy = timed(
     "a policy of {movements.size} movements",
@@ -49,6 +64,26 @@ fn warehouse(side: Size) {
       or decision.go.size + decision.held.size != waiting.size {
     fail WrongAnswer { job: "warehouse" }
   }
+}
+
+// One more movement takes the whole floor, and so conflicts with every other.
+fn swept_warehouse(side: Size) {
+  sweep = Movement {
+    name: "sweep",
+    zones: List.filled_by(side * side, i => "{i / side},{i % side}"),
+  }
+
+  plain = Policy.new(grid(side), [], [])
+  swept = Policy.new(grid(side) + [sweep], [], [])
+  compare(
+    "its conflicts, with a sweep of the whole floor",
+    () => { _ = plain.conflicts() },
+    () => {
+      if swept.conflicts().count(conflict => conflict.second == "sweep") != 4 * side * side {
+        fail WrongAnswer { job: "sweep" }
+      }
+    },
+  )
 }
 
 // Everyone wants the same machine, so every pair conflicts.
@@ -81,6 +116,7 @@ fn ring(size: Size) {
 fn main() {
   ring(1000)
   warehouse(100)
+  swept_warehouse(100)
   _ = one_machine("first come, first served", 1000, [:first_come(0s)])
 
   going_round: List<Rule> = List.filled_by(
