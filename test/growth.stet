@@ -1,0 +1,84 @@
+// Draws large floors of many shapes, and checks that each call takes time in step with the size of
+// its arguments and its answer. On floors this large, work that grows with their square stands out.
+import random { Rng }
+import yields { Conflict, Movement, Policy, Request }
+
+const side = 70
+const cells = side * side
+const now = Moment.epoch()
+
+data TooSlow { floor: Int, call: Text, took: Duration, allowed: Duration }
+
+// What this machine takes to make a million names and put them in sets, so that a slow machine is
+// allowed more.
+fn yardstick() -> Duration {
+  start = Clock.monotonic()
+  for _ in 0..100 {
+    _ = Set.of(List.filled_by(10_000, i => cell(i / side, i % side)))
+  }
+
+  Clock.monotonic() - start
+}
+
+// `work` returns how many items it was given and answered with. It gets three tries, in case the
+// machine is busy.
+fn check<E>(floor: Int, call: Str, work: fn() -> Int fails E) fails E | TooSlow {
+  for attempt in 1..=3 {
+    start = Clock.monotonic()
+    items = work()
+    took = Clock.monotonic() - start
+    allowed = yardstick() * 40 * items / 1_000_000
+    Console.print("floor {floor}, {call}: {took.ms()} ms, of {allowed.ms()} ms allowed")
+    if took <= allowed { return }
+    if attempt == 3 { fail TooSlow { floor, call, took, allowed } }
+  }
+}
+
+fn cell(x: Int, y: Int) -> Text { "{x},{y}" }
+
+// From each cell, a movement goes a short way in each direction. Up to two more, anywhere in the
+// list, go far: they sweep much of the floor, or go back and forth many times.
+fn any_movements(edit rng: Rng) -> List<Movement> {
+  reach = 2 + rng.below(2)
+  var movements = List<Movement>()
+  for i in 0..cells {
+    for (approach, dx, dy) in [("N", 0, 1), ("E", -1, 0), ("S", 0, -1), ("W", 1, 0)] {
+      zones = List.filled_by(reach, step => cell(i / side + step * dx, i % side + step * dy))
+      movements.push(Movement { name: "{i} {approach}", approach, zones })
+    }
+  }
+
+  for far in 0..rng.below(3) {
+    covered = if rng.below(2) == 0 { cells - rng.below(cells / 2) } else { 2 }
+    zones = List.filled_by(4 * cells, step => cell(step % covered / side, step % covered % side))
+    movements.insert(rng.below(movements.size), Movement { name: "far {far}", zones })
+  }
+
+  movements
+}
+
+fn size_of(conflicts: [Conflict]) -> Int { conflicts.sum(conflict => 1 + conflict.zones.size) }
+
+fn check_floor(floor: Int) {
+  var rng = random.new(floor)
+  movements = any_movements(edit rng)
+  given = movements.sum(movement => 1 + movement.zones.size)
+  policy = Policy.new(movements, [:first_come(0s)], [:longest_wait])
+  check(floor, "conflicts", () => given + size_of(policy.conflicts()))
+  check(floor, "unsettled", () => given + size_of(policy.unsettled().map(gap => gap.conflict)))
+
+  var waiting = List<Request>()
+  for movement in movements {
+    arrived = now - rng.below(60_000) * 1ms
+    waiting.push(Request { id: movement.name, movement: movement.name, arrived })
+  }
+
+  check(floor, "decide", () => {
+    decision = policy.decide([], waiting, now)
+    given + decision.held.sum(held => held.waits_for.size)
+  })
+}
+
+fn main() {
+  for floor in 0..8 { check_floor(floor) }
+}
