@@ -216,16 +216,13 @@ pub fn Policy.conflicts(self) -> List<Conflict> {
   }
 
   movements = @movements.values()
-  pairs = zones.rival_pairs(movements.map(movement => movement.zones[..]))
-  conflicts = pairs.map(((i, j)) => conflict_between(movements[i], movements[j]))
-  proof @conflicts_are_complete(movements, pairs, conflicts)
+  overlaps = zones.overlaps(movements.map(movement => movement.zones[..]))
+  conflicts = overlaps.map(overlap => Conflict {
+    first: movements[overlap.pair.0].name,
+    second: movements[overlap.pair.1].name,
+    zones: overlap.zones,
+  })
+
+  proof @conflicts_are_complete(movements, overlaps.map(overlap => overlap.pair), conflicts)
   conflicts
-}
-
-fn conflict_between(first: Movement, second: Movement) -> Conflict {
-  claim result.first == first.name and result.second == second.name
-
-  theirs = Set.of(second.zones)
-  shared = Set.of(first.zones).into_list().filter(zone => theirs.has(zone))
-  Conflict { first: first.name, second: second.name, zones: shared }
 }

@@ -14,20 +14,29 @@ pub fn rivals(occupants: [[Text]]) -> List<List<Int>> {
   List.filled_by(occupants.size, i => rivals_of(i, occupants, users))
 }
 
-// Returns each pair of positions that share a zone, with the lower one first.
-pub fn rival_pairs(occupants: [[Text]]) -> List<(Int, Int)> {
-  claim every pair: (Int, Int) { result.has(pair) == is_rival_pair(pair, occupants) }
+// Two positions, with the lower one first, and the zones that they share, in that one's order.
+pub data Overlap { pair: (Int, Int), zones: List<Text> }
 
-  var pairs = List<(Int, Int)>()
-  for i, others in rivals(occupants) {
+// Returns each pair of positions that share a zone, in rising order.
+pub fn overlaps(occupants: [[Text]]) -> List<Overlap> {
+  claim every pair: (Int, Int) { has_pair(result, pair) == is_rival_pair(pair, occupants) }
+
+  users = users_by_zone(occupants)
+  var found = List<Overlap>()
+  for i in 0..occupants.size {
     invariant every pair: (Int, Int) {
-      pairs.has(pair) == (pair.0 < i and is_rival_pair(pair, occupants))
+      has_pair(found, pair) == (pair.0 < i and is_rival_pair(pair, occupants))
     }
 
-    pairs.append(others.filter(j => i < j).map(j => (i, j)))
+    shared = shared_with_later(i, occupants, users).entry_list().sorted_by(entry => entry.key)
+    found.append(shared.map(entry => Overlap { pair: (i, entry.key), zones: entry.value }))
   }
 
-  pairs
+  found
+}
+
+pub spec fn has_pair(overlaps: [Overlap], pair: (Int, Int)) -> Bool {
+  any each in overlaps { each.pair == pair }
 }
 
 pub spec fn is_rival_pair(pair: (Int, Int), occupants: [[Text]]) -> Bool {
@@ -77,7 +86,9 @@ fn add_user(edit users: Map<Text, List<Int>>, user: Int, zones: [Text]) {
       }
     }
 
-    users.get_or_insert(used, []).push(user)
+    // A movement may come back to a zone many times, but is listed there once.
+    edit positions = users.get_or_insert(used, [])
+    if positions.last() != user { positions.push(user) }
   }
 }
 
@@ -96,4 +107,34 @@ fn rivals_of(i: Int, occupants: [[Text]], users: Map<Text, List<Int>>) -> List<I
 
   found.swap_remove(i)
   found.keys().sorted()
+}
+
+// The zones that the occupant at i shares with each later one that it has any in common with.
+fn shared_with_later(
+  i: Int,
+  occupants: [[Text]],
+  users: Map<Text, List<Int>>,
+) -> Map<Int, List<Text>> {
+  proved require 0 <= i < occupants.size and is_index_of(users, occupants)
+  claim every j: Int { result.has(j) == is_rival_pair((i, j), occupants) }
+
+  var shared = Map<Int, List<Text>>()
+  zones = Set.of(occupants[i]).keys()
+  for at, zone in zones {
+    invariant every j: Int {
+      shared.has(j) == (i < j and any used in zones[..at] { lists(users, used, j) })
+    }
+
+    positions = users.get(zone) else never
+    spec before = shared
+    for done, user in positions {
+      invariant every j: Int {
+        shared.has(j) == (before.has(j) or (i < j and positions[..done].has(j)))
+      }
+
+      if i < user { shared.get_or_insert(user, []).push(zone) }
+    }
+  }
+
+  shared
 }

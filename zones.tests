@@ -13,3 +13,22 @@ test "the index finds what comparing every pair finds" (drawn: List<List<Zone>>)
     expect found[i] == expected
   }
 }
+
+test "each pair is listed once, with its shared zones in the first one's order" (
+  drawn: List<List<Zone>>,
+) {
+  occupants = drawn.map(zones => zones.map(zone => "{zone.name}"))
+  var expected = List<Overlap>()
+  for i, zones in occupants {
+    for j in i + 1..occupants.size {
+      var shared = List<Text>()
+      for zone in zones {
+        if occupants[j].has(zone) { shared.push_unique(zone) }
+      }
+
+      if not shared.is_empty() { expected.push(Overlap { pair: (i, j), zones: shared }) }
+    }
+  }
+
+  expect overlaps(occupants.map(zones => zones[..])) == expected
+}
