@@ -34,13 +34,13 @@ fn crowd(count: Size, movement_of: fn(Int) -> Text) -> List<Request> {
   })
 }
 
-// A grid of cells, with a movement from each to each of its four neighbors.
-fn grid(side: Size) -> List<Movement> {
+// A grid of cells, with a movement from each in each direction, which takes `reach` cells.
+fn grid(side: Size, reach: Size = 2) -> List<Movement> {
   var movements = List<Movement>()
   for x in 0..side {
     for y in 0..side {
       for (approach, dx, dy) in [("N", 0, 1), ("E", -1, 0), ("S", 0, -1), ("W", 1, 0)] {
-        zones: List<Text> = ["{x},{y}", "{x + dx},{y + dy}"]
+        zones = List.filled_by(reach, step => "{x + step * dx},{y + step * dy}")
         movements.push(Movement { name: "{x},{y} {approach}", approach, zones })
       }
     }
@@ -86,6 +86,28 @@ fn swept_warehouse(side: Size) {
   )
 }
 
+// There's a robot in every cell, and each yields to the right, so they make one tangle of
+// circles.
+fn gridlock(side: Size) {
+  movements = grid(side, reach: 4)
+  to_the_right: List<Rule> = [("N", "W"), ("W", "S"), ("S", "E"), ("E", "N")].map(
+    ((from, to)) => :yields(Group { approaches: [from] }, Group { approaches: [to] })
+  )
+  calm = Policy.new(movements, [:first_come(0s)], [:longest_wait], classes)
+  tangled = Policy.new(movements, to_the_right + [:first_come(0s)], [:longest_wait], classes)
+  var rng = random.new(1)
+  waiting = crowd(side * side, i => movements[4 * i + rng.below(4)].name)
+  compare(
+    "{waiting.size} robots in gridlock",
+    () => { _ = calm.decide([], waiting, now) },
+    () => {
+      if tangled.decide([], waiting, now).circles.size < waiting.size / 3 {
+        fail WrongAnswer { job: "gridlock" }
+      }
+    },
+  )
+}
+
 // Everyone wants the same machine, so every pair conflicts.
 fn one_machine(job: Str, count: Size, rules: List<Rule>) -> Decision {
   policy =
@@ -117,6 +139,7 @@ fn main() {
   ring(1000)
   warehouse(100)
   swept_warehouse(100)
+  gridlock(150)
   _ = one_machine("first come, first served", 1000, [:first_come(0s)])
 
   going_round: List<Rule> = List.filled_by(
