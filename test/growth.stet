@@ -1,7 +1,7 @@
 // Draws large floors of many shapes, and checks that each call takes time in step with the size of
 // its arguments and its answer. On floors this large, work that grows with their square stands out.
 import random { Rng }
-import yields { Conflict, Movement, Policy, Request }
+import yields { Conflict, Group, Movement, Policy, Request, Rule, TieBreak }
 
 const side = 70
 const cells = side * side
@@ -20,14 +20,14 @@ fn yardstick() -> Duration {
   Clock.monotonic() - start
 }
 
-// `work` returns how many items it was given and answered with. It gets three tries, in case the
-// machine is busy.
-fn check<E>(floor: Int, call: Str, work: fn() -> Int fails E) fails E | TooSlow {
+// `work` returns how many items it was given and answered with, each of which may take as long as
+// `names` names do. It gets three tries, in case the machine is busy.
+fn check<E>(floor: Int, call: Str, names: Int, work: fn() -> Int fails E) fails E | TooSlow {
   for attempt in 1..=3 {
     start = Clock.monotonic()
     items = work()
     took = Clock.monotonic() - start
-    allowed = yardstick() * 40 * items / 1_000_000
+    allowed = yardstick() * names * items / 1_000_000
     Console.print("floor {floor}, {call}: {took.ms()} ms, of {allowed.ms()} ms allowed")
     if took <= allowed { return }
     if attempt == 3 { fail TooSlow { floor, call, took, allowed } }
@@ -57,15 +57,31 @@ fn any_movements(edit rng: Rng) -> List<Movement> {
   movements
 }
 
+// Each pair of approaches has a rule one way or the other, so the rules often go round.
+fn any_rules(edit rng: Rng) -> List<Rule> {
+  var rules = List<Rule>()
+  for (a, b) in [("N", "E"), ("N", "S"), ("N", "W"), ("E", "S"), ("E", "W"), ("S", "W")] {
+    (from, to) = if rng.below(2) == 0 { (a, b) } else { (b, a) }
+    rules.push(:yields(Group { approaches: [from] }, Group { approaches: [to] }))
+  }
+
+  rules.insert(rng.below(rules.size + 1), :first_come(rng.below(60) * 1s))
+  rules + [:first_come(0s)]
+}
+
 fn size_of(conflicts: [Conflict]) -> Int { conflicts.sum(conflict => 1 + conflict.zones.size) }
 
 fn check_floor(floor: Int) {
   var rng = random.new(floor)
   movements = any_movements(edit rng)
   given = movements.sum(movement => 1 + movement.zones.size)
-  policy = Policy.new(movements, [:first_come(0s)], [:longest_wait])
-  check(floor, "conflicts", () => given + size_of(policy.conflicts()))
-  check(floor, "unsettled", () => given + size_of(policy.unsettled().map(gap => gap.conflict)))
+  tie_break: List<TieBreak> = if rng.below(2) == 0 { [:longest_wait] } else { [] }
+  policy = Policy.new(movements, any_rules(edit rng), tie_break)
+  check(floor, "conflicts", 40, () => given + size_of(policy.conflicts()))
+
+  // However few are unsettled, every conflict has to be looked at.
+  conflicts = size_of(policy.conflicts())
+  check(floor, "unsettled", 40, () => given + conflicts + policy.unsettled().size)
 
   var waiting = List<Request>()
   for movement in movements {
@@ -73,9 +89,10 @@ fn check_floor(floor: Int) {
     waiting.push(Request { id: movement.name, movement: movement.name, arrived })
   }
 
-  check(floor, "decide", () => {
+  check(floor, "decide", 150, () => {
     decision = policy.decide([], waiting, now)
-    given + decision.held.sum(held => held.waits_for.size)
+    waits = decision.held.sum(held => held.waits_for.size)
+    given + waits + decision.circles.sum(circle => circle.members.size + circle.passed.size)
   })
 }
 
