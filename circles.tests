@@ -1,3 +1,4 @@
+import graph { Graph }
 import sim
 
 test "without a circle, everyone stands behind those that they yield to" {
@@ -78,4 +79,21 @@ test "every way that five can yield is broken exactly where a circle's lowest me
 
 test "larger crowds are too" (sparseness: u8) {
   expect_exact_breaks(crowd(14, _ => Sim.below(2 + sparseness % 12)))
+}
+
+test "a winner's circle is the graph library's shortest path among higher numbers" (
+  sparseness: u8,
+) {
+  everyone = List.filled_by(20, i => i)
+  yields_to =
+    everyone.map(i => everyone.filter(j => j != i and Sim.below(2 + sparseness % 30) == 0))
+  circles = line_up(yields_to).circles
+  for winner in everyone {
+    higher = Graph.of_lists(yields_to.map(others => others.filter(j => j >= winner)))
+    circle = circles.first_where(each => each.members[0] == winner)
+    expect higher.shortest_path(winner, i => i == winner)
+      == circle.map(each => each.members + [winner])
+    passed = yields_to[winner].filter(j => steps_back(yields_to, j, winner) is not none)
+    expect (circle?.passed else []) == passed
+  }
 }

@@ -3,7 +3,7 @@
 
 part proofs/knots
 
-import ./walks { Walk, is_circle, is_well_formed, reaches, yields }
+import ./walks { Walk, is_well_formed, reaches, yields }
 
 // The members of a knot all yield to each other, directly or not, and are in rising order. Someone
 // who is in no circle is a knot of one.
@@ -67,102 +67,6 @@ pub fn Finder.knots(edit self, members: [Int]) -> List<Knot> {
   Search { marks, knots, .. } = take search
   @marks = marks
   knots.reversed()
-}
-
-// Those in the knot whom its first member yields to.
-pub fn Finder.next_in(edit self, knot: [Int]) -> List<Int> {
-  proved require is_knot(@yields_to, knot)
-  claim identical(@yields_to, old @yields_to)
-  claim every j: Int {
-    result.has(j) == (knot.has(j) and yields(@yields_to, knot[0], j))
-  }
-
-  mark_all(edit @marks, knot, :unseen)
-  next = @yields_to[knot[0]].filter(j => @marks[j] == :unseen)
-  mark_all(edit @marks, knot, :outside)
-  next
-}
-
-// A shortest circle that starts at the knot's first member.
-pub fn Finder.circle_in(edit self, knot: [Int]) -> List<Int> {
-  proved require is_knot(@yields_to, knot) and knot.size > 1
-  claim identical(@yields_to, old @yields_to)
-  claim is_circle(@yields_to, result) and result[0] == knot[0] and result.all_distinct(i => i)
-  claim every i in result { knot.has(i) }
-
-  mark_all(edit @marks, knot, :unseen)
-  members = search_for_circle(@yields_to, knot, edit @marks)
-  mark_all(edit @marks, knot, :outside)
-  members
-}
-
-// Someone that a breadth-first search has found, and the position of the visit that led to them.
-data Visit { member: Int, from: Size }
-
-fn search_for_circle(yields_to: [List<Int>], knot: [Int], edit marks: [Mark]) -> List<Int> {
-  proved require is_well_formed(yields_to) and is_knot(yields_to, knot) and knot.size > 1
-  proved require marks.size == yields_to.size and are_marked([], knot, marks)
-  claim is_circle(yields_to, result) and result[0] == knot[0] and result.all_distinct(i => i)
-  claim every i in result { knot.has(i) }
-  claim every i in 0..marks.size { knot.has(i) or marks[i] == :outside }
-
-  first = knot[0]
-  var visits: List<Visit> = [Visit { member: first, from: 0 }], at = 0
-  marks[first] = :at(0)
-  while at < visits.size {
-    invariant is_tree(yields_to, visits, first) and are_marked(visits, knot, marks)
-    invariant 0 <= at <= visits.size
-    invariant every visit in visits[..at] { is_dead_end(yields_to, visit.member, first, marks) }
-    decreases marks.count_of(:unseen) + visits.size - at
-
-    others = yields_to[visits[at].member]
-    if others.has(first) { return way_to(at, visits, yields_to) }
-    spec left = marks.count_of(:unseen) + visits.size
-    for done, member in others {
-      invariant is_tree(yields_to, visits, first) and are_marked(visits, knot, marks)
-      invariant at < visits.size and identical(others, yields_to[visits[at].member])
-      invariant every visit in visits[..at] { is_dead_end(yields_to, visit.member, first, marks) }
-      invariant every other in others[..done] { marks[other] != :unseen }
-      invariant marks.count_of(:unseen) + visits.size == left
-
-      if marks[member] == :unseen {
-        marks[member] = :at(visits.size)
-        visits.push(Visit { member, from: at })
-      }
-    }
-
-    at += 1
-  }
-
-  proof leads_back(yields_to, knot, visits, marks)
-  never
-}
-
-// The members that the search went through, from its start to the visit at `last`.
-fn way_to(last: Size, visits: [Visit], yields_to: [List<Int>]) -> List<Int> {
-  proved require last < visits.size and is_tree(yields_to, visits, visits[0].member)
-  claim walks.is_walk(yields_to, result) and result.all_distinct(i => i)
-  claim result[0] == visits[0].member and result[result.size - 1] == visits[last].member
-  claim every i in result {
-    any visit in visits { visit.member == i }
-  }
-
-  var way: List<Int> = [visits[last].member], at = last
-  while at > 0 {
-    invariant at <= last and way.size > 0 and way.all_distinct(i => i)
-    invariant way[0] == visits[last].member and way[way.size - 1] == visits[at].member
-    invariant every k in 1..way.size { yields(yields_to, way[k], way[k - 1]) }
-    invariant every i in way {
-      any k in at..visits.size { visits[k].member == i }
-    }
-
-    decreases at
-
-    at = visits[at].from
-    way.push(visits[at].member)
-  }
-
-  way.reversed()
 }
 
 fn mark_all(edit marks: [Mark], members: [Int], mark: Mark) {

@@ -27,13 +27,3 @@ test "the knots are the graph library's components" (sparseness: u8) {
   expect finder.knots(List.filled_by(20, i => i))
     == components.reversed().map(each => each.sorted())
 }
-
-test "a knot's circle is the graph library's shortest path" (sparseness: u8) {
-  yields_to = any_crowd(20, sparseness)
-  var finder = Finder(yields_to)
-  for knot in finder.knots(List.filled_by(20, i => i)).filter(knot => knot.size > 1) {
-    path = Graph.of_lists(yields_to).shortest_path(knot[0], i => i == knot[0])
-    expect path == finder.circle_in(knot) + [knot[0]]
-    expect finder.next_in(knot) == yields_to[knot[0]].filter(j => knot.has(j))
-  }
-}

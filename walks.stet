@@ -40,6 +40,26 @@ pub spec fn reaches(yields_to: [List<Int>], among: [Int], from: Int, to: Int) ->
   any walk: Walk { walk.leads(yields_to, among, from, to) }
 }
 
+// Everyone from `first` on.
+pub spec fn onward(yields_to: [List<Int>], first: Int) -> [Int] {
+  opaque
+
+  claim every i: Int { result.has(i) == (first <= i < yields_to.size) } by {
+    prove if first <= i < yields_to.size { result[i - first] == i }
+  }
+
+  range_list(first, yields_to.size)
+}
+
+// Whether the two yield to each other, directly or through others, with nobody lower than i taking
+// part.
+pub spec fn beats(yields_to: [List<Int>], i: Int, j: Int) -> Bool {
+  opaque
+  0 <= i < j < yields_to.size
+    and reaches(yields_to, onward(yields_to, i), i, j)
+    and reaches(yields_to, onward(yields_to, i), j, i)
+}
+
 pub proof fn reaches_by(walk: Walk, yields_to: [List<Int>], among: [Int], from: Int, to: Int) {
   claim if walk.leads(yields_to, among, from, to) { reaches(yields_to, among, from, to) }
 }
@@ -110,4 +130,77 @@ pub proof fn carries_to(
   } by {
     carries_on(walk.stops, holds)
   }
+}
+
+// A walk can be made among any who include all that could be on it.
+pub proof fn reaches_among(
+  yields_to: [List<Int>],
+  among: [Int],
+  others: [Int],
+  from: Int,
+  to: Int,
+) {
+  require reaches(yields_to, among, from, to)
+  require every i in among {
+    if reaches(yields_to, among, from, i) and reaches(yields_to, among, i, to) { others.has(i) }
+  }
+
+  claim reaches(yields_to, others, from, to)
+
+  prove every walk: Walk {
+    if walk.leads(yields_to, among, from, to) { reaches(yields_to, others, from, to) }
+  } by {
+    prove every at in 0..walk.stops.size { others.has(walk.stops[at]) } by {
+      reaches_by(Walk { stops: walk.stops[..at + 1] }, yields_to, among, from, walk.stops[at])
+      reaches_by(Walk { stops: walk.stops[at..] }, yields_to, among, walk.stops[at], to)
+    }
+
+    reaches_by(walk, yields_to, others, from, to)
+  }
+}
+
+pub proof fn beats_only_higher(yields_to: [List<Int>], i: Int) {
+  claim every j: Int {
+    if beats(yields_to, i, j) { 0 <= i < j < yields_to.size }
+  }
+}
+
+pub proof fn beats_by(yields_to: [List<Int>], among: [Int], i: Int, j: Int) {
+  require reaches(yields_to, among, i, j),
+    reaches(yields_to, among, j, i),
+    0 <= i < j < yields_to.size
+  require every k in among { i <= k < yields_to.size }
+  claim beats(yields_to, i, j)
+
+  higher = onward(yields_to, i)
+  reaches_among(yields_to, among, higher, i, j)
+  reaches_among(yields_to, among, higher, j, i)
+}
+
+// The way from i to someone it beats, and the way back, only go through others that it beats.
+pub proof fn beats_among(yields_to: [List<Int>], among: [Int], i: Int, j: Int) {
+  require beats(yields_to, i, j), among.has(i)
+  require every k: Int {
+    if beats(yields_to, i, k) { among.has(k) }
+  }
+
+  claim reaches(yields_to, among, i, j) and reaches(yields_to, among, j, i)
+
+  higher = onward(yields_to, i)
+  prove every k in higher {
+    if reaches(yields_to, higher, i, k) and reaches(yields_to, higher, k, j) { among.has(k) }
+  } by {
+    reaches_through(yields_to, higher, k, j, i)
+    prove k == i or beats(yields_to, i, k)
+  }
+
+  prove every k in higher {
+    if reaches(yields_to, higher, j, k) and reaches(yields_to, higher, k, i) { among.has(k) }
+  } by {
+    reaches_through(yields_to, higher, i, j, k)
+    prove k == i or beats(yields_to, i, k)
+  }
+
+  reaches_among(yields_to, higher, among, i, j)
+  reaches_among(yields_to, higher, among, j, i)
 }

@@ -1,140 +1,96 @@
-// Why giving the next place to the lowest member of the top knot breaks just the right yields.
+// Why the line sets aside just the right yields, and why the search finds each winner's circle.
 
 part of circles
 
-spec fn is_unplaced(places: [Int], i: Int) -> Bool {
-  0 <= i < places.size and places[i] == places.size
-}
-
-// Whether the knots have just those without a place, and no circle has lost a member before its
-// winner.
-spec fn is_pending(yields_to: [List<Int>], pending: [Knot], places: [Int]) -> Bool {
-  is_well_formed(yields_to)
-    and places.size == yields_to.size
-    and are_stacked(yields_to, pending)
-    and (every i: Int { has_member(pending, i) == is_unplaced(places, i) })
-    and every walk: Walk { is_whole(walk, yields_to, places) }
-}
-
-spec fn is_whole(walk: Walk, yields_to: [List<Int>], places: [Int]) -> Bool {
-  if is_circle(yields_to, walk.stops) and is_unplaced(places, walk.stops[0]) {
-    every i in walk.stops { is_unplaced(places, i) }
-  } else {
-    true
-  }
-}
-
-spec fn are_placed(yields_to: [List<Int>], places: [Int], next: Int) -> Bool {
-  every i in 0..places.size {
-    is_unplaced(places, i) or (places[i] < next and stands_right(yields_to, places, i))
-  }
-}
-
-spec fn are_reported(yields_to: [List<Int>], places: [Int], circles: [Circle]) -> Bool {
-  (every i in 0..places.size { is_unplaced(places, i) or is_reported(yields_to, circles, i) })
-    and (every circle in circles {
-      circle.is_true(yields_to) and not is_unplaced(places, circle.members[0])
-    })
-    and circles.all_distinct(circle => circle.members.first())
-}
-
-// Whether this is a knot of the unplaced that yields to no others of them, and whose winner passes
-// just those in it.
-spec fn is_next(yields_to: [List<Int>], places: [Int], knot: [Int]) -> Bool {
-  knots.is_knot(yields_to, knot) and is_closed(yields_to, places, knot) and every j: Int {
-    passes(yields_to, knot[0], j) == (knot.has(j) and yields(yields_to, knot[0], j))
-  }
-}
-
-spec fn is_closed(yields_to: [List<Int>], places: [Int], knot: [Int]) -> Bool {
-  every i in knot {
-    is_unplaced(places, i) and every j: Int {
-      if yields(yields_to, i, j) and is_unplaced(places, j) { knot.has(j) }
+proof fn passes_those_behind(yields_to: [List<Int>], places: [Int]) {
+  require is_well_formed(yields_to), order.are_right(yields_to, places)
+  claim every i in 0..yields_to.size { stands_right(yields_to, places, i) }
+  claim every i: Int {
+    every j: Int {
+      passes(yields_to, i, j) == (yields(yields_to, i, j) and beats(yields_to, i, j))
     }
-  }
-}
-
-proof fn takes_top(yields_to: [List<Int>], pending: [Knot], places: [Int]) {
-  require is_pending(yields_to, pending, places), places.has(places.size)
-  claim pending.size > 0 and is_next(yields_to, places, pending[pending.size - 1])
-
-  knot = pending[pending.size - 1]
-  prove every j in knot {
-    if yields(yields_to, knot[0], j) { passes(yields_to, knot[0], j) }
   } by {
-    winner_passes(yields_to, knot, j)
+    passes_if_it_beats(yields_to, i, j)
+  }
+
+  prove every i in 0..yields_to.size {
+    every j in yields_to[i] {
+      if passes(yields_to, i, j) { places[i] < places[j] } else { places[j] < places[i] }
+    }
+  } by {
+    passes_if_it_beats(yields_to, i, j)
   }
 }
 
-proof fn winner_passes(yields_to: [List<Int>], knot: [Int], j: Int) {
-  require is_well_formed(yields_to), knots.is_knot(yields_to, knot)
-  require knot.has(j), yields(yields_to, knot[0], j)
-  claim passes(yields_to, knot[0], j)
+proof fn passes_if_it_beats(yields_to: [List<Int>], i: Int, j: Int) {
+  require is_well_formed(yields_to)
+  claim passes(yields_to, i, j) == (yields(yields_to, i, j) and beats(yields_to, i, j))
+
+  higher = walks.onward(yields_to, i)
+  prove every circle: Walk {
+    if starts_circle(circle, yields_to, i, j) { yields(yields_to, i, j) and beats(yields_to, i, j) }
+  } by {
+    prove every at in 1..circle.stops.size { higher.has(circle.stops[at]) }
+    walks.reaches_directly(yields_to, higher, i, j)
+    walks.reaches_by(Walk { stops: circle.stops[1..] + [i] }, yields_to, higher, j, i)
+  }
 
   prove every back: Walk {
-    if back.leads(yields_to, knot, j, knot[0]) { passes(yields_to, knot[0], j) }
+    if yields(yields_to, i, j) and back.leads(yields_to, higher, j, i) { passes(yields_to, i, j) }
   } by {
-    circle = Walk { stops: [knot[0]] + back.stops[..back.stops.size - 1] }
-    prove starts_circle(circle, yields_to, knot[0], j)
+    circle = Walk { stops: [i] + back.stops[..back.stops.size - 1] }
+    prove starts_circle(circle, yields_to, i, j)
   }
 }
 
-// `after` is `before` with its top knot replaced by the knots of all but that one's winner.
-proof fn stays_pending(
-  yields_to: [List<Int>],
-  before: [Knot],
-  places: [Int],
-  after: [Knot],
-  place: Int,
-) {
-  spec top = before.size - 1
-
-  require is_pending(yields_to, before, places), 0 <= place < places.size
-  require 0 <= top <= after.size,
-    is_next(yields_to, places, before[top]),
-    identical(after[..top], before[..top])
-  require are_stacked(yields_to, after[top..])
-  require every i: Int { has_member(after[top..], i) == before[top][1..].has(i) }
-
-  claim is_pending(yields_to, after, places.with_item_at(before[top][0], place))
-
-  knot = before[top]
-  placed = places.with_item_at(knot[0], place)
-  prove every k in top..after.size {
-    every i in after[k] { knot.has(i) and i != knot[0] }
-  }
-
-  prove are_stacked(yields_to, after)
-
-  prove every walk: Walk { is_whole(walk, yields_to, placed) } by {
-    if is_circle(yields_to, walk.stops) and is_unplaced(placed, walk.stops[0]) {
-      // A circle that had the winner would be inside its knot, where nobody is lower.
-      walks.carries_on(walk.stops, i => knot.has(i))
+// Whether these are the circles of the winners before `next`, in order.
+spec fn are_reported(yields_to: [List<Int>], circles: [Circle], next: Int) -> Bool {
+  (every i in 0..next { is_reported(yields_to, circles, i) })
+    and (every circle in circles { circle.is_true(yields_to) and circle.members[0] < next })
+    and every later in 0..circles.size {
+      every earlier in 0..later { circles[earlier].members[0] < circles[later].members[0] }
     }
+}
+
+// Whether these are different members, each of whom was found from an earlier one.
+spec fn is_tree(yields_to: [List<Int>], visits: [Visit], first: Int) -> Bool {
+  visits.size > 0
+    and visits[0].member == first
+    and visits.all_distinct(visit => visit.member)
+    and every at in 1..visits.size {
+      visits[at].from < at and yields(yields_to, visits[visits[at].from].member, visits[at].member)
+    }
+}
+
+spec fn are_seen(visits: [Visit], first: Int, seen_by: [Int]) -> Bool {
+  (every visit in visits {
+    0 <= first <= visit.member < seen_by.size and seen_by[visit.member] == first
+  })
+    and every i, winner in seen_by {
+      winner < first or any visit in visits { visit.member == i }
+    }
+}
+
+// Whether i doesn't yield to `first`, or to anyone unseen whom `first` beats.
+spec fn is_dead_end(yields_to: [List<Int>], i: Int, first: Int, seen_by: [Int]) -> Bool {
+  0 <= i < yields_to.size and every j in yields_to[i] {
+    j != first and 0 <= j < seen_by.size and if beats(yields_to, first, j) { seen_by[j] == first }
   }
 }
 
-proof fn stays_placed(yields_to: [List<Int>], places: [Int], knot: [Int], place: Int) {
-  require is_well_formed(yields_to), 0 <= place < places.size == yields_to.size
-  require are_placed(yields_to, places, place), is_next(yields_to, places, knot)
-  claim are_placed(yields_to, places.with_item_at(knot[0], place), place + 1)
-}
+// If the search ran out, it would have seen someone whom the first beats, but who couldn't lead
+// back to it.
+proof fn leads_back(yields_to: [List<Int>], first: Int, visits: [Visit], seen_by: [Int]) {
+  require 0 <= first < yields_to.size == seen_by.size
+  require any j in yields_to[first] { beats(yields_to, first, j) }
+  require is_tree(yields_to, visits, first), are_seen(visits, first, seen_by)
+  claim not every visit in visits { is_dead_end(yields_to, visit.member, first, seen_by) }
 
-proof fn stays_reported(
-  yields_to: [List<Int>],
-  places: [Int],
-  before: [Circle],
-  after: [Circle],
-  winner: Int,
-  place: Int,
-) {
-  require are_reported(yields_to, places, before), is_unplaced(places, winner), place < places.size
-  require is_reported(yields_to, after, winner),
-    before.is_prefix_of(after),
-    after.size <= before.size + 1
-  require every circle in after[before.size..] {
-    circle.is_true(yields_to) and circle.members[0] == winner
+  if (every visit in visits { is_dead_end(yields_to, visit.member, first, seen_by) })
+      and yields_to[first].first_where(j => beats(yields_to, first, j)) is some(next) {
+    among = walks.onward(yields_to, first).filter(i => i == first or beats(yields_to, first, i))
+    walks.beats_only_higher(yields_to, first)
+    walks.beats_among(yields_to, among, first, next)
+    walks.carries_to(yields_to, among, next, first, i => i != first and seen_by.get(i) == first)
   }
-
-  claim are_reported(yields_to, places.with_item_at(winner, place), after)
 }

@@ -1,4 +1,4 @@
-// What stays true as the searches for knots and for circles go on.
+// What stays true as the search for knots goes on.
 
 part of knots
 
@@ -170,49 +170,4 @@ proof fn Search.stays_in_knot(self, walk: Walk, knot: [Int], members: [Int], fro
 
   // The last stop isn't outside, so none is, and each leads to another in the knot.
   walks.carries_on(walk.stops, i => knot.has(i))
-}
-
-// Whether these are different members, each of whom was found from an earlier one.
-spec fn is_tree(yields_to: [List<Int>], visits: [Visit], first: Int) -> Bool {
-  visits.size > 0
-    and visits[0].member == first
-    and visits.all_distinct(visit => visit.member)
-    and every at in 1..visits.size {
-      visits[at].from < at and yields(yields_to, visits[visits[at].from].member, visits[at].member)
-    }
-}
-
-spec fn are_marked(visits: [Visit], knot: [Int], marks: [Mark]) -> Bool {
-  (every visit in visits {
-    0 <= visit.member < marks.size and marks[visit.member] is :at(_)
-  })
-    and every i, mark in marks {
-      (mark != :outside) == knot.has(i)
-        and if mark is :at(at) { at < visits.size and visits[at].member == i }
-    }
-}
-
-// Whether i doesn't yield to `first`, or to anyone who is still unseen.
-spec fn is_dead_end(yields_to: [List<Int>], i: Int, first: Int, marks: [Mark]) -> Bool {
-  0 <= i < yields_to.size
-    and every j in yields_to[i] { j != first and 0 <= j < marks.size and marks[j] != :unseen }
-}
-
-// If the search ran out, it would have seen the second member, who couldn't lead back to the first.
-proof fn leads_back(yields_to: [List<Int>], knot: [Int], visits: [Visit], marks: [Mark]) {
-  require is_knot(yields_to, knot), knot.size > 1, marks.size == yields_to.size
-  require is_tree(yields_to, visits, knot[0]), are_marked(visits, knot, marks)
-  claim not every visit in visits { is_dead_end(yields_to, visit.member, knot[0], marks) }
-
-  if every visit in visits { is_dead_end(yields_to, visit.member, knot[0], marks) } {
-    first = knot[0]
-    walks.carries_to(yields_to, knot, knot[0], knot[1], i => marks.get(i) is some(:at(_)))
-    walks.carries_to(
-      yields_to,
-      knot,
-      knot[1],
-      knot[0],
-      i => i != first and marks.get(i) is some(:at(_)),
-    )
-  }
 }
