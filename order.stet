@@ -1,7 +1,7 @@
 // Puts those who wait in one line. The knots stand in the order that they yield in. A knot's lowest
 // member stands first in it, and the rest are lined up in the same way.
 
-part proofs/order
+part proofs/order, proofs/halves
 
 import ./knots { Finder, Knot, are_stacked, has_member, is_knot }
 import ./walks { beats, is_well_formed, reaches, yields }
@@ -23,6 +23,19 @@ pub fn places(yields_to: [List<Int>]) -> List<Int> {
   proved require is_well_formed(yields_to)
   claim are_right(yields_to, result)
 
+  places_within(yields_to, yields_to.size, yields_to.size.bit_width())
+}
+
+// How many more times a limit can be halved. It's counted so that the stack is known to suffice.
+type Halvings = Int where 0 <= it <= 63
+
+// Only those below `limit` can win a circle. That guides where knots are split, and so the speed,
+// but the places are right for any limit.
+fn places_within(yields_to: [List<Int>], limit: Size, halvings: Halvings) -> List<Int> {
+  proved require is_well_formed(yields_to)
+  claim are_right(yields_to, result)
+  decreases 2 * halvings + 1
+
   // Everyone is behind the last place until they get one.
   count = yields_to.size
   var found = List.filled(count, count), finder = Finder(yields_to)
@@ -42,7 +55,7 @@ pub fn places(yields_to: [List<Int>]) -> List<Int> {
         and identical(finder.yields_to, yields_to)
       decreases if knot.size > 1 { count - knot[0] } else { 0 }
 
-      parts = split(edit finder, knot)
+      parts = split(edit finder, knot, limit, halvings)
       proof stays_pending(yields_to, pending, knot, parts, found)
       pending.append(parts)
       knot = pending.pop() else never
@@ -55,13 +68,92 @@ pub fn places(yields_to: [List<Int>]) -> List<Int> {
   found
 }
 
-// Splits a knot into smaller ones, of which the last is first in line.
-fn split(edit finder: Finder, knot: [Int]) -> List<Knot> {
+// Splits a knot into smaller ones, of which the last is first in line. Taking off one winner at a
+// time would search the rest again for each. So this takes off the lower half of those who could
+// win, and lines them up in a smaller crowd, where each knot of the rest counts as one member.
+fn split(edit finder: Finder, knot: [Int], limit: Size, halvings: Halvings) -> List<Knot> {
   proved require is_part(finder.yields_to, knot) and knot.size > 1
   claim identical(finder.yields_to, old finder.yields_to)
     and is_split(finder.yields_to, knot, result)
+  decreases 2 * halvings
 
-  rest = finder.knots(knot[1..])
-  proof peels(finder.yields_to, knot, rest)
-  rest + [[knot[0]]]
+  half = knot.partition_point(i => i < limit) / 2
+  if half <= 1 or halvings == 0 {
+    rest = finder.knots(knot[1..])
+    proof peels(finder.yields_to, knot, rest)
+    return rest + [[knot[0]]]
+  }
+
+  groups: List<Knot> = knot[..half].map(i => [i]) + finder.knots(knot[half..])
+  proof groups_halves(finder.yields_to, knot, half, groups)
+
+  crowd = merged(finder.yields_to, groups)
+  found = places_within(crowd, half, halvings - 1)
+  line = last_first(found)
+  parts = line.map(g => groups[g])
+  proof halves(finder.yields_to, knot, half, groups, crowd, found, line, parts)
+  parts
+}
+
+// Everyone, from the last place to the first.
+fn last_first(places: [Int]) -> List<Int> {
+  claim is_last_first(result, places)
+
+  List.filled_by(places.size, i => i).sorted_by(i => places[i]).reversed()
+}
+
+// The crowd that has a member for each group, which yields to the other groups that any of its own
+// members yields to.
+fn merged(yields_to: [List<Int>], groups: [Knot]) -> List<List<Int>> {
+  proved require are_apart(yields_to, groups)
+  claim is_merged(yields_to, groups, result)
+
+  group_of = index_of(groups)
+  List.filled_by(groups.size, g => groups_ahead(yields_to, groups, g, group_of))
+}
+
+fn index_of(groups: [Knot]) -> Map<Int, Int> {
+  claim is_index_of(result, groups)
+
+  var group_of = Map<Int, Int>()
+  for g, group in groups {
+    invariant is_index_of(group_of, groups[..g])
+
+    spec before = group_of
+    for done, member in group {
+      invariant every i: Int {
+        group_of.get(i) == if group[..done].has(i) { g } else { before.get(i) }
+      }
+
+      group_of[member] = g
+    }
+  }
+
+  group_of
+}
+
+fn groups_ahead(
+  yields_to: [List<Int>],
+  groups: [Knot],
+  g: Int,
+  group_of: Map<Int, Int>,
+) -> List<Int> {
+  proved require 0 <= g < groups.size
+    and are_apart(yields_to, groups)
+    and is_index_of(group_of, groups)
+  claim every h: Int { result.has(h) == group_yields(yields_to, groups, g, h) }
+
+  var found = Set<Int>()
+  for done, member in groups[g] {
+    invariant every h: Int {
+      found.has(h) == any i in groups[g][..done] {
+        any j in yields_to[i] { group_of.get(j) == h }
+      }
+    }
+
+    found.extend(yields_to[member].filter_map(j => group_of.get(j)))
+  }
+
+  found.swap_remove(g)
+  found.into_list()
 }
