@@ -92,7 +92,7 @@ spec fn Scene.lists_held(self, held: [Held], line: Line, goes: [Bool]) -> Bool {
 }
 
 spec fn Policy.are_parties_for(self, parties: [Party], requests: [Request]) -> Bool {
-  is_permutation(parties.map(party => party.request), requests) and every party in parties {
+  is_permutation(requests, parties.map(party => party.request)) and every party in parties {
     @movements.get(party.request.movement) is some(movement) and identical(movement, party.movement)
   }
 }
