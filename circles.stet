@@ -17,8 +17,8 @@ pub fn Line.place(self, i: Int) -> (Int, Int) {
   (@places[i], i)
 }
 
-// `members` is a shortest circle through the winner, who is first. `passed` has the next member of
-// every circle that it wins, of which there can be too many to list.
+// `members` is a shortest one of the winner's circles, with the winner first. `passed` has the next
+// member of every circle that it wins, of which there can be too many to list.
 pub data Circle { members: List<Int>, passed: List<Int> }
 
 // Whether i's yielding to j is the first step of a circle whose lowest member is i.
@@ -77,7 +77,6 @@ pub fn line_up(yields_to: [List<Int>]) -> Line {
 
   var circles = List<Circle>(), seen_by = List.filled(yields_to.size, -1)
   for i, others in yields_to {
-    invariant seen_by.size == yields_to.size and every winner in seen_by { winner < i }
     invariant are_reported(yields_to, circles, i)
 
     passed = others.filter(j => places[i] < places[j])

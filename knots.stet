@@ -58,7 +58,6 @@ pub fn Finder.knots(edit self, members: [Int]) -> List<Knot> {
   var search = Search { yields_to: @yields_to, marks: replace(edit @marks, []) }
   for at, member in members {
     invariant search.is_sound(members) and search.path.is_empty()
-    invariant identical(search.yields_to, @yields_to)
     invariant every done in members[..at] { search.marks[done] == :outside }
 
     if search.marks[member] == :unseen { search.explore(member, members) }

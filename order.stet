@@ -6,6 +6,7 @@ part proofs/order, proofs/halves
 import ./knots { Finder, Knot, are_stacked, has_member, is_knot }
 import ./walks { beats, is_well_formed, reaches, yields }
 
+// Whether i has to stand ahead of j.
 pub spec fn goes_before(yields_to: [List<Int>], i: Int, j: Int) -> Bool {
   beats(yields_to, i, j) or (yields(yields_to, j, i) and not beats(yields_to, j, i))
 }
@@ -51,8 +52,8 @@ fn places_within(yields_to: [List<Int>], limit: Size, halvings: Halvings) -> Lis
     prove pending.size > 0 by { prove found.has(count) }
     var knot = pending.pop() else never
     while knot.size > 1 {
+      // The knot in hand still counts as the top of the stack.
       invariant is_pending(yields_to, pending + [knot], found)
-        and identical(finder.yields_to, yields_to)
       decreases if knot.size > 1 { count - knot[0] } else { 0 }
 
       parts = split(edit finder, knot, limit, halvings)
@@ -117,8 +118,6 @@ fn index_of(groups: [Knot]) -> Map<Int, Int> {
 
   var group_of = Map<Int, Int>()
   for g, group in groups {
-    invariant is_index_of(group_of, groups[..g])
-
     spec before = group_of
     for done, member in group {
       invariant every i: Int {

@@ -154,8 +154,6 @@ pub proof fn reaches_among(
       reaches_by(Walk { stops: walk.stops[..at + 1] }, yields_to, among, from, walk.stops[at])
       reaches_by(Walk { stops: walk.stops[at..] }, yields_to, among, walk.stops[at], to)
     }
-
-    reaches_by(walk, yields_to, others, from, to)
   }
 }
 
@@ -174,6 +172,8 @@ pub proof fn beats_by(yields_to: [List<Int>], among: [Int], i: Int, j: Int) {
 
   higher = onward(yields_to, i)
   reaches_among(yields_to, among, higher, i, j)
+
+  // And the same for the way back.
   reaches_among(yields_to, among, higher, j, i)
 }
 
@@ -191,16 +191,17 @@ pub proof fn beats_among(yields_to: [List<Int>], among: [Int], i: Int, j: Int) {
     if reaches(yields_to, higher, i, k) and reaches(yields_to, higher, k, j) { among.has(k) }
   } by {
     reaches_through(yields_to, higher, k, j, i)
-    prove k == i or beats(yields_to, i, k)
   }
 
+  reaches_among(yields_to, higher, among, i, j)
+
+  // And the same for the way back.
   prove every k in higher {
     if reaches(yields_to, higher, j, k) and reaches(yields_to, higher, k, i) { among.has(k) }
   } by {
     reaches_through(yields_to, higher, i, j, k)
-    prove k == i or beats(yields_to, i, k)
   }
 
-  reaches_among(yields_to, higher, among, i, j)
+  // So it stays among them too.
   reaches_among(yields_to, higher, among, j, i)
 }

@@ -12,14 +12,6 @@ proof fn passes_those_behind(yields_to: [List<Int>], places: [Int]) {
   } by {
     passes_if_it_beats(yields_to, i, j)
   }
-
-  prove every i in 0..yields_to.size {
-    every j in yields_to[i] {
-      if passes(yields_to, i, j) { places[i] < places[j] } else { places[j] < places[i] }
-    }
-  } by {
-    passes_if_it_beats(yields_to, i, j)
-  }
 }
 
 proof fn passes_if_it_beats(yields_to: [List<Int>], i: Int, j: Int) {
@@ -89,7 +81,6 @@ proof fn leads_back(yields_to: [List<Int>], first: Int, visits: [Visit], seen_by
   if (every visit in visits { is_dead_end(yields_to, visit.member, first, seen_by) })
       and yields_to[first].first_where(j => beats(yields_to, first, j)) is some(next) {
     among = walks.onward(yields_to, first).filter(i => i == first or beats(yields_to, first, i))
-    walks.beats_only_higher(yields_to, first)
     walks.beats_among(yields_to, among, first, next)
     walks.carries_to(yields_to, among, next, first, i => i != first and seen_by.get(i) == first)
   }

@@ -57,24 +57,15 @@ proof fn groups_halves(yields_to: [List<Int>], knot: [Int], half: Int, groups: [
   claim is_halved(yields_to, knot, half, groups)
 
   rest = groups[half..]
+
+  // The rest is whole, and so each of its knots is.
   end_is_whole(yields_to, knot, half)
   knots_are_in_line(yields_to, knot[half..], rest)
   prove every g in 0..half { is_knot(yields_to, groups[g]) } by {
     walks.reaches_directly(yields_to, groups[g], knot[g], knot[g])
   }
 
-  prove every g in half..groups.size {
-    every i in groups[g] { knot[half..].has(i) and knot[half - 1] < i }
-  } by {
-    prove rest[g - half].has(i)
-  }
-
   prove are_apart(yields_to, groups)
-  prove every i: Int { has_member(groups, i) == knot.has(i) } by {
-    if knot.find(i) is some(at) {
-      if at < half { prove groups[at].has(i) } else { prove has_member(rest, i) }
-    }
-  }
 }
 
 spec fn group_with(groups: [Knot], i: Int) -> Int {
@@ -100,8 +91,6 @@ proof fn group_reaches(yields_to: [List<Int>], group: [Int], among: [Int], from:
   require is_knot(yields_to, group), group.has(from), group.has(to)
   require every i in group { among.has(i) }
   claim reaches(yields_to, among, from, to)
-
-  walks.reaches_among(yields_to, group, among, from, to)
 }
 
 // A walk among members is a walk among their groups.
@@ -133,7 +122,6 @@ proof fn walk_merges(
     g = group_with(groups, i)
     h = group_with(groups, j)
     prove g == h or group_yields(yields_to, groups, g, h)
-    walks.reaches_directly(crowd, among_groups, g, h)
     walks.reaches_through(crowd, among_groups, start, g, h)
   }
 
@@ -175,9 +163,7 @@ proof fn walk_unmerges(
   require among_groups.has(first), groups[first].has(from)
   claim reaches_group(yields_to, groups, among, from, last)
 
-  prove every i in groups[first] { reaches(yields_to, among, from, i) } by {
-    group_reaches(yields_to, groups[first], among, from, i)
-  }
+  prove every i in groups[first] { reaches(yields_to, among, from, i) }
 
   prove every g in among_groups {
     every h in among_groups {
@@ -195,7 +181,6 @@ proof fn walk_unmerges(
     walks.reaches_directly(yields_to, among, i, j)
     group_reaches(yields_to, groups[h], among, j, k)
     walks.reaches_through(yields_to, among, from, i, j)
-    walks.reaches_through(yields_to, among, from, j, k)
   }
 
   walks.carries_to(
@@ -286,7 +271,6 @@ proof fn groups_may_lead(
   } by {
     beats_alike(yields_to, knot, half, groups, crowd, g, h, i, j)
     beats_alike(yields_to, knot, half, groups, crowd, h, g, j, i)
-    prove if yields(yields_to, i, j) { group_yields(yields_to, groups, g, h) }
   }
 }
 
@@ -338,8 +322,6 @@ proof fn halves(
       prove parts[at].has(i)
     }
   }
-
-  prove parts.size > 0 by { prove line.has(0) }
 }
 
 spec fn is_last_first(line: [Int], places: [Int]) -> Bool {

@@ -90,9 +90,7 @@ proof fn knots_are_in_line(yields_to: [List<Int>], members: [Int], parts: [Knot]
       }
     }
   } by {
-    prove members.has(i)
     walks.beats_among(yields_to, members, i, j)
-    prove has_member(parts, j)
     if parts.find_where(knot => knot.has(j)) is some(b) {
       leads_up(yields_to, members, parts, a, b, i, j)
       leads_up(yields_to, members, parts, b, a, j, i)
@@ -104,14 +102,6 @@ proof fn starts_pending(yields_to: [List<Int>], everyone: [Int], pending: [Knot]
   require every i: Int { everyone.has(i) == (0 <= i < yields_to.size) }
   require are_knots_of(yields_to, everyone, pending)
   claim are_in_line(yields_to, pending)
-
-  prove every i in everyone {
-    every j: Int {
-      if beats(yields_to, i, j) { everyone.has(j) }
-    }
-  } by {
-    walks.beats_only_higher(yields_to, i)
-  }
 
   knots_are_in_line(yields_to, everyone, pending)
 }
@@ -145,23 +135,12 @@ proof fn takes_place(
   claim is_unplaced(places, knot[0])
   claim is_pending(yields_to, pending, places.with_item_at(knot[0], place))
   claim are_placed(yields_to, places.with_item_at(knot[0], place), place + 1)
-
-  walks.beats_only_higher(yields_to, knot[0])
-  prove every other in pending { may_lead(yields_to, knot, other) }
 }
 
 // Nobody beats anyone lower, so the higher members are whole without the lower ones.
 proof fn end_is_whole(yields_to: [List<Int>], knot: [Int], start: Int) {
   require is_knot(yields_to, knot), is_whole(yields_to, knot), 0 <= start <= knot.size
   claim is_whole(yields_to, knot[start..])
-
-  prove every i in knot[start..] {
-    every j: Int {
-      if beats(yields_to, i, j) { knot[start..].has(j) }
-    }
-  } by {
-    walks.beats_only_higher(yields_to, i)
-  }
 }
 
 proof fn peels(yields_to: [List<Int>], knot: [Int], rest: [Knot]) {
@@ -171,8 +150,9 @@ proof fn peels(yields_to: [List<Int>], knot: [Int], rest: [Knot]) {
   end_is_whole(yields_to, knot, 1)
   knots_are_in_line(yields_to, knot[1..], rest)
   walks.reaches_directly(yields_to, [knot[0]], knot[0], knot[0])
+
+  // The lowest member beats all the others.
   prove every j in knot[1..] { knot[0] < j and not goes_before(yields_to, j, knot[0]) } by {
     walks.beats_by(yields_to, knot, knot[0], j)
-    walks.beats_only_higher(yields_to, j)
   }
 }
