@@ -1,6 +1,19 @@
 # Notes
 
 ## Open questions
+- **Should `unsettled` list a movement against itself?** Two requests for one movement conflict, if
+  it has a zone, so a policy with one "press" and no rule between its classes has no gaps, and yet
+  `decide` falls back on the tie-break. Decided: no, since the spec speaks of pairs of movements,
+  and every movement with a zone would be listed. It could instead list just the cases with two
+  different classes.
+- **Should an arrival later than `now` be refused?** Decided: no, so that one fast clock can't stop
+  everyone. It has waited no time, and is later than the arrivals before it. So one that's dated far
+  ahead can starve, even with `:overdue` first, and nobody is told.
+- **Does a release take effect within the same decision?** Decided: no. Circles are found among all
+  who wait, so releasing one member can end a circle that someone else was held for. Rarely, asking
+  again at once then releases more. The alternative is to repeat until nothing changes.
+- **Does a reported circle have to be a shortest one?** Decided: yes, as it's the easiest to read.
+  Finding it is what's cubic for a crowd in circles at one zone.
 - **May I go while someone I yield to is itself held up?** Decided: no. Slipping in would keep more
   zones busy, but a movement that needs two zones could then wait forever, whatever its priority.
 - **What happens to a conflicting pair that no rule settles?** Decided: neither has right of way, so
@@ -17,19 +30,17 @@
 4. Circular yielding is always broken, by the declared tie-break, and reported.
 5. Nobody goes ahead of someone they must yield to, except to break a circle that's really there.
 6. Everyone who is waiting is either released or told whom they're waiting for.
-7. A conflicting pair of movements that isn't listed as unsettled is always settled by a rule.
+7. A conflicting pair of different movements that isn't listed as unsettled is always settled by a
+   rule.
 8. A list of waits leaves out nobody who is moving in the held request's zones.
 9. No call panics or runs forever.
 
 ## Other rules that a user would notice
-- Two requests for the same movement conflict, if it has a zone. `conflicts` and `unsettled` list
-  only different movements, since every movement would otherwise be listed against itself.
 - A movement with no zones conflicts with nothing.
 - Requests on one approach aren't a queue. If one can't pass another, submit only the one in front.
 - Two who are already moving in the same zone are accepted, and both go on holding their zones.
 - An id stands for one request, so it can't be both moving and waiting.
-- An arrival later than `now` is accepted, so that one fast clock can't stop everyone. It has
-  waited no time, and is later than the arrivals before it.
+- Among the held, only those who wait for each other, directly or not, have a promised order.
 - Names are compared exactly, and ids are ordered as text, so "r10" is lower than "r2".
 - In a Group, a list that's left out admits everyone, and an empty list admits nobody.
 - A circle is broken and reported even if its members are held up anyway, and again in each call

@@ -46,10 +46,10 @@ over several seconds, with a circle and a gap in its rules.
 
 | Call | What it returns |
 |-|-|
-| `Policy.new(movements, rules, tie_break, classes)` | A policy. It fails if a rule uses an undefined name or a negative time, or a name is defined or ranked twice. `classes` is optional. |
+| `Policy.new(movements, rules, tie_break, classes)` | A policy. It fails if a rule or the tie-break uses an undefined name or a negative time, or a name is defined or ranked twice. `classes` is optional. |
 | `decide(moving, waiting, now)` | `go`, `held` (each with whom it waits for, and why) and `circles`. It fails on an unknown movement or class, or a repeated id. |
-| `unsettled()` | The conflicting pairs of movements that the rules don't always settle, and for which classes. `depends_on_timing` marks a case that's settled for some arrivals and waits. |
-| `conflicts()` | Every pair of movements that share a zone. Zones aren't declared, so look here for a misspelled one. |
+| `unsettled()` | The conflicting pairs of different movements that the rules don't always settle, and for which classes. Two requests for the same movement are never listed, so try those with `ruling`. `depends_on_timing` marks a case that's settled for some arrivals and waits. |
+| `conflicts()` | Every pair of different movements that share a zone. Zones aren't declared, so look here for a misspelled one. |
 | `ruling(first, second, now)` | Which of two requests yields, and by which rule. |
 
 ## Rules
@@ -64,15 +64,17 @@ decides. Answers name a rule by its position, from 0.
 | `:overdue(time)` | The later arrival, once the earlier has waited that long. |
 
 You wait for everyone you yield to, even while they're held up themselves. Priority can starve the
-lower side, so put `:overdue` first if everyone has to get a turn.
+lower side, and with no rule between them, so can a stream of others who each need just one of your
+zones. So put `:overdue` first if everyone has to get a turn. Take `arrived` and `now` from one
+clock, since a request that's dated an hour ahead is overdue an hour late.
 
 ## Circles and ties
 The tie-break is a list of `:longest_wait`, `:by_class(order)` and `:by_approach(order)`, tried in
 order, and then the lowest id. It has two jobs.
 
 - **Yielding goes round in a circle.** The member who is first by the tie-break stops yielding to
-  the next member, who waits for it instead. `circles` has an entry for each such winner, with its
-  shortest circle and everyone it passed. A winner still waits for whatever else is in its way.
+  the next member, who waits for it instead. `circles` has an entry for each such winner, with the
+  shortest circle that it wins and everyone it passed. A winner still waits for whatever else is in its way.
 - **No rule settles a pair, and both could go.** The one who is first by the tie-break goes.
 
 ## What's proved
@@ -105,7 +107,7 @@ otherwise keeps the movements, classes, rules and tie-break that it was given.
   over it or passed it, or who is released into its zones with no rule between them.
 
 **Conflicts**
-- `conflicts` has just the pairs that share a zone.
+- `conflicts` has just the pairs of different movements that share a zone.
 - Any two requests for different, conflicting movements that `unsettled` doesn't list are settled by
   a rule, whatever their timing. Each case that it lists is open when both have just arrived.
 
@@ -115,19 +117,25 @@ which a few facts, such as that a sort only looks at its own items, are assumed.
 a check at run time.
 
 ## What's only tested
-- That a reported circle is a shortest one through its winner. The circle finder is tried on every
-  way that five can yield, and compared with Stet's `graph` library on larger crowds.
+- That a reported circle is a shortest one of those that its winner wins. The circle finder is tried
+  on every way that five can yield, and compared with Stet's `graph` library on larger crowds.
 - That no list of waits or of those passed names anyone twice, and that the order of `moving` and
   `waiting` makes no difference. Whole decisions are compared with a plain version on 10,000 random
   policies.
-- That nobody starves with `:overdue` first, as long as movements end.
+- That nobody starves with `:overdue` first, as long as movements end and arrival times are true.
 - `depends_on_timing`, the zones that a conflict names, and the order of `conflicts` and `unsettled`,
   with no pair twice.
 - Which error a refused policy or request gets, and its wording.
+- That time keeps in step with a call's arguments and answer on large floors of many shapes
+  ([test/growth.stet](test/growth.stet)).
 
 ## Speed
-Time grows with the conflicting pairs times the rules tried for each. As measured by
-[test/large.stet](test/large.stet), 10,000 robots on a grid take about 30 ms, and 1,000 under a table
-of 1,000 rules take 60 ms. A crowd that all wants one zone is the worst case, since every pair
-conflicts: 1,000 take 0.1 s. If nearly all of them are in circles too, that's about 0.3 s, and it
-grows with the cube of the crowd.
+Time grows with the conflicting pairs, times the zones that each pair shares and the rules tried for
+it. A rule costs as much as its lists are long. As measured by [test/large.stet](test/large.stet),
+10,000 robots on a grid take about 20 ms, 22,500 in gridlock take 0.15 s, and 1,000 under a table of
+1,000 rules take 25 ms.
+
+A crowd that all wants one zone is the worst case, since every pair conflicts. Both time and memory
+then grow with the square of the crowd: first come, first served takes 40 ms for 1,000, and up to a
+second and 700 MB for 4,000. If nearly all of them are in circles too, finding each winner's
+shortest grows with the cube: 0.15 s for 1,000, and 5 s for 4,000.
