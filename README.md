@@ -74,7 +74,8 @@ order, and then the lowest id. It has two jobs.
 
 - **Yielding goes round in a circle.** The member who is first by the tie-break stops yielding to
   the next member, who waits for it instead. `circles` has an entry for each such winner, with the
-  shortest circle that it wins and everyone it passed. A winner still waits for whatever else is in its way.
+  shortest circle that it wins and everyone it passed. A winner still waits for whatever else is in
+  its way.
 - **No rule settles a pair, and both could go.** The one who is first by the tie-break goes.
 
 ## What's proved
