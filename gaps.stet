@@ -18,7 +18,8 @@ pub fn Policy.unsettled(self) -> List<Gap> {
       every now: Moment {
         if @knows(first)
             and @knows(second)
-            and @conflict(first.movement, second.movement)
+            and @share_a_zone(first.movement, second.movement)
+            and differ(first, second)
             and @leaves_open(first, second, now) {
           lists_gap(result, first, second) or lists_gap(result, second, first)
         }

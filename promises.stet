@@ -306,21 +306,26 @@ pub spec fn has_no_circle(held: [Held]) -> Bool {
   }
 }
 
-// Whether these are two different movements of the policy's that share a zone.
-pub spec fn Policy.conflict(self, first: Text, second: Text) -> Bool {
-  first != second
-    and @movements.has(first)
+// Whether these are movements of the policy's that share a zone. One that has a zone shares it with
+// itself.
+pub spec fn Policy.share_a_zone(self, first: Text, second: Text) -> Bool {
+  @movements.has(first)
     and @movements.has(second)
     and zones.overlap(@definition(first).zones, @definition(second).zones)
+}
+
+pub spec fn Policy.conflict(self, first: Text, second: Text) -> Bool {
+  first != second and @share_a_zone(first, second)
 }
 
 pub spec fn lists_conflict(conflicts: [Conflict], first: Text, second: Text) -> Bool {
   any conflict in conflicts { conflict.first == first and conflict.second == second }
 }
 
-// Whether the gap is a conflict, and no rule settles any of its cases when both have just arrived.
+// Whether the gap's movements share a zone, and each of its cases differs in movement or in class,
+// and is settled by no rule when both have just arrived.
 pub spec fn Policy.is_real(self, gap: Gap) -> Bool {
-  @conflict(gap.conflict.first, gap.conflict.second)
+  @share_a_zone(gap.conflict.first, gap.conflict.second)
     and gap.cases.size > 0
     and every case in gap.cases {
       now = Moment.epoch()
@@ -338,8 +343,13 @@ pub spec fn Policy.is_real(self, gap: Gap) -> Bool {
         arrived: now,
       }
 
-      @knows(first) and @knows(second) and @leaves_open(first, second, now)
+      @knows(first) and @knows(second) and differ(first, second) and @leaves_open(first, second, now)
     }
+}
+
+// Whether something other than timing or the tie-break could tell the two apart.
+pub spec fn differ(first: Request, second: Request) -> Bool {
+  first.movement != second.movement or first.class != second.class
 }
 
 // Whether a gap has the movements and the classes of these two requests, in this order.

@@ -1,5 +1,5 @@
 import random
-import yields { Case, Conflict, Gap, Group, Policy, Request, Rule }
+import yields { Case, Conflict, Gap, Group, Policy, Request, Rule, Wait }
 import ./crossroads { at, gives_way, movements }
 import ./worlds { World, classes }
 
@@ -62,17 +62,51 @@ test "the gaps are those that trying every timing finds" (seed: u32) {
   policy = world.policy()
   var expected = List<Gap>()
   for i, first in world.movements {
-    for second in world.movements[i + 1..] {
+    for second in world.movements[i..] {
       zones = first.zones.filter(zone => second.zones.has(zone))
       if zones.is_empty() { continue }
 
-      cases = classes.flat_map(
-        a => classes.filter_map(b => case_by_trial(policy, first.name, a, second.name, b))
-      )
+      var cases = List<Case>()
+      for a, first_class in classes {
+        for b, second_class in classes {
+          if first == second and a >= b { continue }
+          if case_by_trial(policy, first.name, first_class, second.name, second_class)
+              is some(case) {
+            cases.push(case)
+          }
+        }
+      }
+
       conflict = Conflict { first: first.name, second: second.name, zones }
       if not cases.is_empty() { expected.push(Gap { conflict, cases }) }
     }
   }
 
   expect policy.unsettled() == expected
+}
+
+test "the tie-break never picks between two who differ, unless their case is listed" (seed: u32) {
+  var rng = random.new(seed)
+  world = World(edit rng)
+  policy = world.policy()
+  gaps = policy.unsettled()
+  decision = policy.decide([], world.crowd(edit rng, "waiting", 13, at(0)), at(0))
+  for held in decision.held {
+    loser = held.request
+    for winner in decision.go {
+      if held.waits_for.has(Wait { id: winner.id, reason: :unsettled })
+          and (winner.movement, winner.class) != (loser.movement, loser.class) {
+        expect is_listed(gaps, winner, loser) or is_listed(gaps, loser, winner)
+      }
+    }
+  }
+}
+
+fn is_listed(gaps: [Gap], first: Request, second: Request) -> Bool {
+  gaps.any(gap => {
+    (gap.conflict.first, gap.conflict.second) == (first.movement, second.movement)
+      and gap.cases.any(
+        case => (case.first_class, case.second_class) == (first.class, second.class)
+      )
+  })
 }
