@@ -1,11 +1,6 @@
 # Notes
 
 ## Open questions
-- **Should `unsettled` list a movement against itself?** Two requests for one movement conflict, if
-  it has a zone, so a policy with one "press" and no rule between its classes has no gaps, and yet
-  `decide` falls back on the tie-break. Decided: no, since the spec speaks of pairs of movements,
-  and every movement with a zone would be listed. It could instead list just the cases with two
-  different classes.
 - **Should an arrival later than `now` be refused?** Decided: no, so that one fast clock can't stop
   everyone. It has waited no time, and is later than the arrivals before it. So one that's dated far
   ahead can starve, even with `:overdue` first, and nobody is told.
@@ -30,8 +25,8 @@
 4. Circular yielding is always broken, by the declared tie-break, and reported.
 5. Nobody goes ahead of someone they must yield to, except to break a circle that's really there.
 6. Everyone who is waiting is either released or told whom they're waiting for.
-7. A conflicting pair of different movements that isn't listed as unsettled is always settled by a
-   rule.
+7. Any two conflicting requests that differ in movement or in class are always settled by a rule,
+   unless `unsettled` lists their case.
 8. A list of waits leaves out nobody who is moving in the held request's zones.
 9. No call panics or runs forever.
 

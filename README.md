@@ -48,7 +48,7 @@ over several seconds, with a circle and a gap in its rules.
 |-|-|
 | `Policy.new(movements, rules, tie_break, classes)` | A policy. It fails if a rule or the tie-break uses an undefined name or a negative time, or a name is defined or ranked twice. `classes` is optional. |
 | `decide(moving, waiting, now)` | `go`, `held` (each with whom it waits for, and why) and `circles`. It fails on an unknown movement or class, or a repeated id. |
-| `unsettled()` | The conflicting pairs of different movements that the rules don't always settle, and for which classes. Two requests for the same movement are never listed, so try those with `ruling`. `depends_on_timing` marks a case that's settled for some arrivals and waits. |
+| `unsettled()` | The conflicting pairs of movements that the rules don't always settle, and for which classes. That includes a movement against itself: see [Gaps](#gaps). |
 | `conflicts()` | Every pair of different movements that share a zone. Zones aren't declared, so look here for a misspelled one. |
 | `ruling(first, second, now)` | Which of two requests yields, and by which rule. |
 
@@ -77,6 +77,21 @@ order, and then the lowest id. It has two jobs.
   shortest circle that it wins and everyone it passed. A winner still waits for whatever else is in
   its way.
 - **No rule settles a pair, and both could go.** The one who is first by the tie-break goes.
+
+## Gaps
+`unsettled` has a gap for each pair of movements that share a zone, and a case in it for each pair
+of classes that no rule settles when both have just arrived. `depends_on_timing` marks a case that's
+settled for some other arrivals and waits.
+
+A movement that has a zone is paired with itself too, so a forgotten rule between rush and routine
+jobs at one press is found. That gap names the movement as both `first` and `second`, with each of
+its zones once. It has each open pair of different classes once, with the one that was defined
+earlier first. **Two requests with the same movement and the same class are never listed.** Only
+timing or the tie-break can separate them, so every movement would be.
+
+Gaps are in the order that their first movements were defined, and then their second, so a
+movement's gap with itself comes just before its gaps with later ones. Cases are in the order of
+their first class, and then their second. A pair with no open case has no gap.
 
 ## What's proved
 These hold for every policy and every input. [promises.stet](promises.stet) has their exact terms.
@@ -109,8 +124,10 @@ otherwise keeps the movements, classes, rules and tie-break that it was given.
 
 **Conflicts**
 - `conflicts` has just the pairs of different movements that share a zone.
-- Any two requests for different, conflicting movements that `unsettled` doesn't list are settled by
-  a rule, whatever their timing. Each case that it lists is open when both have just arrived.
+- Any two conflicting requests that differ in movement or in class are settled by a rule, whatever
+  their timing, unless `unsettled` lists their case.
+- Each case that it lists shares a zone, differs in movement or in class, and is open when both have
+  just arrived.
 
 **Where the proofs stop.** Each is about one call, and takes your word for who is moving. They don't
 cover running out of memory, or how long a call takes. They rely on Stet's standard library, of
@@ -124,8 +141,8 @@ a check at run time.
   `waiting` makes no difference. Whole decisions are compared with a plain version on 10,000 random
   policies.
 - That nobody starves with `:overdue` first, as long as movements end and arrival times are true.
-- `depends_on_timing`, the zones that a conflict names, and the order of `conflicts` and `unsettled`,
-  with no pair twice.
+- `depends_on_timing`, the zones that a conflict names, and the order of `conflicts`, `unsettled`
+  and a gap's cases, with nothing listed twice.
 - Which error a refused policy or request gets, and its wording.
 - That time keeps in step with a call's arguments and answer on large floors of many shapes
   ([test/growth.stet](test/growth.stet)).

@@ -2,14 +2,16 @@
 
 part of yields
 
-// Two conflicting movements, and each pair of classes for which the rules may not settle them.
+// Two conflicting movements, or one movement twice, and each pair of classes for which the rules
+// may not settle them.
 pub data Gap { conflict: Conflict, cases: List<Case> }
 
 // If `depends_on_timing` is true, a rule settles the case for some arrivals and waiting times, but
 // not when both have just arrived. If it's false, no rule ever does.
 pub data Case { first_class: Text, second_class: Text, depends_on_timing: Bool }
 
-// Lists the pairs of different movements that share a zone, and that the rules don't always settle.
+// Lists the pairs of movements that share a zone, and that the rules don't always settle. A
+// movement is paired with itself too, for requests of two different classes.
 pub fn Policy.unsettled(self) -> List<Gap> {
   claim terminates
   claim every gap in result { @is_real(gap) }
@@ -26,11 +28,11 @@ pub fn Policy.unsettled(self) -> List<Gap> {
       }
     }
   } by {
-    @open_pair_is_listed(result, @conflicts(), first, second, now)
-    @open_pair_is_listed(result, @conflicts(), second, first, now)
+    @open_pair_is_listed(result, @find_conflicts(with_itself: true), first, second, now)
+    @open_pair_is_listed(result, @find_conflicts(with_itself: true), second, first, now)
   }
 
-  conflicts = @conflicts()
+  conflicts = @find_conflicts(with_itself: true)
   var gaps = List<Gap>()
   for at, conflict in conflicts {
     invariant every done in conflicts[..at] { @covers(gaps, done) }
@@ -50,19 +52,30 @@ fn Policy.movement(self, name: Text) -> read Movement {
 }
 
 fn Policy.open_cases(self, first: Movement, second: Movement) -> List<Case> {
+  proved require if first.name == second.name { first == second }
   claim @has_open_cases(result, first, second)
   claim every case in result {
     @classes.has(case.first_class)
       and @classes.has(case.second_class)
+      and (first.name != second.name or case.first_class != case.second_class)
       and @is_open_on_arrival(first, case.first_class, second, case.second_class)
   }
 
   classes = @classes.keys()
-  classes.flat_map(
-    first_class => classes.filter_map(
-      second_class => @open_case(first, first_class, second, second_class)
+  var cases = List<Case>()
+  for at, first_class in classes {
+    invariant every done in classes[..at] {
+      every class in classes { @covers_case(cases, first, done, second, class) }
+    }
+
+    // Against itself, a movement has each pair of different classes once.
+    others = if first.name == second.name { classes[at + 1..] } else { classes[..] }
+    cases.append(
+      others.filter_map(second_class => @open_case(first, first_class, second, second_class))
     )
-  )
+  }
+
+  cases
 }
 
 // It's enough to try two who have both just arrived. A rule that settles those doesn't look at the

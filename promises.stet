@@ -343,7 +343,10 @@ pub spec fn Policy.is_real(self, gap: Gap) -> Bool {
         arrived: now,
       }
 
-      @knows(first) and @knows(second) and differ(first, second) and @leaves_open(first, second, now)
+      @knows(first)
+        and @knows(second)
+        and differ(first, second)
+        and @leaves_open(first, second, now)
     }
 }
 

@@ -17,7 +17,8 @@ import ./zones
 // until it ends. Its approach is where it comes from, which rules can name.
 pub data Movement { name: Text, zones: List<Text>, approach: Text = "" }
 
-// Two different movements, in the order they were defined, and the zones that they share.
+// Two movements, in the order they were defined, and the zones that they share. Only in a Gap can
+// they be the same movement.
 pub data Conflict { first: Text, second: Text, zones: List<Text> }
 
 // Someone's wish to make a movement. `arrived` is when they began to wait for it.
@@ -215,14 +216,31 @@ pub fn Policy.conflicts(self) -> List<Conflict> {
     }
   }
 
+  @find_conflicts(with_itself: false)
+}
+
+// If `with_itself` is true, a movement that has a zone conflicts with itself too.
+fn Policy.find_conflicts(self, with_itself: Bool) -> List<Conflict> {
+  claim every conflict in result {
+    @share_a_zone(conflict.first, conflict.second)
+      and (with_itself or conflict.first != conflict.second)
+  }
+
+  claim @lists_every_conflict(result, with_itself)
+
   movements = @movements.values()
-  overlaps = zones.overlaps(movements.map(movement => movement.zones[..]))
+  overlaps = zones.overlaps(movements.map(movement => movement.zones[..]), with_itself)
   conflicts = overlaps.map(overlap => Conflict {
     first: movements[overlap.pair.0].name,
     second: movements[overlap.pair.1].name,
     zones: overlap.zones,
   })
 
-  proof @conflicts_are_complete(movements, overlaps.map(overlap => overlap.pair), conflicts)
+  proof @conflicts_are_complete(
+    movements,
+    overlaps.map(overlap => overlap.pair),
+    conflicts,
+    with_itself,
+  )
   conflicts
 }

@@ -17,18 +17,22 @@ pub fn rivals(occupants: [[Text]]) -> List<List<Int>> {
 // Two positions, with the lower one first, and the zones that they share, in that one's order.
 pub data Overlap { pair: (Int, Int), zones: List<Text> }
 
-// Returns each pair of positions that share a zone, in rising order.
-pub fn overlaps(occupants: [[Text]]) -> List<Overlap> {
-  claim every pair: (Int, Int) { has_pair(result, pair) == is_rival_pair(pair, occupants) }
+// Returns each pair of positions that share a zone, in rising order. If `with_itself` is true, a
+// position that has a zone is paired with itself too.
+pub fn overlaps(occupants: [[Text]], with_itself: Bool) -> List<Overlap> {
+  claim every pair: (Int, Int) {
+    has_pair(result, pair) == is_rival_pair(pair, occupants, with_itself)
+  }
 
   users = users_by_zone(occupants)
   var found = List<Overlap>()
   for i in 0..occupants.size {
     invariant every pair: (Int, Int) {
-      has_pair(found, pair) == (pair.0 < i and is_rival_pair(pair, occupants))
+      has_pair(found, pair) == (pair.0 < i and is_rival_pair(pair, occupants, with_itself))
     }
 
-    shared = shared_with_later(i, occupants, users).entry_list().sorted_by(entry => entry.key)
+    from = if with_itself { i } else { i + 1 }
+    shared = shared_zones(i, from, occupants, users).entry_list().sorted_by(entry => entry.key)
     found.append(shared.map(entry => Overlap { pair: (i, entry.key), zones: entry.value }))
   }
 
@@ -39,8 +43,10 @@ pub spec fn has_pair(overlaps: [Overlap], pair: (Int, Int)) -> Bool {
   any each in overlaps { each.pair == pair }
 }
 
-pub spec fn is_rival_pair(pair: (Int, Int), occupants: [[Text]]) -> Bool {
-  0 <= pair.0 < pair.1 < occupants.size and overlap(occupants[pair.0], occupants[pair.1])
+pub spec fn is_rival_pair(pair: (Int, Int), occupants: [[Text]], with_itself: Bool) -> Bool {
+  0 <= pair.0 <= pair.1 < occupants.size
+    and (with_itself or pair.0 != pair.1)
+    and overlap(occupants[pair.0], occupants[pair.1])
 }
 
 // Whether `others` has all the occupants that share a zone with the one at i, and nothing else.
@@ -109,30 +115,33 @@ fn rivals_of(i: Int, occupants: [[Text]], users: Map<Text, List<Int>>) -> List<I
   found.keys().sorted()
 }
 
-// The zones that the occupant at i shares with each later one that it has any in common with.
-fn shared_with_later(
+// The zones that the occupant at i shares with each one, at `from` or later, that has any of them.
+fn shared_zones(
   i: Int,
+  from: Size,
   occupants: [[Text]],
   users: Map<Text, List<Int>>,
 ) -> Map<Int, List<Text>> {
   proved require 0 <= i < occupants.size and is_index_of(users, occupants)
-  claim every j: Int { result.has(j) == is_rival_pair((i, j), occupants) }
+  claim every j: Int {
+    result.has(j) == (from <= j < occupants.size and overlap(occupants[i], occupants[j]))
+  }
 
   var shared = Map<Int, List<Text>>()
   zones = Set.of(occupants[i]).keys()
   for at, zone in zones {
     invariant every j: Int {
-      shared.has(j) == (i < j and any used in zones[..at] { lists(users, used, j) })
+      shared.has(j) == (from <= j and any used in zones[..at] { lists(users, used, j) })
     }
 
     positions = users.get(zone) else never
     spec before = shared
     for done, user in positions {
       invariant every j: Int {
-        shared.has(j) == (before.has(j) or (i < j and positions[..done].has(j)))
+        shared.has(j) == (before.has(j) or (from <= j and positions[..done].has(j)))
       }
 
-      if i < user { shared.get_or_insert(user, []).push(zone) }
+      if from <= user { shared.get_or_insert(user, []).push(zone) }
     }
   }
 

@@ -17,10 +17,13 @@ test "the index finds what comparing every pair finds" (drawn: List<List<Zone>>)
 test "each pair is listed once, with its shared zones in the first one's order" (
   drawn: List<List<Zone>>,
 ) {
+  with_itself = each(false, true)
   occupants = drawn.map(zones => zones.map(zone => "{zone.name}"))
   var expected = List<Overlap>()
   for i, zones in occupants {
-    for j in i + 1..occupants.size {
+    for j in i..occupants.size {
+      if j == i and not with_itself { continue }
+
       var shared = List<Text>()
       for zone in zones {
         if occupants[j].has(zone) { shared.push_unique(zone) }
@@ -30,5 +33,5 @@ test "each pair is listed once, with its shared zones in the first one's order" 
     }
   }
 
-  expect overlaps(occupants.map(zones => zones[..])) == expected
+  expect overlaps(occupants.map(zones => zones[..]), with_itself) == expected
 }

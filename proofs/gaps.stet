@@ -21,10 +21,25 @@ spec fn Policy.is_open_on_arrival(
 spec fn Policy.has_open_cases(self, cases: [Case], first: Movement, second: Movement) -> Bool {
   every first_class in @classes {
     every second_class in @classes {
-      if @is_open_on_arrival(first, first_class, second, second_class) {
-        has_case(cases, first_class, second_class)
-      }
+      @covers_case(cases, first, first_class, second, second_class)
     }
+  }
+}
+
+// Whether the case is listed, if it's open. For a movement against itself, it may be listed either
+// way round, and needn't be if the classes are the same.
+spec fn Policy.covers_case(
+  self,
+  cases: [Case],
+  first: Movement,
+  first_class: Text,
+  second: Movement,
+  second_class: Text,
+) -> Bool {
+  if @is_open_on_arrival(first, first_class, second, second_class) {
+    has_case(cases, first_class, second_class)
+      or (first.name == second.name
+        and (first_class == second_class or has_case(cases, second_class, first_class)))
   }
 }
 
@@ -47,9 +62,10 @@ proof fn Policy.open_pair_is_listed(
   require every conflict in conflicts { @covers(gaps, conflict) }
   claim if @knows(first)
       and @knows(second)
+      and differ(first, second)
       and @leaves_open(first, second, now)
       and lists_conflict(conflicts, first.movement, second.movement) {
-    lists_gap(gaps, first, second)
+    lists_gap(gaps, first, second) or lists_gap(gaps, second, first)
   }
 
   if @knows(first) and @knows(second) and @leaves_open(first, second, now) {
@@ -68,26 +84,38 @@ proof fn Policy.is_open_on_arrival_too(self, first: Request, second: Request, no
   )
 }
 
+spec fn Policy.lists_every_conflict(self, conflicts: [Conflict], with_itself: Bool) -> Bool {
+  every first: Text {
+    every second: Text {
+      if @share_a_zone(first, second) and (with_itself or first != second) {
+        lists_conflict(conflicts, first, second) or lists_conflict(conflicts, second, first)
+      }
+    }
+  }
+}
+
 proof fn Policy.conflicts_are_complete(
   self,
   movements: [Movement],
   pairs: [(Int, Int)],
   conflicts: [Conflict],
+  with_itself: Bool,
 ) {
   require identical(movements, @movements.values()[..]), conflicts.size == pairs.size
   require every pair: (Int, Int) {
-    pairs.has(pair) == zones.is_rival_pair(pair, movements.map(movement => movement.zones[..]))
+    pairs.has(pair)
+      == zones.is_rival_pair(pair, movements.map(movement => movement.zones[..]), with_itself)
   }
 
   require every at, pair in pairs {
-    0 <= pair.0 < pair.1 < movements.size
+    0 <= pair.0 <= pair.1 < movements.size
       and conflicts[at].first == movements[pair.0].name
       and conflicts[at].second == movements[pair.1].name
   }
 
   claim every first: Text {
     every second: Text {
-      if @conflict(first, second) {
+      if @share_a_zone(first, second) and (with_itself or first != second) {
         lists_conflict(conflicts, first, second) or lists_conflict(conflicts, second, first)
       }
     }
