@@ -110,3 +110,25 @@ fn is_listed(gaps: [Gap], first: Request, second: Request) -> Bool {
       )
   })
 }
+
+const longest: Duration = (1 << 60) * 1us
+const earliest: Moment = Moment.epoch() - longest / 2
+const latest: Moment = Moment.epoch() + longest / 2
+
+test "these are the ends of time" {
+  expect Duration.checked_from_micros(longest.micros() + 1) is none
+  expect Moment.checked_from_micros(earliest.micros() - 1) is none
+  expect Moment.checked_from_micros(latest.micros() + 1) is none
+}
+
+fn cases_under(rule: Rule) -> List<Case> {
+  Policy.new(movements[..2], [rule], []).unsettled().flat_map(gap => gap.cases)
+}
+
+test "a margin that no two arrivals can exceed settles nothing" {
+  open = Case { first_class: "", second_class: "", depends_on_timing: false }
+  timed = Case { ..open, depends_on_timing: true }
+  expect cases_under(:first_come(longest - 1us)) == [timed]
+  expect cases_under(:overdue(longest)) == [timed]
+  expect cases_under(:first_come(longest)) == [open]
+}
