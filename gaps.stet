@@ -39,6 +39,7 @@ pub fn Policy.unsettled(self) -> List<Gap> {
     invariant every gap in gaps { @is_real(gap) }
 
     cases = @open_cases(@movement(conflict.first), @movement(conflict.second))
+    prove every case in cases { @is_real_case(conflict, case) } by { @case_is_real(conflict, case) }
     if not cases.is_empty() { gaps.push(Gap { conflict, cases }) }
   }
 
@@ -59,6 +60,7 @@ fn Policy.open_cases(self, first: Movement, second: Movement) -> List<Case> {
       and @classes.has(case.second_class)
       and (first.name != second.name or case.first_class != case.second_class)
       and @is_open_on_arrival(first, case.first_class, second, case.second_class)
+      and @is_timed_truly(case, first, second)
   }
 
   classes = @classes.keys()
@@ -89,7 +91,9 @@ fn Policy.open_case(
 ) -> Case? {
   claim (result is not none) == @is_open_on_arrival(first, first_class, second, second_class)
   claim if result is some(case) {
-    case.first_class == first_class and case.second_class == second_class
+    case.first_class == first_class
+      and case.second_class == second_class
+      and @is_timed_truly(case, first, second)
   }
 
   first_request = just_arrived(first.name, first_class)
@@ -106,7 +110,13 @@ fn just_arrived(movement: Text, class: Text) -> Request {
   Request { id: "", movement, class, arrived: Moment.epoch() }
 }
 
+// Whether a rule that doesn't tell the two apart when both have just arrived ever does.
 fn Rule.can_settle_by_timing(self, one: Party, other: Party) -> Bool {
+  proved require @asks_no_negative_wait() and not @tells_apart(one, other, all_at(Moment.epoch()))
+  claim result == any timing: Timing { @tells_apart(one, other, timing) } by {
+    prove if result { @tells_apart(one, other, @best_timing(one, other)) }
+  }
+
   match self {
     :yields(lower, higher) => {
       forward = lower.describes(one) and higher.describes(other)

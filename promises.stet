@@ -322,32 +322,37 @@ pub spec fn lists_conflict(conflicts: [Conflict], first: Text, second: Text) -> 
   any conflict in conflicts { conflict.first == first and conflict.second == second }
 }
 
-// Whether the gap's movements share a zone, and each of its cases differs in movement or in class,
-// and is settled by no rule when both have just arrived.
 pub spec fn Policy.is_real(self, gap: Gap) -> Bool {
   @share_a_zone(gap.conflict.first, gap.conflict.second)
     and gap.cases.size > 0
-    and every case in gap.cases {
-      now = Moment.epoch()
-      first = Request {
-        id: "",
-        movement: gap.conflict.first,
-        class: case.first_class,
-        arrived: now,
-      }
+    and every case in gap.cases { @is_real_case(gap.conflict, case) }
+}
 
-      second = Request {
-        id: "",
-        movement: gap.conflict.second,
-        class: case.second_class,
-        arrived: now,
-      }
+// Whether the two differ in movement or in class, no rule settles them when both have just arrived,
+// and the case is marked as depending on timing just if some timing would have a rule settle them.
+pub spec fn Policy.is_real_case(self, conflict: Conflict, case: Case) -> Bool {
+  arrived = Moment.epoch()
+  first = Request { id: "", movement: conflict.first, class: case.first_class, arrived }
+  second = Request { id: "", movement: conflict.second, class: case.second_class, arrived }
+  @knows(first)
+    and @knows(second)
+    and differ(first, second)
+    and (every now: Moment { not @settles(first, second, all_at(now)) })
+    and case.depends_on_timing == any timing: Timing { @settles(first, second, timing) }
+}
 
-      @knows(first)
-        and @knows(second)
-        and differ(first, second)
-        and @leaves_open(first, second, now)
-    }
+// When each of two requests arrived, and when the rules are asked about them.
+pub spec data Timing { first: Moment, second: Moment, now: Moment }
+
+pub spec fn all_at(now: Moment) -> Timing { Timing { first: now, second: now, now } }
+
+// Whether a rule would tell the two apart, if they had this timing.
+pub spec fn Policy.settles(self, first: Request, second: Request, timing: Timing) -> Bool {
+  not @leaves_open(
+    Request { ..first, arrived: timing.first },
+    Request { ..second, arrived: timing.second },
+    timing.now,
+  )
 }
 
 // Whether something other than timing or the tie-break could tell the two apart.

@@ -71,6 +71,7 @@ pub type Policy {
   tie_break: List<TieBreak>,
 }
   claim every name, movement in @movements { movement.name == name }
+  claim every rule in @rules { rule.asks_no_negative_wait() }
 
 // With no classes, there's just the unnamed one that a Request has by default.
 pub fn Policy.new(

@@ -84,6 +84,58 @@ proof fn Policy.is_open_on_arrival_too(self, first: Request, second: Request, no
   )
 }
 
+spec fn Policy.is_timed_truly(self, case: Case, first: Movement, second: Movement) -> Bool {
+  one = Party { request: just_arrived(first.name, case.first_class), movement: first }
+  other = Party { request: just_arrived(second.name, case.second_class), movement: second }
+  case.depends_on_timing == any timing: Timing {
+    not is_silent(@rules, one.arriving(timing.first), other.arriving(timing.second), timing.now)
+  }
+}
+
+proof fn Policy.case_is_real(self, conflict: Conflict, case: Case) {
+  spec first = @definition(conflict.first)
+  spec second = @definition(conflict.second)
+
+  require @is_open_on_arrival(first, case.first_class, second, case.second_class)
+  require @is_timed_truly(case, first, second)
+
+  spec one = just_arrived(conflict.first, case.first_class)
+  spec other = just_arrived(conflict.second, case.second_class)
+  claim every now: Moment { not @settles(one, other, all_at(now)) }
+  claim case.depends_on_timing == any timing: Timing { @settles(one, other, timing) }
+}
+
+spec fn Rule.asks_no_negative_wait(self) -> Bool {
+  if self is :yields(lower, higher) { lower.waited_at_least >= 0s and higher.waited_at_least >= 0s }
+}
+
+spec fn Party.arriving(self, arrived: Moment) -> Party {
+  Party { request: Request { ..@request, arrived }, movement: @movement }
+}
+
+spec fn Rule.tells_apart(self, one: Party, other: Party, timing: Timing) -> Bool {
+  first = one.arriving(timing.first)
+  second = other.arriving(timing.second)
+  @tells_to_yield(first, second, timing.now) != @tells_to_yield(second, first, timing.now)
+}
+
+// The timing to try, to see whether a rule can tell two apart.
+spec fn Rule.best_timing(self, one: Party, other: Party) -> Timing {
+  earliest = Moment.epoch() - (1 << 59) * 1us
+  now = Moment.epoch() + (1 << 59) * 1us
+  if self is :yields(lower, higher) {
+    (first, second) = if lower.describes(one) and higher.describes(other) {
+      (lower, higher)
+    } else {
+      (higher, lower)
+    }
+
+    Timing { first: now - first.waited_at_least, second: now - second.waited_at_least, now }
+  } else {
+    Timing { first: earliest, second: now, now }
+  }
+}
+
 spec fn Policy.lists_every_conflict(self, conflicts: [Conflict], with_itself: Bool) -> Bool {
   every first: Text {
     every second: Text {
