@@ -27,8 +27,10 @@
 6. Everyone who is waiting is either released or told whom they're waiting for.
 7. Any two conflicting requests that differ in movement or in class are always settled by a rule,
    unless `unsettled` lists their case.
-8. A list of waits leaves out nobody who is moving in the held request's zones.
-9. No call panics or runs forever.
+8. Each listed case is really open when both have just arrived, and its `depends_on_timing` is true
+   just when some arrivals and some time would have a rule settle it.
+9. A list of waits leaves out nobody who is moving in the held request's zones.
+10. No call panics or runs forever.
 
 ## Other rules that a user would notice
 - A movement with no zones conflicts with nothing.

@@ -127,7 +127,8 @@ otherwise keeps the movements, classes, rules and tie-break that it was given.
 - Any two conflicting requests that differ in movement or in class are settled by a rule, whatever
   their timing, unless `unsettled` lists their case.
 - Each case that it lists shares a zone, differs in movement or in class, and is open when both have
-  just arrived.
+  just arrived. Its `depends_on_timing` is true just when some arrivals and some time would have a
+  rule settle it.
 
 **Where the proofs stop.** Each is about one call, and takes your word for who is moving. They don't
 cover running out of memory, or how long a call takes. They rely on Stet's standard library, of
@@ -141,8 +142,8 @@ a check at run time.
   `waiting` makes no difference. Whole decisions are compared with a plain version on 10,000 random
   policies.
 - That nobody starves with `:overdue` first, as long as movements end and arrival times are true.
-- `depends_on_timing`, the zones that a conflict names, and the order of `conflicts`, `unsettled`
-  and a gap's cases, with nothing listed twice.
+- The zones that a conflict names, and the order of `conflicts`, `unsettled` and a gap's cases, with
+  nothing listed twice.
 - Which error a refused policy or request gets, and its wording.
 - That time keeps in step with a call's arguments and answer on large floors of many shapes
   ([test/growth.stet](test/growth.stet)).

@@ -110,6 +110,9 @@ fn just_arrived(movement: Text, class: Text) -> Request {
   Request { id: "", movement, class, arrived: Moment.epoch() }
 }
 
+// The time from the earliest Moment to the latest, which is also the largest Duration.
+const longest_span: Duration = (1 << 60) * 1us
+
 // Whether a rule that doesn't tell the two apart when both have just arrived ever does.
 fn Rule.can_settle_by_timing(self, one: Party, other: Party) -> Bool {
   proved require @asks_no_negative_wait() and not @tells_apart(one, other, all_at(Moment.epoch()))
@@ -126,6 +129,7 @@ fn Rule.can_settle_by_timing(self, one: Party, other: Party) -> Bool {
       forward != backward or (forward and lower.waited_at_least != higher.waited_at_least)
     }
     :by_class(_) | :by_approach(_) => false
-    :first_come(_) | :overdue(_) => true
+    :first_come(margin) => margin < longest_span
+    :overdue(_) => true
   }
 }
