@@ -154,6 +154,10 @@ it. A rule costs as much as its lists are long. As measured by [test/large.stet]
 10,000 robots on a grid take about 20 ms, 22,500 in gridlock take 0.15 s, and 1,000 under a table of
 1,000 rules take 25 ms.
 
+`unsettled` tries each pair of classes for each conflict, and for each movement against itself, so
+its time grows with the square of the classes too. With all the classes ranked by a rule, 10,000
+machines take about 20 ms for 10 classes, and 13 s for 100.
+
 A crowd that all wants one zone is the worst case, since every pair conflicts. Both time and memory
 then grow with the square of the crowd: first come, first served takes 40 ms for 1,000, and up to a
 second and 700 MB for 4,000. If nearly all of them are in circles too, finding each winner's

@@ -1,6 +1,6 @@
 // Times the package on large crowds, and checks what it can of each answer.
 import random
-import yields { Decision, Group, Movement, Policy, Request, Rule }
+import yields { Case, Decision, Group, Movement, Policy, Request, Rule }
 
 const classes: List<Text> = ["picker", "forklift", "urgent"]
 const now = Moment.epoch()
@@ -59,7 +59,7 @@ fn warehouse(side: Size) {
   gaps = timed("its unsettled pairs", () => policy.unsettled())
   waiting = crowd(side * side, i => movements[4 * i + i * i / 7 % 4].name)
   decision = timed("{waiting.size} robots on its grid", () => policy.decide([], waiting, now))
-  if gaps.is_empty()
+  if gaps.all(gap => gap.conflict.first == gap.conflict.second)
       or decision.go.is_empty()
       or decision.go.size + decision.held.size != waiting.size {
     fail WrongAnswer { job: "warehouse" }
@@ -130,13 +130,30 @@ fn ring(size: Size) {
   waiting = crowd(size, i => "m{i}")
   gaps = timed("unsettled pairs under {size} rules", () => policy.unsettled())
   decision = timed("{size} robots under {size} rules", () => policy.decide([], waiting, now))
-  if not gaps.is_empty() or decision.circles.map(circle => circle.members.size) != [size] {
+
+  // The table says nothing of classes, so just each movement against itself is open.
+  open = gaps.map(gap => (gap.conflict.first, gap.conflict.second, gap.cases.size))
+  if open != movements.map(movement => (movement.name, movement.name, 3))
+      or decision.circles.map(circle => circle.members.size) != [size] {
     fail WrongAnswer { job: "ring" }
+  }
+}
+
+// Each machine has a zone of its own, and the last two of the classes aren't ranked.
+fn workshop(machines: Size, ranked: Size) {
+  movements = List.filled_by(machines, i => Movement { name: "m{i}", zones: ["z{i}"] })
+  ranking = List.filled_by(ranked, i => "class {i}")
+  policy = Policy.new(movements, [:by_class(ranking)], [], ranking + ["routine", "trial"])
+  gaps = timed("unsettled classes at {machines} machines", () => policy.unsettled())
+  open = Case { first_class: "routine", second_class: "trial", depends_on_timing: false }
+  if gaps.size != machines or gaps.any(gap => gap.cases != [open]) {
+    fail WrongAnswer { job: "workshop" }
   }
 }
 
 fn main() {
   ring(1000)
+  workshop(10_000, ranked: 8)
   warehouse(100)
   swept_warehouse(100)
   gridlock(150)
