@@ -28,11 +28,13 @@ pub fn Policy.unsettled(self) -> List<Gap> {
       }
     }
   } by {
-    @open_pair_is_listed(result, @find_conflicts(with_itself: true), first, second, now)
-    @open_pair_is_listed(result, @find_conflicts(with_itself: true), second, first, now)
+    spec tried = @find_conflicts(with_itself: @classes.size > 1)
+    @open_pair_is_listed(result, tried, first, second, now)
+    @open_pair_is_listed(result, tried, second, first, now)
   }
 
-  conflicts = @find_conflicts(with_itself: true)
+  // With one class, no movement can have a case against itself.
+  conflicts = @find_conflicts(with_itself: @classes.size > 1)
   var gaps = List<Gap>()
   for at, conflict in conflicts {
     invariant every done in conflicts[..at] { @covers(gaps, done) }
