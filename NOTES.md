@@ -1,21 +1,7 @@
 # Notes
 
 ## Open questions
-- **Should an arrival later than `now` be refused?** Decided: no, so that one fast clock can't stop
-  everyone. It has waited no time, and is later than the arrivals before it. So one that's dated far
-  ahead can starve, even with `:overdue` first, and nobody is told.
-- **Does a release take effect within the same decision?** Decided: no. Circles are found among all
-  who wait, so releasing one member can end a circle that someone else was held for. Rarely, asking
-  again at once then releases more. The alternative is to repeat until nothing changes.
-- **Does a reported circle have to be a shortest one?** Decided: yes, as it's the easiest to read.
-  Finding it is what's cubic for a crowd in circles at one zone.
-- **May I go while someone I yield to is itself held up?** Decided: no. Slipping in would keep more
-  zones busy, but a movement that needs two zones could then wait forever, whatever its priority.
-- **What happens to a conflicting pair that no rule settles?** Decided: neither has right of way, so
-  neither waits for the other while that one is held. If both could go, the tie-break picks one.
-- **Is a pair "settled" if only arrival or waiting time separates it?** Decided: no, since two can
-  arrive together. It's listed, apart from the cases that no rule ever settles.
-- **Is waiting time separate from arrival?** Decided: no. It's the time from arrival until now.
+None.
 
 ## Rules that must always hold
 1. Two movements that share a zone are never released together, and nobody is released into a zone
@@ -33,6 +19,16 @@
 10. No call panics or runs forever.
 
 ## Other rules that a user would notice
+- An arrival later than `now` is accepted, so that one fast clock can't stop everyone. It has waited
+  no time, and is later than the arrivals before it. So one that's dated far ahead can starve, even
+  with `:overdue` first, and nobody is told.
+- Waiting time is the time from arrival until now.
+- A release doesn't take effect within the same decision. Circles are found among all who wait.
+- A reported circle is a shortest one that its winner wins.
+- Nobody goes while someone they yield to is itself held up, unless they won a circle against them.
+- If no rule settles a conflicting pair, neither has right of way, so neither waits for the other
+  while that one is held. If both could go, the tie-break picks one.
+- A pair that only arrival or waiting time separates isn't settled, since two can arrive together.
 - A movement with no zones conflicts with nothing.
 - Requests on one approach aren't a queue. If one can't pass another, submit only the one in front.
 - Two who are already moving in the same zone are accepted, and both go on holding their zones.

@@ -78,6 +78,9 @@ order, and then the lowest id. It has two jobs.
   its way.
 - **No rule settles a pair, and both could go.** The one who is first by the tie-break goes.
 
+A release doesn't take effect within the same decision. Releasing a member of a circle can end a
+circle that someone else was held for, so asking again at once can, rarely, release more.
+
 ## Gaps
 `unsettled` has a gap for each pair of movements that share a zone, and a case in it for each pair
 of classes that no rule settles when both have just arrived. `depends_on_timing` marks a case that's
