@@ -7,16 +7,22 @@ None.
 1. Two movements that share a zone are never released together, and nobody is released into a zone
    that's in use.
 2. A movement that's under way is never revoked.
-3. If nothing is moving and someone is waiting, at least one is released.
-4. Circular yielding is always broken, by the declared tie-break, and reported.
+3. If nothing is moving and someone who is waiting isn't stuck, at least one is released. If nothing
+   is moving, someone is waiting and all who wait are stuck, the decision fails with gridlock.
+4. Circular yielding is always broken, by the clearing order, and reported. Where nobody is in
+   anyone's way, that's the order of the declared tie-break.
 5. Nobody goes ahead of someone they must yield to, except to break a circle that's really there.
-6. Everyone who is waiting is either released or told whom they're waiting for.
+   There's no yielding to or by the stuck, or between two of whom one is in the other's way.
+6. In a decision, everyone who is waiting is either released or told whom they're waiting for.
 7. Any two conflicting requests that differ in movement or in class are always settled by a rule,
    unless `unsettled` lists their case.
 8. Each listed case is really open when both have just arrived, and its `depends_on_timing` is true
    just when some arrivals and some time would have a rule settle it.
-9. A list of waits leaves out nobody who is moving in the held request's zones.
+9. A list of waits leaves out nobody who is moving or standing in the held request's zones.
 10. No call panics or runs forever.
+11. Nobody is released into a zone where someone else stands.
+12. The jams and the stuck are reported exactly, and waits never go round in a circle except among
+    one jam's members.
 
 ## Other rules that a user would notice
 - An arrival later than `now` is accepted, so that one fast clock can't stop everyone. It has waited
@@ -33,8 +39,13 @@ None.
 - Requests on one approach aren't a queue. If one can't pass another, submit only the one in front.
 - Two who are already moving in the same zone are accepted, and both go on holding their zones.
 - An id stands for one request, so it can't be both moving and waiting.
-- Among the held, only those who wait for each other, directly or not, have a promised order.
+- Among the held who aren't stuck, only those who wait for each other, directly or not, have a
+  promised order.
 - Names are compared exactly, and ids are ordered as text, so "r10" is lower than "r2".
 - In a Group, a list that's left out admits everyone, and an empty list admits nobody.
 - A circle is broken and reported even if its members are held up anyway, and again in each call
   for as long as it lasts.
+- In the clearing order, those in one request's way are taken in tie-break order. Being in the way
+  of someone who is stuck or moving brings nobody forward.
+- `ruling` accepts a request that stands in a zone that no movement has, since it ignores standing.
+- A bad request is reported ahead of gridlock.
