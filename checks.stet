@@ -40,6 +40,15 @@ fn by_name(movements: [Movement]) -> Map<Text, Movement> fails PolicyError {
   named
 }
 
+fn zones_of(movements: Map<Text, Movement>) -> Set<Text> {
+  claim every zone: Text { result.has(zone) == is_used(zone, movements) }
+
+  var used = Set<Text>()
+  for _, movement in movements { used.extend(movement.zones) }
+
+  used
+}
+
 fn distinct_names(kind: Kind, names: [Text]) -> Set<Text> fails PolicyError {
   claim succeeds == names.all_distinct(name => name)
   claim if succeeds {

@@ -65,6 +65,15 @@ pub spec fn Policy.knows(self, request: Request) -> Bool {
   @movements.has(request.movement) and @classes.has(request.class)
 }
 
+// Whether each of these zones is in some movement.
+pub spec fn Policy.has_zones(self, names: [Text]) -> Bool {
+  every zone in names { is_used(zone, @movements) }
+}
+
+spec fn is_used(zone: Text, movements: Map<Text, Movement>) -> Bool {
+  any _, movement in movements { movement.zones.has(zone) }
+}
+
 // Whether two different requests need the same zone.
 pub spec fn Policy.clash(self, first: Request, second: Request) -> Bool {
   first.id != second.id

@@ -21,8 +21,15 @@ pub data Movement { name: Text, zones: List<Text>, approach: Text = "" }
 // they be the same movement.
 pub data Conflict { first: Text, second: Text, zones: List<Text> }
 
-// Someone's wish to make a movement. `arrived` is when they began to wait for it.
-pub data Request { id: Text, movement: Text, class: Text = "", arrived: Moment }
+// Someone's wish to make a movement. `arrived` is when they began to wait for it. `stands_in` has
+// the zones that they take up now, which needn't be the movement's.
+pub data Request {
+  id: Text,
+  movement: Text,
+  class: Text = "",
+  arrived: Moment,
+  stands_in: List<Text> = [],
+}
 
 // Each waiting request is in `go` or in `held`.
 pub data Decision {
@@ -51,7 +58,12 @@ pub type Reason =
 // member of any other circle that it wins.
 pub data Circle { members: List<Text>, passed: List<Text> }
 
-pub type RequestError = unknown_movement(Request) | unknown_class(Request) | repeated_id(Text)
+pub type RequestError =
+  | unknown_movement(Request)
+  | unknown_class(Request)
+  | repeated_id(Text)
+  // The request stands in this zone, which no movement has.
+  | unknown_zone(Request, Text)
 
 RequestError is Shown {
   fn text(self) -> Text {
@@ -60,17 +72,20 @@ RequestError is Shown {
         "\"{request.id}\" asks for the unknown movement \"{request.movement}\""
       :unknown_class(request) => "\"{request.id}\" has the unknown class \"{request.class}\""
       :repeated_id(id) => "two requests have the id \"{id}\""
+      :unknown_zone(request, zone) => "\"{request.id}\" stands in the unknown zone \"{zone}\""
     }
   }
 }
 
 pub type Policy {
   movements: Map<Text, Movement>,
+  zones: Set<Text>,
   classes: Set<Text>,
   rules: List<Rule>,
   tie_break: List<TieBreak>,
 }
   claim every name, movement in @movements { movement.name == name }
+  claim every zone: Text { @zones.has(zone) == is_used(zone, @movements) }
   claim every rule in @rules { rule.asks_no_negative_wait() }
 
 // With no classes, there's just the unnamed one that a Request has by default.
@@ -115,7 +130,7 @@ pub fn Policy.new(
   for rule in rules { vocabulary.check_rule(rule) }
   for step in tie_break { vocabulary.check_tie_break(step) }
 
-  Policy { movements: named, classes: known_classes, rules, tie_break }
+  Policy { zones: zones_of(named), movements: named, classes: known_classes, rules, tie_break }
 }
 
 // Says who may go now, and whom each of the others is waiting for. The order of the two lists
@@ -127,7 +142,7 @@ pub fn Policy.decide(self, moving: [Request], waiting: [Request], now: Moment) -
   claim terminates
   claim succeeds
     == (everyone.all_distinct(request => request.id)
-      and every request in everyone { @knows(request) })
+      and every request in everyone { @knows(request) and @has_zones(request.stands_in) })
   claim if succeeds { result.is_safe(self, moving) }
   claim if succeeds { result.leaves_alone(moving) and result.accounts_for(waiting) }
   claim if succeeds and moving.is_empty() and not waiting.is_empty() { result.go.size > 0 }
@@ -139,7 +154,9 @@ pub fn Policy.decide(self, moving: [Request], waiting: [Request], now: Moment) -
   claim if succeeds { @are_reported(result.circles, waiting, now) }
   claim if succeeds { has_no_circle(result.held) }
 
-  check_ids(waiting + moving)
+  requests = waiting + moving
+  check_ids(requests)
+  @check_zones(requests)
   scene = Scene(@in_tie_break_order(waiting), @in_tie_break_order(moving), @rules, now)
   proof scene.is_for_its_parties(self, moving, waiting)
   proof scene.ranks_by_position(self, moving, waiting)
@@ -166,6 +183,16 @@ fn check_ids(requests: [Request]) fails RequestError {
   var ids = Set<Text>()
   for request in requests {
     if not ids.add(request.id) { fail :repeated_id(request.id) }
+  }
+}
+
+fn Policy.check_zones(self, requests: [Request]) fails RequestError {
+  claim succeeds == every request in requests { @has_zones(request.stands_in) }
+
+  for request in requests {
+    if request.stands_in.first_where(zone => not @zones.has(zone)) is some(zone) {
+      fail :unknown_zone(request, zone)
+    }
   }
 }
 

@@ -11,4 +11,5 @@ test "an error says what's wrong, and names the culprit" {
   stray = vehicle("up", 0, "tram")
   expect "{RequestError.unknown_movement(stray)}" == "\"up\" asks for the unknown movement \"up\""
   expect "{RequestError.unknown_class(stray)}" == "\"up\" has the unknown class \"tram\""
+  expect "{RequestError.unknown_zone(stray, "q")}" == "\"up\" stands in the unknown zone \"q\""
 }
