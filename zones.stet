@@ -11,7 +11,27 @@ pub fn rivals(occupants: [[Text]]) -> List<List<Int>> {
   claim every i, others in result { are_rivals_of(i, others, occupants) }
 
   users = users_by_zone(occupants)
-  List.filled_by(occupants.size, i => rivals_of(i, occupants, users))
+  List.filled_by(occupants.size, i => others_in(occupants[i], i, users))
+}
+
+// For each list of wanted zones, returns the positions of the occupants of any of them, in rising
+// order. The occupant at the list's own position is left out.
+pub fn occupiers(wanted: [[Text]], occupants: [[Text]]) -> List<List<Int>> {
+  users = users_by_zone(occupants)
+  List.filled_by(wanted.size, i => {
+    // A zone that's wanted many times has its occupants read once.
+    occupied = Set.of(wanted[i].filter(zone => users.has(zone))).into_list()
+    others_in(occupied, i, users)
+  })
+}
+
+// The same relation as a graph, in which each position leads to the occupied zones that it wants,
+// and each of those to its occupants. The zones are numbered after the positions. This is never
+// larger than the arguments, even if a whole crowd occupies and wants one zone.
+pub fn links(wanted: [[Text]], occupants: [[Text]]) -> List<List<Int>> {
+  users = users_by_zone(occupants)
+  to_zones = wanted.map(zones => zones.filter_map(zone => wanted.size + try users.position(zone)))
+  to_zones + users.values()
 }
 
 // Two positions, with the lower one first, and the zones that they share, in that one's order.
@@ -98,14 +118,16 @@ fn add_user(edit users: Map<Text, List<Int>>, user: Int, zones: [Text]) {
   }
 }
 
-fn rivals_of(i: Int, occupants: [[Text]], users: Map<Text, List<Int>>) -> List<Int> {
-  proved require 0 <= i < occupants.size and is_index_of(users, occupants)
-  claim are_rivals_of(i, result, occupants)
+// Who uses any of these zones, apart from i.
+fn others_in(zones: [Text], i: Int, users: Map<Text, List<Int>>) -> List<Int> {
+  claim every j: Int {
+    result.has(j) == (j != i and any zone in zones { lists(users, zone, j) })
+  }
 
   var found = Set<Int>()
-  for at, zone in occupants[i] {
+  for at, zone in zones {
     invariant every j: Int {
-      found.has(j) == any used in occupants[i][..at] { lists(users, used, j) }
+      found.has(j) == any used in zones[..at] { lists(users, used, j) }
     }
 
     if users.get(zone) is some(positions) { found.extend(positions) }

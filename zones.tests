@@ -35,3 +35,18 @@ test "each pair is listed once, with its shared zones in the first one's order" 
 
   expect overlaps(occupants.map(zones => zones[..]), with_itself) == expected
 }
+
+test "the occupiers and the links are what comparing every pair finds" (
+  drawn: List<(List<Zone>, List<Zone>)>,
+) {
+  wanted = drawn.map(each => each.0.map(zone => "{zone.name}"))
+  occupants = drawn.map(each => each.1.map(zone => "{zone.name}"))
+  found = occupiers(wanted.map(zones => zones[..]), occupants.map(zones => zones[..]))
+  graph = links(wanted.map(zones => zones[..]), occupants.map(zones => zones[..]))
+  everyone = List.filled_by(drawn.size, i => i)
+  for i in everyone {
+    expected = everyone.filter(j => wanted[i].any(zone => occupants[j].has(zone)))
+    expect found[i] == expected.filter(j => j != i)
+    expect Set.of(graph[i].flat_map(zone => graph[zone])) == Set.of(expected)
+  }
+}
