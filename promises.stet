@@ -182,6 +182,7 @@ pub spec fn Decision.is_explained(
       any other in moving + waiting {
         other.id == wait.id and policy.clash(held.request, other) and match wait.reason {
           :under_way => moving.has(other)
+          :in_the_way => waiting.has(other)
           :rule(rule) => waiting.has(other) and policy.must_yield(rule, held.request, other, now)
           :circle(rule) => waiting.has(other) and policy.must_yield(rule, other, held.request, now)
           :unsettled => @go.has(other) and policy.leaves_open(held.request, other, now)

@@ -2,90 +2,161 @@
 
 part of yields
 
-// Those who wait come first, in tie-break order, and then those who are moving.
+// The free come first, in the clearing order, then the stuck, and then those who are moving.
+// `blockers` and `rivals` have a list, in rising order, for each who waits.
 type Scene {
   parties: List<Party>,
+  free_count: Size,
   waiting_count: Size,
+  blockers: List<List<Int>>,
   rivals: List<List<Int>>,
   rules: [Rule],
   now: Moment,
 }
-  claim @waiting_count <= @parties.size and @rivals.size == @parties.size
-  claim every i, others in @rivals {
-    every j: Int { others.has(j) == are_rivals(@parties, i, j) }
-  }
+  claim @free_count <= @waiting_count <= @parties.size
+  claim @blockers.size == @waiting_count and are_blockers(@parties, @blockers)
+  claim @rivals.size == @waiting_count and are_rival_lists(@parties, @free_count, @rivals)
 
-spec fn are_rivals(parties: [Party], i: Int, j: Int) -> Bool {
-  0 <= i < parties.size
+spec fn are_blockers(parties: [Party], blockers: [List<Int>]) -> Bool {
+  every i, others in blockers {
+    others.sorted((j, k) => j < k)
+      and every j: Int { others.has(j) == is_blocked_by(parties, blockers.size, i, j) }
+  }
+}
+
+// Whether j stands in a zone of i's movement, or is moving through one.
+spec fn is_blocked_by(parties: [Party], waiting_count: Int, i: Int, j: Int) -> Bool {
+  0 <= i < waiting_count <= parties.size
     and 0 <= j < parties.size
     and i != j
-    and zones.overlap(parties[i].movement.zones, parties[j].movement.zones)
+    and (zones.overlap(parties[i].movement.zones, parties[j].request.stands_in)
+      or (j >= waiting_count
+        and zones.overlap(parties[i].movement.zones, parties[j].movement.zones)))
 }
 
-fn Scene.new(take queue: List<Party>, moving: [Party], rules: [Rule], now: Moment) -> Scene {
-  claim identical(result.parties, old queue + moving) and result.waiting_count == old queue.size
+spec fn are_rival_lists(parties: [Party], free_count: Int, rivals: [List<Int>]) -> Bool {
+  every i, others in rivals {
+    every j: Int { others.has(j) == are_rivals(parties, free_count, i, j) }
+  }
+}
+
+// Whether the rules apply: both are free and need one zone, and neither is in the other's way.
+spec fn are_rivals(parties: [Party], free_count: Int, i: Int, j: Int) -> Bool {
+  0 <= i < free_count <= parties.size
+    and 0 <= j < free_count
+    and i != j
+    and zones.overlap(parties[i].movement.zones, parties[j].movement.zones)
+    and not zones.overlap(parties[i].movement.zones, parties[j].request.stands_in)
+    and not zones.overlap(parties[j].movement.zones, parties[i].request.stands_in)
+}
+
+fn Scene.new(queue: Queue, moving: [Party], rules: [Rule], now: Moment) -> Scene {
+  claim identical(result.parties, queue.free + queue.stuck + moving)
+  claim result.free_count == queue.free.size
+  claim result.waiting_count == queue.free.size + queue.stuck.size
   claim identical(result.rules, rules) and result.now == now
 
-  waiting_count = queue.size
-  parties = queue + moving
-  rivals = zones.rivals(parties.map(party => party.movement.zones[..]))
-  Scene { parties, waiting_count, rivals, rules, now }
+  free_count = queue.free.size
+  waiting_count = free_count + queue.stuck.size
+  parties = queue.free + queue.stuck + moving
+  blockers = find_blockers(parties, waiting_count)
+  rivals = find_rivals(parties, free_count, blockers)
+  Scene { parties, free_count, waiting_count, blockers, rivals, rules, now }
 }
 
-// Lists, for each who waits, the others whom the rules have them yield to.
+fn find_blockers(parties: [Party], waiting_count: Size) -> List<List<Int>> {
+  proved require waiting_count <= parties.size
+  claim result.size == waiting_count and are_blockers(parties, result)
+
+  occupied: List<List<Text>> = List.filled_by(parties.size, i => {
+    party = parties[i]
+    if i < waiting_count {
+      party.request.stands_in
+    } else {
+      party.request.stands_in + party.movement.zones
+    }
+  })
+
+  wanted = parties[..waiting_count].map(party => party.movement.zones[..])
+  zones.occupiers(wanted, occupied.map(names => names[..]))
+}
+
+fn find_rivals(parties: [Party], free_count: Size, blockers: [List<Int>]) -> List<List<Int>> {
+  proved require free_count <= blockers.size <= parties.size and are_blockers(parties, blockers)
+  claim result.size == blockers.size and are_rival_lists(parties, free_count, result)
+
+  var rivals = zones.rivals(parties[..free_count].map(party => party.movement.zones[..]))
+  for i in 0..free_count {
+    rivals[i].retain(j => not is_listed(blockers[i], j) and not is_listed(blockers[j], i))
+  }
+
+  rivals.grow_to(blockers.size, [])
+  rivals
+}
+
+fn is_listed(rising: [Int], i: Int) -> Bool {
+  proved require rising.sorted((j, k) => j < k)
+  claim result == rising.has(i)
+
+  rising.get(rising.partition_point(j => j < i)) == i
+}
+
+// Lists, for each who is free, the steps that a circle could take: to those whom the rules have it
+// yield to, and to those who wait in its way.
 fn Scene.yielding(self) -> List<List<Int>> {
   claim @is_yielding(result)
 
-  List.filled_by(@waiting_count, i => @yields_to(i))
+  List.filled_by(@free_count, i => @yields_to(i))
 }
 
 fn Scene.yields_to(self, i: Int) -> List<Int> {
-  proved require 0 <= i < @waiting_count
+  proved require 0 <= i < @free_count
   claim every j: Int { result.has(j) == @must_yield(i, j) }
 
-  @rivals[i].filter(j => @has_to_yield(i, j))
+  @rivals[i].filter(j => @has_to_yield(i, j)) + @blockers[i].filter(j => j < @free_count)
 }
 
 fn Scene.has_to_yield(self, i: Int, j: Int) -> Bool {
-  proved require i < @waiting_count and are_rivals(@parties, i, j)
+  proved require @are_rivals(i, j)
   claim result == @must_yield(i, j)
 
-  j < @waiting_count and @ruling(i, j) is :first_yields(_)
+  @ruling(i, j) is :first_yields(_)
 }
 
-// Says for each who waits whether they go. They're taken in tie-break order, which is what picks
-// between two who could both go and whom no rule tells apart.
+// Says for each who is free whether they go. They're taken in the clearing order, which is what
+// picks between two who could both go and whom no rule tells apart.
 fn Scene.releases(self, line: Line) -> List<Bool> {
-  proved require line.places.size == @waiting_count
-  claim result.size == @waiting_count and @is_settled(line, result)
+  proved require line.places.size == @free_count
+  claim result.size == @free_count and @is_settled(line, result)
   claim @favors_earlier(line, result)
 
   var goes = List<Bool>()
-  for i in 0..@waiting_count {
+  for i in 0..@free_count {
     // A later release never holds an earlier one, since the earlier would have held it first.
     invariant goes.size == i and @is_settled(line, goes) and @favors_earlier(line, goes)
 
-    is_free = @rivals[i].all(j => @reason(i, j, line, goes) is none)
-    proof @settle_next(line, goes, is_free)
-    goes.push(is_free)
+    may_go = @blockers[i].is_empty() and @rivals[i].all(j => @reason(i, j, line, goes) is none)
+    proof @settle_next(line, goes, may_go)
+    goes.push(may_go)
   }
 
   goes
 }
 
 fn Scene.released(self, goes: [Bool]) -> List<Request> {
-  proved require goes.size == @waiting_count
+  proved require goes.size == @free_count
   claim @lists_released(result, goes) and @keeps_order(result)
 
   positions(goes, true).map(i => @parties[i].request)
 }
 
 fn Scene.held(self, line: Line, goes: [Bool]) -> List<Held> {
-  proved require goes.size == @waiting_count == line.places.size
+  proved require goes.size == @free_count == line.places.size
   claim @lists_held(result, line, goes)
   claim if @has_distinct_ids() { has_no_circle(result) }
 
-  order = held_in_line(line, goes)
+  stuck = List.filled_by(@waiting_count - @free_count, at => @free_count + at)
+  order = held_in_line(line, goes) + stuck
   held = order.map(i => Held { request: @parties[i].request, waits_for: @waits(i, line, goes) })
   proof @waits_lead_forward(held, order, line, goes)
   held
@@ -113,18 +184,17 @@ fn positions(flags: [Bool], wanted: Bool) -> List<Int> {
 }
 
 fn Scene.waits(self, i: Int, line: Line, goes: [Bool]) -> List<Wait> {
-  proved require 0 <= i < @waiting_count == line.places.size
+  proved require 0 <= i < @waiting_count and @free_count == line.places.size
   claim @lists_waits(result, i, line, goes)
 
-  @rivals[i].filter_map(j => Wait {
-    id: @parties[j].request.id,
-    reason: try @reason(i, j, line, goes),
-  })
+  var others = @rivals[i] + @blockers[i]
+  others.sort()
+  others.filter_map(j => Wait { id: @parties[j].request.id, reason: try @reason(i, j, line, goes) })
 }
 
-// Why i has to wait for its rival j, if it has to. `goes` covers those who are decided so far.
+// Why i has to wait for j, if it has to. `goes` covers those who are decided so far.
 fn Scene.reason(self, i: Int, j: Int, line: Line, goes: [Bool]) -> Reason? {
-  proved require 0 <= i < @waiting_count <= line.places.size and are_rivals(@parties, i, j)
+  proved require @free_count == line.places.size and (@are_rivals(i, j) or @is_blocked_by(i, j))
   claim if result is some(reason) {
     @is_held_by(i, j, line, goes) and @explains(reason, i, j)
   } else {
@@ -132,6 +202,7 @@ fn Scene.reason(self, i: Int, j: Int, line: Line, goes: [Bool]) -> Reason? {
   }
 
   if j >= @waiting_count { return :under_way }
+  if is_listed(@blockers[i], j) { return :in_the_way }
 
   is_behind = line.place(j) < line.place(i)
   match @ruling(i, j) {
@@ -143,7 +214,7 @@ fn Scene.reason(self, i: Int, j: Int, line: Line, goes: [Bool]) -> Reason? {
 }
 
 fn Scene.ruling(self, i: Int, j: Int) -> Ruling {
-  proved require are_rivals(@parties, i, j)
+  proved require @are_rivals(i, j)
 
   ruling_between(@rules, @parties[i], @parties[j], @now)
 }

@@ -7,9 +7,12 @@ pub module
 // public function also claims that it terminates.
 must not panic
 
-part rules, checks, scene, gaps, promises, proofs/scene, proofs/ties, proofs/rounds, proofs/gaps
+part rules, checks, standing, scene, gaps, promises
+part proofs/scene, proofs/ties, proofs/rounds, proofs/gaps
 
 import ./circles { Line }
+import ./clearing
+import ./jams
 import ./walks { Walk }
 import ./zones
 
@@ -31,16 +34,19 @@ pub data Request {
   stands_in: List<Text> = [],
 }
 
-// Each waiting request is in `go` or in `held`.
+// Each waiting request is in `go` or in `held`. The clearing order takes those who aren't stuck in
+// tie-break order, but before each, in the same manner, everyone not yet taken who is in its way.
 pub data Decision {
-  go: List<Request>,      // These are in tie-break order.
-  held: List<Held>,       // None of these comes before one that it waits for.
-  circles: List<Circle>,  // These are in their winners' tie-break order.
+  go: List<Request>,       // These are in the clearing order.
+  held: List<Held>,        // The stuck are last. No other comes before one that it waits for.
+  circles: List<Circle>,   // These are in their winners' clearing order.
+  jams: List<Jam> = [],    // These are in their first members' tie-break order.
+  stuck: List<Text> = [],  // The ids of all who are in a jam or behind one, in tie-break order.
 }
 
 pub data Held { request: Request, waits_for: List<Wait> }
 
-// The id of someone who shares a zone with a held request, and why they come first.
+// The id of someone who needs or stands in a held request's zone, and why they come first.
 pub data Wait { id: Text, reason: Reason }
 
 pub type Reason =
@@ -52,11 +58,17 @@ pub type Reason =
   | circle(Int)
   // No rule settles the pair, and they go now.
   | unsettled
+  // They're waiting too, and stand in one of its zones. They may have been released just now.
+  | in_the_way
 
-// Circular yielding that was broken. Each member yields to the next, and the last to the first, who
-// is the winner. The winner no longer yields to those in `passed`: the second member, and the next
-// member of any other circle that it wins.
+// Circular yielding that was broken. Each member yields to the next or has it in its way, and so
+// does the last with the first, who is the winner. The winner no longer yields to those in
+// `passed`: the second member, and the next member of any other circle that it wins.
 pub data Circle { members: List<Text>, passed: List<Text> }
+
+// A largest group of two or more who wait, each in every other's way, directly or through other
+// members. Their ids are in tie-break order. None of them can go until one is rerouted.
+pub data Jam { members: List<Text> }
 
 pub type RequestError =
   | unknown_movement(Request)
@@ -64,6 +76,8 @@ pub type RequestError =
   | repeated_id(Text)
   // The request stands in this zone, which no movement has.
   | unknown_zone(Request, Text)
+  // Nothing is moving, and all who wait are in these jams or stuck behind them.
+  | gridlock(List<Jam>)
 
 RequestError is Shown {
   fn text(self) -> Text {
@@ -73,6 +87,10 @@ RequestError is Shown {
       :unknown_class(request) => "\"{request.id}\" has the unknown class \"{request.class}\""
       :repeated_id(id) => "two requests have the id \"{id}\""
       :unknown_zone(request, zone) => "\"{request.id}\" stands in the unknown zone \"{zone}\""
+      :gridlock(found) => {
+        groups = found.map(jam => jam.members.map(id => "\"{id}\"").join(", "))
+        "gridlock: all who wait are stuck, because of the jam of {groups.join(" and the jam of ")}"
+      }
     }
   }
 }
@@ -157,7 +175,14 @@ pub fn Policy.decide(self, moving: [Request], waiting: [Request], now: Moment) -
   requests = waiting + moving
   check_ids(requests)
   @check_zones(requests)
-  scene = Scene(@in_tie_break_order(waiting), @in_tie_break_order(moving), @rules, now)
+  ranked = @in_tie_break_order(waiting)
+  under_way = @in_tie_break_order(moving)
+  queue = Queue(ranked)
+  if moving.is_empty() and not waiting.is_empty() and queue.free.is_empty() {
+    fail :gridlock(queue.jams)
+  }
+
+  scene = Scene(queue, under_way, @rules, now)
   proof scene.is_for_its_parties(self, moving, waiting)
   proof scene.ranks_by_position(self, moving, waiting)
   yields_to = scene.yielding()
@@ -167,6 +192,8 @@ pub fn Policy.decide(self, moving: [Request], waiting: [Request], now: Moment) -
     go: scene.released(goes),
     held: scene.held(line, goes),
     circles: line.circles.map(circle => scene.report(circle)),
+    jams: copy queue.jams,
+    stuck: queue.stuck.map(party => party.request.id),
   }
 
   proof scene.keeps_promises(self, moving, waiting, line, goes, decision)

@@ -45,6 +45,7 @@ fn explain(wait: Wait) -> Text {
     :rule(rule) => "{wait.id} (rule {rule})"
     :circle(rule) => "{wait.id} (who won a circle, despite rule {rule})"
     :unsettled => "{wait.id} (no rule applies)"
+    :in_the_way => "{wait.id} (in the way)"
   }
 }
 

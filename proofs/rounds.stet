@@ -5,7 +5,7 @@ part of yields
 spec fn Scene.must_yield(self, i: Int, j: Int) -> Bool {
   i < @waiting_count
     and j < @waiting_count
-    and are_rivals(@parties, i, j)
+    and @are_rivals(i, j)
     and any rule in 0..@rules.size { is_deciding(@rules, rule, @parties[i], @parties[j], @now) }
 }
 
@@ -195,8 +195,7 @@ proof fn Scene.breaks_just_the_circles(
   prove every i in 0..@waiting_count {
     every j in 0..@waiting_count {
       every rule in 0..@rules.size {
-        if are_rivals(@parties, i, j)
-            and is_deciding(@rules, rule, @parties[i], @parties[j], @now) {
+        if @are_rivals(i, j) and is_deciding(@rules, rule, @parties[i], @parties[j], @now) {
           decision.has_wait(@parties[j].request, @parties[i].request, :circle(rule))
               == circles.passes(yields_to, i, j)
             and decision.has_wait(@parties[i].request, @parties[j].request, :rule(rule))

@@ -2,6 +2,12 @@
 
 part of yields
 
+spec fn Scene.are_rivals(self, i: Int, j: Int) -> Bool { are_rivals(@parties, @free_count, i, j) }
+
+spec fn Scene.is_blocked_by(self, i: Int, j: Int) -> Bool {
+  is_blocked_by(@parties, @waiting_count, i, j)
+}
+
 // Whether exactly those go who have nobody to wait for.
 spec fn Scene.is_settled(self, line: Line, goes: [Bool]) -> Bool {
   goes.size <= @waiting_count == line.places.size and every i, is_free in goes {
@@ -11,7 +17,7 @@ spec fn Scene.is_settled(self, line: Line, goes: [Bool]) -> Bool {
 
 spec fn Scene.is_held_by(self, i: Int, j: Int, line: Line, goes: [Bool]) -> Bool {
   0 <= i < @waiting_count <= line.places.size
-    and are_rivals(@parties, i, j)
+    and @are_rivals(i, j)
     and (j >= @waiting_count
       or if is_silent(@rules, @parties[i], @parties[j], @now) {
         j < goes.size and goes[j]
@@ -30,6 +36,7 @@ proof fn Scene.settle_next(self, line: Line, goes: [Bool], is_free: Bool) {
 spec fn Scene.explains(self, reason: Reason, i: Int, j: Int) -> Bool {
   0 <= i < @parties.size and 0 <= j < @parties.size and match reason {
     :under_way => j >= @waiting_count
+    :in_the_way => j < @waiting_count and @is_blocked_by(i, j)
     :rule(rule) => j < @waiting_count and is_deciding(@rules, rule, @parties[i], @parties[j], @now)
     :circle(rule) =>
       j < @waiting_count and is_deciding(@rules, rule, @parties[j], @parties[i], @now)
@@ -194,8 +201,7 @@ proof fn Scene.follows_rules(
   prove every i in 0..@waiting_count {
     every j in 0..@waiting_count {
       every rule in 0..@rules.size {
-        if are_rivals(@parties, i, j)
-            and is_deciding(@rules, rule, @parties[i], @parties[j], @now) {
+        if @are_rivals(i, j) and is_deciding(@rules, rule, @parties[i], @parties[j], @now) {
           decision.has_wait(@parties[i].request, @parties[j].request, :rule(rule))
             or decision.has_wait(@parties[j].request, @parties[i].request, :circle(rule))
         }
@@ -239,7 +245,7 @@ proof fn Scene.releases_no_rivals(self, line: Line, goes: [Bool]) {
   require @is_settled(line, goes), goes.size == @waiting_count
   claim every i in 0..goes.size {
     every j in 0..@parties.size {
-      if goes[i] and are_rivals(@parties, i, j) { j < goes.size and not goes[j] }
+      if goes[i] and @are_rivals(i, j) { j < goes.size and not goes[j] }
     }
   }
 }

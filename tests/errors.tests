@@ -1,4 +1,4 @@
-import yields { PolicyError, RequestError }
+import yields { Jam, PolicyError, RequestError }
 import ./crossroads { vehicle }
 
 test "an error says what's wrong, and names the culprit" {
@@ -12,4 +12,9 @@ test "an error says what's wrong, and names the culprit" {
   expect "{RequestError.unknown_movement(stray)}" == "\"up\" asks for the unknown movement \"up\""
   expect "{RequestError.unknown_class(stray)}" == "\"up\" has the unknown class \"tram\""
   expect "{RequestError.unknown_zone(stray, "q")}" == "\"up\" stands in the unknown zone \"q\""
+}
+
+test "gridlock names each jam's members" {
+  expect "{RequestError.gridlock([Jam { members: ["b", "a"] }, Jam { members: ["c", "d"] }])}"
+    == `gridlock: all who wait are stuck, because of the jam of "b", "a" and the jam of "c", "d"`
 }
