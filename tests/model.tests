@@ -1,11 +1,74 @@
 // A slow, plain version of the package, which calls none of its code.
 import random
-import yields { Decision, Group, Reason, Request, Rule, Wait }
+import yields { Circle, Decision, Group, Jam, Reason, Request, Rule, Wait }
 import ./worlds { World }
 
 const now = Moment.epoch()
 
-type Model { world: World, moving: List<Request>, waiting: List<Request> }
+type Model {
+  world: World,
+  moving: List<Request>,
+  waiting: List<Request>,
+  jams: List<Jam> = [],
+  stuck: List<Request> = [],
+  order: List<Request> = [],
+}
+
+fn Model.new(take world: World, take moving: List<Request>, take waiting: List<Request>) -> Model {
+  var model = Model { world, moving, waiting }
+  var ranked = copy model.waiting
+  ranked.sort_with((a, b) => model.wins_tie(a, b))
+  model.waiting = ranked
+  model.find_jams()
+  for a in ranked {
+    if not model.stuck.has(a) { model.take_in_turn(a) }
+  }
+
+  model
+}
+
+// All who wait in a's way, directly or through others.
+fn Model.ahead_of(self, a: Request) -> List<Request> {
+  var ahead = @waiting.filter(b => @world.has_in_way(a, b)), at = 0
+  while at < ahead.size {
+    for b in @waiting {
+      if @world.has_in_way(ahead[at], b) { ahead.push_unique(b) }
+    }
+
+    at += 1
+  }
+
+  ahead
+}
+
+fn Model.find_jams(edit self) {
+  ahead = Map.of(@waiting, a => (a.id, @ahead_of(a)))
+  for a in @waiting {
+    members = @waiting.filter(b => ahead[a.id].has(b) and ahead[b.id].has(a)).map(b => b.id)
+    if members.size > 1 { @jams.push_unique(Jam { members }) }
+    if ahead[a.id].any(b => ahead[b.id].has(b)) { @stuck.push(a) }
+  }
+}
+
+fn Model.take_in_turn(edit self, a: Request) {
+  if @order.has(a) { return }
+  for b in @waiting.filter(b => @world.has_in_way(a, b)) { @take_in_turn(b) }
+  @order.push(a)
+}
+
+fn Model.is_gridlock(self) -> Bool {
+  @moving.is_empty() and not @waiting.is_empty() and @stuck == @waiting
+}
+
+fn Model.is_before(self, a: Request, b: Request) -> Bool {
+  a != b and @order.first_where(c => c == a or c == b) == a
+}
+
+// Whether the rules apply between the two.
+fn Model.compete(self, a: Request, b: Request) -> Bool {
+  if @stuck.has(a) or @stuck.has(b) { return false }
+  @world.clash(a, b) and not @world.has_in_way(a, b) and not @world.has_in_way(b, a)
+}
 
 fn Model.approach(self, who: Request) -> Text { @world.movement(who.movement).approach }
 
@@ -36,7 +99,7 @@ fn Model.favors(self, rule: Rule, a: Request, b: Request) -> Bool {
 
 // The rule by which a yields to b.
 fn Model.yielding(self, a: Request, b: Request) -> Int? {
-  if not @world.clash(a, b) { return none }
+  if not @compete(a, b) { return none }
   at = try @world.rules.find_where(rule => @favors(rule, a, b) != @favors(rule, b, a))
   if @favors(@world.rules[at], b, a) { at } else { none }
 }
@@ -56,24 +119,28 @@ fn Model.wins_tie(self, a: Request, b: Request) -> Bool {
   a.id < b.id
 }
 
-// Whether a's yielding to b is part of a circle whose other members all lose the tie-break to a.
+fn Model.is_step(self, a: Request, b: Request) -> Bool {
+  @yielding(a, b) is not none or @world.has_in_way(a, b)
+}
+
+// Whether a's yielding to b is part of a circle whose other members are all after a in the order.
 fn Model.passes(self, a: Request, b: Request) -> Bool {
-  if @yielding(a, b) is none or not @wins_tie(a, b) { return false }
+  if @yielding(a, b) is none or not @is_before(a, b) { return false }
 
   var reached: List<Request> = [b]
-  while @waiting.first_where(c => {
-    not reached.has(c) and @wins_tie(a, c) and reached.any(d => @yielding(d, c) is not none)
+  while @order.first_where(c => {
+    not reached.has(c) and @is_before(a, c) and reached.any(d => @is_step(d, c))
   }) is some(next) {
     reached.push(next)
   }
 
-  reached.any(c => @yielding(c, a) is not none)
+  reached.any(c => @is_step(c, a))
 }
 
 fn Model.waits(self, a: Request, going: [Request]) -> List<Wait> {
   var waits = List<Wait>()
   for b in @moving + @waiting {
-    if not @world.clash(a, b) { continue }
+    if not @world.clash(a, b) and not @world.has_in_way(a, b) { continue }
     if @reason(a, b, going) is some(reason) { waits.push(Wait { id: b.id, reason }) }
   }
 
@@ -82,6 +149,8 @@ fn Model.waits(self, a: Request, going: [Request]) -> List<Wait> {
 
 fn Model.reason(self, a: Request, b: Request, going: [Request]) -> Reason? {
   if @moving.has(b) { return :under_way }
+  if @world.has_in_way(a, b) { return :in_the_way }
+  if not @compete(a, b) { return none }
   if @yielding(a, b) is some(rule) {
     return if @passes(a, b) { none } else { :rule(rule) }
   }
@@ -94,17 +163,21 @@ fn Model.reason(self, a: Request, b: Request, going: [Request]) -> Reason? {
 }
 
 fn Model.expect_agreement(self, decision: Decision) {
-  var queue = copy @waiting, going = List<Request>()
-  queue.sort_with((a, b) => @wins_tie(a, b))
+  expect not @is_gridlock() and decision.jams == @jams and decision.stuck == @stuck.map(a => a.id)
+  expect decision.held.last_items(@stuck.size).map(held => held.request) == @stuck
+
+  queue = @order
+  var going = List<Request>()
   for a in queue {
     if @waits(a, going).is_empty() { going.push(a) }
   }
 
-  expect decision.go == going and decision.held.size == queue.size - going.size
-  for a in queue.filter(a => not going.has(a)) {
+  expect decision.go == going and decision.held.size == @waiting.size - going.size
+  for a in @waiting.filter(a => not going.has(a)) {
     at = decision.held.find_where(held => held.request == a) else panic("{a.id} was lost")
     waits = decision.held[at].waits_for
     expect waits.sorted_by(wait => wait.id[..]) == @waits(a, going)
+    if @stuck.has(a) { continue }
     expect not decision.held[at..].any(later => waits.any(wait => wait.id == later.request.id))
   }
 
@@ -113,9 +186,8 @@ fn Model.expect_agreement(self, decision: Decision) {
   for at, circle in decision.circles {
     expect circle.passed == queue.filter(b => @passes(winners[at], b)).map(b => b.id)
     members = circle.members.flat_map(id => queue.filter(a => a.id == id))
-    for i, member in members {
-      expect @yielding(member, members[(i + 1) % members.size]) is not none
-    }
+    expect members.size == circle.members.size and @passes(members[0], members[1])
+    for i, member in members { expect @is_step(member, members[(i + 1) % members.size]) }
   }
 }
 
@@ -127,13 +199,46 @@ test "decisions agree with the plain version" {
     moving = world.crowd(edit rng, "moving", 3, now)
     waiting = world.crowd(edit rng, "waiting", 13, now)
     decision = world.policy().decide(moving, waiting, now)
-    Model { world, moving, waiting }.expect_agreement(decision)
+    Model(world, moving, waiting).expect_agreement(decision)
     with_circles += Int(decision.circles.size > 0)
     with_several += Int(decision.circles.size > 1)
   }
 
   // The comparison would mean little if circles were rare.
   expect with_circles >= 500 and with_several >= 100
+}
+
+test "decisions and gridlock agree with the plain version when requests stand somewhere" {
+  set_time_limit(120s)
+  var rng = random.new(2), gridlocks = 0, with_jams = 0, with_several = 0, with_mixed_circles = 0
+  for _ in 0..20_000 {
+    world = World(edit rng)
+    var moving = world.crowd(edit rng, "moving", 3, now)
+    var waiting = world.crowd(edit rng, "waiting", 13, now)
+    rarity = 1 + rng.below(5)
+    world.stand(edit rng, edit moving, rarity)
+    world.stand(edit rng, edit waiting, rarity)
+    model = Model(world, moving, waiting)
+    policy = world.policy()
+    decision = policy.decide(moving, waiting, now) catch :gridlock(jams) {
+      expect model.is_gridlock() and jams == model.jams
+      gridlocks += 1
+      continue
+    }
+
+    model.expect_agreement(decision)
+    expect policy.decide(moving.reversed(), waiting.reversed(), now) == decision
+    with_jams += Int(decision.jams.size > 0)
+    with_several += Int(decision.jams.size > 1)
+    with_mixed_circles += Int(decision.circles.any(circle => model.has_standing_step(circle)))
+  }
+
+  expect gridlocks >= 100 and with_jams >= 1000 and with_several >= 50 and with_mixed_circles >= 100
+}
+
+fn Model.has_standing_step(self, circle: Circle) -> Bool {
+  members = circle.members.flat_map(id => @order.filter(a => a.id == id))
+  any i, member in members { @world.has_in_way(member, members[(i + 1) % members.size]) }
 }
 
 test "the order of the lists makes no difference" (seed: u32) {

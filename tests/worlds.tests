@@ -46,6 +46,10 @@ pub fn World.clash(self, a: Request, b: Request) -> Bool {
   a.id != b.id and @movement(a.movement).zones.any(zone => others.has(zone))
 }
 
+pub fn World.has_in_way(self, a: Request, b: Request) -> Bool {
+  a.id != b.id and @movement(a.movement).zones.any(zone => b.stands_in.has(zone))
+}
+
 pub fn World.request(self, edit rng: Rng, id: Text, arrived: Moment) -> Request {
   movement = @movements[rng.below(@movements.size)].name
   Request { id, movement, class: classes[rng.below(classes.size)], arrived }
@@ -61,6 +65,15 @@ pub fn World.crowd(self, edit rng: Rng, prefix: Text, limit: Size, now: Moment) 
 
   rng.shuffle(edit crowd)
   crowd
+}
+
+// Has about one in `rarity` of the crowd stand in one zone or two, which may be the same.
+pub fn World.stand(self, edit rng: Rng, edit crowd: [Request], rarity: Int) {
+  used = @movements.flat_map(movement => movement.zones)
+  for edit request in crowd {
+    if used.is_empty() or rng.below(rarity) != 0 { continue }
+    for _ in 0..1 + rng.below(2) { request.stands_in.push(used[rng.below(used.size)]) }
+  }
 }
 
 fn approaches(movements: [Movement]) -> List<Text> {
