@@ -152,3 +152,13 @@ test "gridlock carries every jam, in tie-break order" {
 test "a bad request is reported ahead of gridlock" {
   expect gridlock(jammed() + [picker("Di", "ab", "q", 1s)]) fails :unknown_zone(_, "q")
 }
+
+test "even overdue as the first rule lets a request starve while others keep standing in its way" {
+  movements = ["a", "b"].map(name => Movement { name, zones: [name] })
+  policy = Policy.new(movements, [:overdue(1s)], [:longest_wait], ["picker"])
+  for second in 0..10 {
+    passer = picker("passer {second}", "b", "a", 0s)
+    decision = policy.decide([], [picker("Ada", "a", "", second * 1s), passer], now)
+    expect decision.go == [passer] and decision.stuck.is_empty()
+  }
+}
