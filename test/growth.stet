@@ -1,7 +1,7 @@
 // Draws large floors of many shapes, and checks that each call takes time in step with the size of
 // its arguments and its answer. On floors this large, work that grows with their square stands out.
 import random { Rng }
-import yields { Conflict, Group, Movement, Policy, Request, Rule, TieBreak }
+import yields { Conflict, Decision, Group, Movement, Policy, Request, Rule, TieBreak }
 
 const side = 70
 const cells = side * side
@@ -71,6 +71,11 @@ fn any_rules(edit rng: Rng) -> List<Rule> {
 
 fn size_of(conflicts: [Conflict]) -> Int { conflicts.sum(conflict => 1 + conflict.zones.size) }
 
+fn answer_size(decision: Decision) -> Int {
+  waits = decision.held.sum(held => held.waits_for.size)
+  waits + decision.circles.sum(circle => circle.members.size + circle.passed.size)
+}
+
 fn check_floor(floor: Int) {
   var rng = random.new(floor)
   movements = any_movements(edit rng)
@@ -89,11 +94,20 @@ fn check_floor(floor: Int) {
     waiting.push(Request { id: movement.name, movement: movement.name, arrived })
   }
 
-  check(floor, "decide", 150, () => {
-    decision = policy.decide([], waiting, now)
-    waits = decision.held.sum(held => held.waits_for.size)
-    given + waits + decision.circles.sum(circle => circle.members.size + circle.passed.size)
-  })
+  check(floor, "decide", 150, () => given + answer_size(policy.decide([], waiting, now)))
+
+  // Some now stand where they start, so that there are rows, jams and circles through them.
+  rarity = 5 + rng.below(40)
+  for i, movement in movements {
+    if rng.below(rarity) == 0 { waiting[i].stands_in = [movement.zones[0]] }
+  }
+
+  check(
+    floor,
+    "decide with standing",
+    150,
+    () => given + answer_size(policy.decide([], waiting, now)),
+  )
 }
 
 fn main() {

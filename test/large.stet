@@ -1,6 +1,6 @@
 // Times the package on large crowds, and checks what it can of each answer.
 import random
-import yields { Case, Decision, Group, Movement, Policy, Request, Rule }
+import yields { Case, Decision, Group, Movement, Policy, Request, Rule, Wait }
 
 const classes: List<Text> = ["picker", "forklift", "urgent"]
 const now = Moment.epoch()
@@ -151,7 +151,99 @@ fn workshop(machines: Size, ranked: Size) {
   }
 }
 
+// Robot i has waited longer than the next, stands in `cell_of(i)`, and wants `zones_of(i)`.
+fn standing_crowd(
+  count: Size,
+  cell_of: fn(Int) -> Int,
+  zones_of: fn(Int) -> List<Int>,
+) -> (Policy, List<Request>) {
+  movements =
+    List.filled_by(count, i => Movement { name: "m{i}", zones: zones_of(i).map(cell => "{cell}") })
+  waiting = List.filled_by(count, i => Request {
+    id: "robot {i}",
+    movement: "m{i}",
+    arrived: now - (count - i) * 1ms,
+    stands_in: ["{cell_of(i)}"],
+  })
+
+  (Policy.new(movements, [], [:longest_wait]), waiting)
+}
+
+// Fails if the decision takes more than a few seconds. Gridlock comes back with nobody held.
+fn decide_promptly(job: Str, policy: Policy, moving: [Request], waiting: [Request]) -> Decision {
+  start = Clock.monotonic()
+  decision = timed(job, () => policy.decide(moving, waiting, now) catch :gridlock(jams) {
+    Decision { go: [], held: [], circles: [], jams }
+  })
+
+  if Clock.monotonic() - start > 5s { fail TooSlow { job } }
+  decision
+}
+
+fn is_gridlock_of_all(decision: Decision, waiting: [Request]) -> Bool {
+  decision.held.is_empty()
+    and decision.jams.map(jam => jam.members) == [waiting.map(request => request.id)]
+}
+
+// Each robot wants its own cell and the next.
+fn row(count: Size) {
+  (policy, waiting) = standing_crowd(count, i => i, i => [i, i + 1])
+  decision = decide_promptly("{count} robots in a row", policy, [], waiting)
+  if decision.go != [waiting[count - 1]] or decision.held.size != count - 1 {
+    fail WrongAnswer { job: "row" }
+  }
+
+  for i, held in decision.held.reversed() {
+    ahead = Wait { id: waiting[i + 1].id, reason: :in_the_way }
+    if held.request != waiting[i] or held.waits_for != [ahead] { fail WrongAnswer { job: "row" } }
+  }
+}
+
+fn closed_row(count: Size) {
+  (policy, waiting) = standing_crowd(count, i => i, i => [i, (i + 1) % count])
+  decision = decide_promptly("{count} robots in a closed row", policy, [], waiting)
+  if not is_gridlock_of_all(decision, waiting) { fail WrongAnswer { job: "closed row" } }
+}
+
+// Each is in every other's way, but the answer is just one jam.
+fn heap(count: Size) {
+  (policy, waiting) = standing_crowd(count, _ => 0, _ => [0])
+  decision = decide_promptly("{count} robots in one cell", policy, [], waiting)
+  if not is_gridlock_of_all(decision, waiting) { fail WrongAnswer { job: "heap" } }
+}
+
+// The first two are a jam, the last is moving, and the rest all want the first one's cell. So every
+// pair of them conflicts, but each waits for just one.
+fn behind_a_jam(count: Size) {
+  (policy, everyone) =
+    standing_crowd(count + 1, i => i, i => [i, if i == 0 { 1 } else if i < count { 0 } else { i }])
+  decision = decide_promptly(
+    "{count} robots stuck at one cell",
+    policy,
+    everyone[count..],
+    everyone[..count],
+  )
+  if decision.stuck.size != count or decision.held.any(held => held.waits_for.size != 1) {
+    fail WrongAnswer { job: "behind a jam" }
+  }
+}
+
+// The first wants, over and over, the one cell in which everyone is parked.
+fn car_park(count: Size) {
+  (policy, waiting) =
+    standing_crowd(count, _ => 0, i => List.filled(if i == 0 { count } else { 1 }, i))
+  decision = decide_promptly("{count} robots in one's way", policy, [], waiting)
+  if decision.go != waiting[1..] or decision.held[0].waits_for.size != count - 1 {
+    fail WrongAnswer { job: "car park" }
+  }
+}
+
 fn main() {
+  row(100_000)
+  closed_row(100_000)
+  heap(100_000)
+  behind_a_jam(100_000)
+  car_park(100_000)
   ring(1000)
   workshop(10_000, ranked: 8)
   warehouse(100)
