@@ -187,8 +187,7 @@ fn Scene.waits(self, i: Int, line: Line, goes: [Bool]) -> List<Wait> {
   proved require 0 <= i < @waiting_count and @free_count == line.places.size
   claim @lists_waits(result, i, line, goes)
 
-  var others = @rivals[i] + @blockers[i]
-  others.sort()
+  others = if @blockers[i].is_empty() { @rivals[i] } else { (@rivals[i] + @blockers[i]).sorted() }
   others.filter_map(j => Wait { id: @parties[j].request.id, reason: try @reason(i, j, line, goes) })
 }
 

@@ -7,6 +7,11 @@ type Queue { free: List<Party>, stuck: List<Party>, jams: List<Jam> }
 
 // `parties` are all who wait, in tie-break order.
 fn Queue.new(parties: [Party]) -> Queue {
+  // The searches below would give the same answer, but would add a fifth to the decision's time.
+  if parties.all(party => party.request.stands_in.is_empty()) {
+    return Queue { free: parties, stuck: [], jams: [] }
+  }
+
   wanted = parties.map(party => party.movement.zones[..])
   standing = parties.map(party => party.request.stands_in[..])
   found = jams.find(zones.links(wanted, standing), parties.size)

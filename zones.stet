@@ -19,9 +19,11 @@ pub fn rivals(occupants: [[Text]]) -> List<List<Int>> {
 pub fn occupiers(wanted: [[Text]], occupants: [[Text]]) -> List<List<Int>> {
   users = users_by_zone(occupants)
   List.filled_by(wanted.size, i => {
+    occupied = wanted[i].filter(zone => users.has(zone))
+    if occupied.is_empty() { return [] }
+
     // A zone that's wanted many times has its occupants read once.
-    occupied = Set.of(wanted[i].filter(zone => users.has(zone))).into_list()
-    others_in(occupied, i, users)
+    others_in(Set.of(occupied).into_list(), i, users)
   })
 }
 
