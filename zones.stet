@@ -17,23 +17,43 @@ pub fn rivals(occupants: [[Text]]) -> List<List<Int>> {
 // For each list of wanted zones, returns the positions of the occupants of any of them, in rising
 // order. The occupant at the list's own position is left out.
 pub fn occupiers(wanted: [[Text]], occupants: [[Text]]) -> List<List<Int>> {
-  users = users_by_zone(occupants)
-  List.filled_by(wanted.size, i => {
-    occupied = wanted[i].filter(zone => users.has(zone))
-    if occupied.is_empty() { return [] }
+  claim result.size == wanted.size
+  claim every i, others in result { are_occupiers_of(wanted[i], i, others, occupants) }
 
-    // A zone that's wanted many times has its occupants read once.
-    others_in(Set.of(occupied).into_list(), i, users)
-  })
+  users = users_by_zone(occupants)
+  List.filled_by(wanted.size, i => occupiers_of(wanted[i], i, users))
+}
+
+pub spec fn are_occupiers_of(zones: [Text], i: Int, others: [Int], occupants: [[Text]]) -> Bool {
+  others.sorted((j, k) => j < k) and every j: Int {
+    others.has(j) == (0 <= j < occupants.size and j != i and overlap(zones, occupants[j]))
+  }
 }
 
 // The same relation as a graph, in which each position leads to the occupied zones that it wants,
 // and each of those to its occupants. The zones are numbered after the positions. This is never
 // larger than the arguments, even if a whole crowd occupies and wants one zone.
 pub fn links(wanted: [[Text]], occupants: [[Text]]) -> List<List<Int>> {
+  proved require wanted.size == occupants.size
+  claim alternates(result, wanted.size)
+  claim every i in 0..wanted.size {
+    every j in 0..wanted.size { are_linked(result, i, j) == overlap(wanted[i], occupants[j]) }
+  }
+
   users = users_by_zone(occupants)
   to_zones = wanted.map(zones => zones.filter_map(zone => wanted.size + try users.position(zone)))
   to_zones + users.values()
+}
+
+// Whether those below `count` lead only to the rest, and the rest only to them.
+pub spec fn alternates(graph: [List<Int>], count: Int) -> Bool {
+  0 <= count <= graph.size and every i, next in graph {
+    every j in next { 0 <= j < graph.size and (i < count) != (j < count) }
+  }
+}
+
+pub spec fn are_linked(graph: [List<Int>], i: Int, j: Int) -> Bool {
+  0 <= i < graph.size and any zone in graph[i] { 0 <= zone < graph.size and graph[zone].has(j) }
 }
 
 // Two positions, with the lower one first, and the zones that they share, in that one's order.
@@ -120,11 +140,23 @@ fn add_user(edit users: Map<Text, List<Int>>, user: Int, zones: [Text]) {
   }
 }
 
+spec fn are_others_in(zones: [Text], i: Int, others: [Int], users: Map<Text, List<Int>>) -> Bool {
+  others.sorted((j, k) => j < k) and every j: Int {
+    others.has(j) == (j != i and any zone in zones { lists(users, zone, j) })
+  }
+}
+
+// This reads a zone's occupants once, however often the zone is wanted.
+fn occupiers_of(zones: [Text], i: Int, users: Map<Text, List<Int>>) -> List<Int> {
+  claim are_others_in(zones, i, result, users)
+
+  occupied = zones.filter(zone => users.has(zone))
+  if occupied.is_empty() { [] } else { others_in(Set.of(occupied).into_list(), i, users) }
+}
+
 // Who uses any of these zones, apart from i.
 fn others_in(zones: [Text], i: Int, users: Map<Text, List<Int>>) -> List<Int> {
-  claim every j: Int {
-    result.has(j) == (j != i and any zone in zones { lists(users, zone, j) })
-  }
+  claim are_others_in(zones, i, result, users)
 
   var found = Set<Int>()
   for at, zone in zones {
