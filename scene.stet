@@ -222,11 +222,5 @@ fn Scene.report(self, circle: circles.Circle) -> Circle {
   proved require @has_all(circle.members) and @has_all(circle.passed)
   claim @is_report_of(result, circle)
 
-  Circle { members: @ids(circle.members), passed: @ids(circle.passed) }
-}
-
-fn Scene.ids(self, positions: [Int]) -> List<Text> {
-  proved require @has_all(positions)
-
-  positions.map(i => @parties[i].request.id)
+  Circle { members: ids_at(@parties, circle.members), passed: ids_at(@parties, circle.passed) }
 }

@@ -5,26 +5,70 @@ part of yields
 // The free are those who aren't stuck, in the clearing order. The stuck are in tie-break order.
 type Queue { free: List<Party>, stuck: List<Party>, jams: List<Jam> }
 
-// `parties` are all who wait, in tie-break order.
-fn Queue.new(parties: [Party]) -> Queue {
-  // The searches below would give the same answer, but would add a fifth to the decision's time.
+fn Policy.queue(self, waiting: [Request]) -> Queue fails RequestError {
+  proved require waiting.all_distinct(request => request.id)
+  claim succeeds == every request in waiting { @knows(request) }
+  claim if succeeds { result.is_for(self, waiting) }
+
+  parties = @in_tie_break_order(waiting)
+  proof @ranks_parties(parties, waiting)
+
+  // The searches would give the same answer, but would add a fifth to the decision's time.
   if parties.all(party => party.request.stands_in.is_empty()) {
-    return Queue { free: parties, stuck: [], jams: [] }
+    queue = Queue { free: parties, stuck: [], jams: [] }
+    proof @needs_no_clearing(queue, waiting)
+    return queue
   }
 
-  wanted = parties.map(party => party.movement.zones[..])
-  standing = parties.map(party => party.request.stands_in[..])
-  found = jams.find(zones.links(wanted, standing), parties.size)
+  links = find_links(parties)
+  found = jams.find(links, parties.size)
   is_stuck = found.is_stuck[..parties.size]
+  proof @agrees_on_jams(parties, waiting, links)
+  prove @are_flags(parties, waiting, is_stuck)
 
-  // The stuck are left out, since in gridlock their lists could be far longer than the answer.
-  wanted_by_free = List.filled_by(parties.size, i => if is_stuck[i] { [] } else { wanted[i] })
-  in_way = zones.occupiers(wanted_by_free, standing)
-  free = clearing.order(in_way, positions(is_stuck, false))
+  in_way = find_in_way(parties, is_stuck)
+  free = positions(is_stuck, false)
+  proof @can_clear(parties, waiting, in_way, free)
+  order = clearing.order(in_way, free)
   stuck = positions(is_stuck, true)
-  Queue {
-    free: free.map(i => parties[i]),
+  prove every i in order { 0 <= i < parties.size }
+  prove every i in stuck { 0 <= i < parties.size }
+  queue = Queue {
+    free: order.map(i => parties[i]),
     stuck: stuck.map(i => parties[i]),
-    jams: found.groups.map(group => Jam { members: group.map(i => parties[i].request.id) }),
+    jams: found.groups.map(group => Jam { members: ids_at(parties, group) }),
   }
+
+  proof @reports_jams(parties, waiting, links, found.groups, queue.jams)
+  proof @reports_stuck(parties, waiting, stuck, queue.stuck)
+  proof @clears_the_way(parties, waiting, in_way, free, order, queue.free)
+  proof @keeps_everyone(parties, waiting, order, stuck, queue)
+  queue
+}
+
+fn find_links(parties: [Party]) -> List<List<Int>> {
+  claim are_links(parties, result) and walks.is_well_formed(result)
+
+  zones.links(
+    parties.map(party => party.movement.zones[..]),
+    parties.map(party => party.request.stands_in[..]),
+  )
+}
+
+// The stuck get empty lists, since in gridlock theirs could be far longer than the answer.
+fn find_in_way(parties: [Party], is_stuck: [Bool]) -> List<List<Int>> {
+  proved require is_stuck.size == parties.size
+  claim result.size == parties.size
+  claim every i, others in result { is_stuck[i] or are_in_way(parties, i, others) }
+
+  wanted =
+    List.filled_by(parties.size, i => if is_stuck[i] { [] } else { parties[i].movement.zones[..] })
+  zones.occupiers(wanted, parties.map(party => party.request.stands_in[..]))
+}
+
+fn ids_at(parties: [Party], positions: [Int]) -> List<Text> {
+  proved require every i in positions { 0 <= i < parties.size }
+  claim are_ids_at(parties, result, positions)
+
+  positions.map(i => parties[i].request.id)
 }

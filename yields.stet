@@ -8,7 +8,7 @@ pub module
 must not panic
 
 part rules, checks, standing, scene, gaps, promises
-part proofs/scene, proofs/ties, proofs/rounds, proofs/gaps
+part proofs/standing, proofs/scene, proofs/ties, proofs/rounds, proofs/gaps
 
 import ./circles { Line }
 import ./clearing
@@ -175,9 +175,8 @@ pub fn Policy.decide(self, moving: [Request], waiting: [Request], now: Moment) -
   requests = waiting + moving
   check_ids(requests)
   @check_zones(requests)
-  ranked = @in_tie_break_order(waiting)
+  queue = @queue(waiting)
   under_way = @in_tie_break_order(moving)
-  queue = Queue(ranked)
   if moving.is_empty() and not waiting.is_empty() and queue.free.is_empty() {
     fail :gridlock(queue.jams)
   }

@@ -218,13 +218,9 @@ spec fn Scene.has_all(self, positions: [Int]) -> Bool {
   every i in positions { 0 <= i < @parties.size }
 }
 
-spec fn Scene.are_ids_at(self, ids: [Text], positions: [Int]) -> Bool {
-  ids.size == positions.size
-    and every at, i in positions { 0 <= i < @parties.size and ids[at] == @parties[i].request.id }
-}
-
 spec fn Scene.is_report_of(self, entry: Circle, circle: circles.Circle) -> Bool {
-  @are_ids_at(entry.members, circle.members) and @are_ids_at(entry.passed, circle.passed)
+  are_ids_at(@parties, entry.members, circle.members)
+    and are_ids_at(@parties, entry.passed, circle.passed)
 }
 
 proof fn Scene.reports_truly(
