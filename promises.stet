@@ -65,9 +65,10 @@ pub spec fn Policy.knows(self, request: Request) -> Bool {
   @movements.has(request.movement) and @classes.has(request.class)
 }
 
-// Whether each of these zones is in some movement.
+pub spec fn Policy.has_zone(self, zone: Text) -> Bool { is_used(zone, @movements) }
+
 pub spec fn Policy.has_zones(self, names: [Text]) -> Bool {
-  every zone in names { is_used(zone, @movements) }
+  every zone in names { @has_zone(zone) }
 }
 
 spec fn is_used(zone: Text, movements: Map<Text, Movement>) -> Bool {
@@ -100,9 +101,27 @@ pub spec fn Policy.wins_tie(self, request: Request, other: Request) -> Bool {
   is_ahead(@tie_break, @as_party(request), @as_party(other))
 }
 
-// Whether the two share a zone, and some rule decides that `request` yields.
+// Whether the two need the same zone, and neither is in the other's way.
+pub spec fn Policy.contend(self, first: Request, second: Request) -> Bool {
+  @clash(first, second) and not @has_in_way(first, second) and not @has_in_way(second, first)
+}
+
+// Whether the rules apply between two who wait: they contend, and neither is stuck.
+pub spec fn Policy.are_rivals(self, first: Request, second: Request, waiting: [Request]) -> Bool {
+  waiting.has(first)
+    and waiting.has(second)
+    and @contend(first, second)
+    and not @is_stuck(first, waiting)
+    and not @is_stuck(second, waiting)
+}
+
+// Whether the two contend, and some rule decides that `request` yields.
 pub spec fn Policy.gives_way(self, request: Request, other: Request, now: Moment) -> Bool {
-  @clash(request, other) and any rule in 0..@rules.size { @must_yield(rule, request, other, now) }
+  @contend(request, other) and any rule in 0..@rules.size { @must_yield(rule, request, other, now) }
+}
+
+pub spec fn Policy.is_step(self, request: Request, next: Request, now: Moment) -> Bool {
+  @gives_way(request, next, now) or @has_in_way(request, next)
 }
 
 // Some requests in a row. This has a type of its own so that `any` covers rows of any length.
@@ -247,14 +266,20 @@ pub spec fn Policy.is_clearing_order(self, order: [Request], waiting: [Request])
     }
 }
 
-// Whether these are all waiting, each gives way to the next and the last to the first, and the
-// first wins the tie-break against the rest.
-pub spec fn Policy.is_circle(self, members: [Request], waiting: [Request], now: Moment) -> Bool {
+pub spec fn is_before(order: [Request], request: Request, other: Request) -> Bool {
+  any later in 0..order.size {
+    any earlier in 0..later { order[earlier] == request and order[later] == other }
+  }
+}
+
+// Whether these are all in the clearing order, there's a step from each to the next and from the
+// last to the first, and the first is before the rest in that order.
+pub spec fn Policy.is_circle(self, members: [Request], order: [Request], now: Moment) -> Bool {
   members.size > 1
-    and (every at in 1..members.size { @gives_way(members[at - 1], members[at], now) })
-    and @gives_way(members[members.size - 1], members[0], now)
+    and (every at in 1..members.size { @is_step(members[at - 1], members[at], now) })
+    and @is_step(members[members.size - 1], members[0], now)
     and every member in members {
-      waiting.has(member) and (member == members[0] or @wins_tie(members[0], member))
+      order.has(member) and (member == members[0] or is_before(order, members[0], member))
     }
 }
 
@@ -263,12 +288,12 @@ pub spec fn Policy.passes(
   self,
   request: Request,
   other: Request,
-  waiting: [Request],
+  order: [Request],
   now: Moment,
 ) -> Bool {
   opaque
   any round: Round {
-    @is_circle(round.members, waiting, now)
+    @is_circle(round.members, order, now)
       and round.members[0] == request
       and round.members[1] == other
   }
@@ -292,6 +317,17 @@ pub spec fn Decision.is_safe(self, policy: Policy, moving: [Request]) -> Bool {
   }
 }
 
+// Nobody is released into a zone where someone else stands.
+pub spec fn Decision.runs_into_nobody(self, policy: Policy, everyone: [Request]) -> Bool {
+  every request in @go {
+    every other in everyone {
+      every zone in policy.definition(request.movement).zones {
+        other.id == request.id or not other.stands_in.has(zone)
+      }
+    }
+  }
+}
+
 // Everyone who waits is released or held, just once.
 pub spec fn Decision.accounts_for(self, waiting: [Request]) -> Bool {
   @go.size + @held.size == waiting.size and every request in waiting {
@@ -307,8 +343,7 @@ pub spec fn Decision.leaves_alone(self, moving: [Request]) -> Bool {
   }
 }
 
-// Everyone who is held waits for someone, and each wait is for someone in the way, for a true
-// reason.
+// Everyone who is held waits for someone, and each wait has a true reason.
 pub spec fn Decision.is_explained(
   self,
   policy: Policy,
@@ -319,15 +354,31 @@ pub spec fn Decision.is_explained(
   every held in @held {
     held.waits_for.size > 0 and every wait in held.waits_for {
       any other in moving + waiting {
-        other.id == wait.id and policy.clash(held.request, other) and match wait.reason {
-          :under_way => moving.has(other)
-          :in_the_way => waiting.has(other)
-          :rule(rule) => waiting.has(other) and policy.must_yield(rule, held.request, other, now)
-          :circle(rule) => waiting.has(other) and policy.must_yield(rule, other, held.request, now)
-          :unsettled => @go.has(other) and policy.leaves_open(held.request, other, now)
-        }
+        other.id == wait.id
+          and @is_true_reason(policy, wait.reason, held.request, other, moving, waiting, now)
       }
     }
+  }
+}
+
+pub spec fn Decision.is_true_reason(
+  self,
+  policy: Policy,
+  reason: Reason,
+  request: Request,
+  other: Request,
+  moving: [Request],
+  waiting: [Request],
+  now: Moment,
+) -> Bool {
+  rules_apply = policy.are_rivals(request, other, waiting)
+  match reason {
+    :under_way =>
+      moving.has(other) and (policy.clash(request, other) or policy.has_in_way(request, other))
+    :in_the_way => waiting.has(other) and policy.has_in_way(request, other)
+    :rule(rule) => rules_apply and policy.must_yield(rule, request, other, now)
+    :circle(rule) => rules_apply and policy.must_yield(rule, other, request, now)
+    :unsettled => rules_apply and @go.has(other) and policy.leaves_open(request, other, now)
   }
 }
 
@@ -336,7 +387,8 @@ pub spec fn Decision.follows_rules(self, policy: Policy, waiting: [Request], now
   every request in waiting {
     every other in waiting {
       every rule in 0..policy.rules.size {
-        if policy.clash(request, other) and policy.must_yield(rule, request, other, now) {
+        if policy.are_rivals(request, other, waiting)
+            and policy.must_yield(rule, request, other, now) {
           @has_wait(request, other, :rule(rule)) or @has_wait(other, request, :circle(rule))
         }
       }
@@ -348,14 +400,14 @@ pub spec fn Decision.follows_rules(self, policy: Policy, waiting: [Request], now
 pub spec fn Decision.breaks_just_the_circles(
   self,
   policy: Policy,
-  waiting: [Request],
+  order: [Request],
   now: Moment,
 ) -> Bool {
-  every request in waiting {
-    every other in waiting {
+  every request in order {
+    every other in order {
       every rule in 0..policy.rules.size {
-        if policy.clash(request, other) and policy.must_yield(rule, request, other, now) {
-          is_set_aside = policy.passes(request, other, waiting, now)
+        if policy.contend(request, other) and policy.must_yield(rule, request, other, now) {
+          is_set_aside = policy.passes(request, other, order, now)
           @has_wait(other, request, :circle(rule)) == is_set_aside
             and @has_wait(request, other, :rule(rule)) != is_set_aside
         }
@@ -365,23 +417,23 @@ pub spec fn Decision.breaks_just_the_circles(
 }
 
 // Every circle's winner has one entry, in tie-break order, and each entry is true.
-pub spec fn Policy.are_reported(self, entries: [Circle], waiting: [Request], now: Moment) -> Bool {
+pub spec fn Policy.are_reported(self, entries: [Circle], order: [Request], now: Moment) -> Bool {
   (every entry in entries {
-    any round: Round { @is_entry_for(entry, round.members, waiting, now) }
+    any round: Round { @is_entry_for(entry, round.members, order, now) }
   })
-    and (every request in waiting {
-      every other in waiting {
-        if @passes(request, other, waiting, now) {
+    and (every request in order {
+      every other in order {
+        if @passes(request, other, order, now) {
           any entry in entries { entry.is_won_by(request) and entry.passed.has(other.id) }
         }
       }
     })
     and every later in 0..entries.size {
       every earlier in 0..later {
-        every request in waiting {
-          every other in waiting {
+        every request in order {
+          every other in order {
             if entries[earlier].is_won_by(request) and entries[later].is_won_by(other) {
-              @wins_tie(request, other)
+              is_before(order, request, other)
             }
           }
         }
@@ -397,60 +449,108 @@ pub spec fn Policy.is_entry_for(
   self,
   entry: Circle,
   members: [Request],
-  waiting: [Request],
+  order: [Request],
   now: Moment,
 ) -> Bool {
-  @is_circle(members, waiting, now)
+  @is_circle(members, order, now)
     and entry.members == members.map(member => member.id)
     and entry.members.all_distinct(id => id)
     and every id in entry.passed {
-      any other in waiting { other.id == id and @passes(members[0], other, waiting, now) }
+      any other in order { other.id == id and @passes(members[0], other, order, now) }
     }
 }
 
-// A list of waits has everyone who is moving in the held request's zones, and everyone released
-// into them whom no rule tells apart from it. `follows_rules` covers those whom a rule does.
+// A list of waits has everyone who is moving or standing in the held request's zones, and each
+// rival released into them whom no rule tells apart from it. `follows_rules` covers the other
+// rivals.
 pub spec fn Decision.names_everyone_in_the_way(
   self,
   policy: Policy,
   moving: [Request],
+  waiting: [Request],
   now: Moment,
 ) -> Bool {
   every held in @held {
     (every other in moving {
-      if policy.clash(held.request, other) {
+      if policy.clash(held.request, other) or policy.has_in_way(held.request, other) {
         held.waits_for.has(Wait { id: other.id, reason: :under_way })
       }
     })
+      and (every other in waiting {
+        if policy.has_in_way(held.request, other) {
+          held.waits_for.has(Wait { id: other.id, reason: :in_the_way })
+        }
+      })
       and every other in @go {
-        if policy.clash(held.request, other) and policy.leaves_open(held.request, other, now) {
+        if policy.are_rivals(held.request, other, waiting)
+            and policy.leaves_open(held.request, other, now) {
           held.waits_for.has(Wait { id: other.id, reason: :unsettled })
         }
       }
   }
 }
 
-// Those released are in tie-break order. Whoever is held with no rule against them, and nobody
-// moving in their way, lost the tie-break to someone whom they wait for.
-pub spec fn Decision.follows_tie_break(self, policy: Policy) -> Bool {
+// Those released are in the clearing order. Whoever is held with no rule against them, and nobody
+// in their way, is after someone whom they wait for in that order.
+pub spec fn Decision.follows_order(self, order: [Request]) -> Bool {
   (every later in 0..@go.size {
-    every earlier in 0..later { policy.wins_tie(@go[earlier], @go[later]) }
+    every earlier in 0..later { is_before(order, @go[earlier], @go[later]) }
   })
     and every held in @held {
       if every wait in held.waits_for { wait.reason == :unsettled } {
         any other in @go {
-          policy.wins_tie(other, held.request)
+          is_before(order, other, held.request)
             and held.waits_for.has(Wait { id: other.id, reason: :unsettled })
         }
       }
     }
 }
 
-// Nobody waits for themselves or for someone later in the list, so the waits can't go round.
-pub spec fn has_no_circle(held: [Held]) -> Bool {
+// The clearing order breaks the ties and the circles, and each circle's winner is reported.
+pub spec fn Decision.clears_the_way(self, policy: Policy, waiting: [Request], now: Moment) -> Bool {
+  opaque
+  any order: Round {
+    policy.is_clearing_order(order.members, waiting)
+      and @follows_order(order.members)
+      and @breaks_just_the_circles(policy, order.members, now)
+      and policy.are_reported(@circles, order.members, now)
+  }
+}
+
+pub spec fn are_last(held: [Held], ids: [Text]) -> Bool {
+  ids.size <= held.size and every at, id in ids { held[held.size - ids.size + at].request.id == id }
+}
+
+// None of the first `count` waits for themselves or for someone later in the list.
+pub spec fn has_no_circle(held: [Held], count: Int) -> Bool {
   every later in 0..held.size {
     every earlier in 0..=later {
-      every wait in held[earlier].waits_for { wait.id != held[later].request.id }
+      earlier >= count
+        or every wait in held[earlier].waits_for { wait.id != held[later].request.id }
+    }
+  }
+}
+
+// Whether each of the held at these positions waits for the next, and the last is the first again.
+pub spec fn goes_round(held: [Held], stops: [Int]) -> Bool {
+  stops.size > 1
+    and stops[0] == stops[stops.size - 1]
+    and (every stop in stops { 0 <= stop < held.size })
+    and every at in 1..stops.size {
+      any wait in held[stops[at - 1]].waits_for { wait.id == held[stops[at]].request.id }
+    }
+}
+
+// Waits never go round in a circle, except among one jam's members.
+pub spec fn Policy.only_jams_go_round(self, held: [Held], waiting: [Request]) -> Bool {
+  opaque
+  every walk: Walk {
+    if goes_round(held, walk.stops) {
+      first = held[walk.stops[0]].request
+      every stop in walk.stops {
+        @is_stuck(held[stop].request, waiting)
+          and (held[stop].request == first or @are_jammed(first, held[stop].request, waiting))
+      }
     }
   }
 }

@@ -85,13 +85,27 @@ fn find_rivals(parties: [Party], free_count: Size, blockers: [List<Int>]) -> Lis
   proved require free_count <= blockers.size <= parties.size and are_blockers(parties, blockers)
   claim result.size == blockers.size and are_rival_lists(parties, free_count, result)
 
-  var rivals = zones.rivals(parties[..free_count].map(party => party.movement.zones[..]))
-  for i in 0..free_count {
-    rivals[i].retain(j => not is_listed(blockers[i], j) and not is_listed(blockers[j], i))
-  }
-
+  sharing = zones.rivals(parties[..free_count].map(party => party.movement.zones[..]))
+  var rivals = List.filled_by(free_count, i => clear_of(i, sharing[i], blockers))
   rivals.grow_to(blockers.size, [])
   rivals
+}
+
+// Those of `others` who neither block i nor are blocked by it.
+fn clear_of(i: Int, others: [Int], blockers: [List<Int>]) -> List<Int> {
+  proved require 0 <= i < blockers.size and every j in others { 0 <= j < blockers.size }
+  proved require every listed in blockers { listed.sorted((j, k) => j < k) }
+  claim every j: Int {
+    result.has(j) == (others.has(j) and not blockers[i].has(j) and not blockers[j].has(i))
+  }
+
+  var clear = List<Int>()
+  clear.reserve(others.size)
+  for j in others {
+    if not is_listed(blockers[i], j) and not is_listed(blockers[j], i) { clear.push(j) }
+  }
+
+  clear
 }
 
 fn is_listed(rising: [Int], i: Int) -> Bool {
@@ -106,14 +120,21 @@ fn is_listed(rising: [Int], i: Int) -> Bool {
 fn Scene.yielding(self) -> List<List<Int>> {
   claim @is_yielding(result)
 
-  List.filled_by(@free_count, i => @yields_to(i))
+  List.filled_by(@free_count, i => @steps_from(i))
+}
+
+fn Scene.steps_from(self, i: Int) -> List<Int> {
+  proved require 0 <= i < @free_count
+  claim every j: Int { result.has(j) == @is_step(i, j) }
+
+  @yields_to(i) + @blockers[i].filter(j => j < @free_count)
 }
 
 fn Scene.yields_to(self, i: Int) -> List<Int> {
   proved require 0 <= i < @free_count
   claim every j: Int { result.has(j) == @must_yield(i, j) }
 
-  @rivals[i].filter(j => @has_to_yield(i, j)) + @blockers[i].filter(j => j < @free_count)
+  @rivals[i].filter(j => @has_to_yield(i, j))
 }
 
 fn Scene.has_to_yield(self, i: Int, j: Int) -> Bool {
@@ -152,13 +173,18 @@ fn Scene.released(self, goes: [Bool]) -> List<Request> {
 
 fn Scene.held(self, line: Line, goes: [Bool]) -> List<Held> {
   proved require goes.size == @free_count == line.places.size
-  claim @lists_held(result, line, goes)
-  claim if @has_distinct_ids() { has_no_circle(result) }
+  claim @lists_held(result, line, goes) and @ends_with_stuck(result)
+  claim if @has_distinct_ids() and @is_behind_blockers(line) {
+    has_no_circle(result, goes.count_of(false))
+  }
 
-  stuck = List.filled_by(@waiting_count - @free_count, at => @free_count + at)
-  order = held_in_line(line, goes) + stuck
+  var order = held_in_line(line, goes)
+  spec free = order
+  order.append(List.filled_by(@waiting_count - @free_count, at => @free_count + at))
   held = order.map(i => Held { request: @parties[i].request, waits_for: @waits(i, line, goes) })
-  proof @waits_lead_forward(held, order, line, goes)
+  prove @are_entries_for(held, free, line, goes)
+  proof @holds_everyone(held, free, line, goes)
+  proof @waits_lead_forward(held, free, line, goes)
   held
 }
 
@@ -188,6 +214,7 @@ fn Scene.waits(self, i: Int, line: Line, goes: [Bool]) -> List<Wait> {
   claim @lists_waits(result, i, line, goes)
 
   others = if @blockers[i].is_empty() { @rivals[i] } else { (@rivals[i] + @blockers[i]).sorted() }
+  prove every j: Int { others.has(j) == (@are_rivals(i, j) or @is_blocked_by(i, j)) }
   others.filter_map(j => Wait { id: @parties[j].request.id, reason: try @reason(i, j, line, goes) })
 }
 
@@ -219,7 +246,8 @@ fn Scene.ruling(self, i: Int, j: Int) -> Ruling {
 }
 
 fn Scene.report(self, circle: circles.Circle) -> Circle {
-  proved require @has_all(circle.members) and @has_all(circle.passed)
+  proved require are_below(circle.members, @parties.size)
+    and are_below(circle.passed, @parties.size)
   claim @is_report_of(result, circle)
 
   Circle { members: ids_at(@parties, circle.members), passed: ids_at(@parties, circle.passed) }

@@ -8,6 +8,7 @@ type Queue { free: List<Party>, stuck: List<Party>, jams: List<Jam> }
 fn Policy.queue(self, waiting: [Request]) -> Queue fails RequestError {
   proved require waiting.all_distinct(request => request.id)
   claim succeeds == every request in waiting { @knows(request) }
+  claim never fails :gridlock(_)
   claim if succeeds { result.is_for(self, waiting) }
 
   parties = @in_tie_break_order(waiting)
@@ -31,19 +32,28 @@ fn Policy.queue(self, waiting: [Request]) -> Queue fails RequestError {
   proof @can_clear(parties, waiting, in_way, free)
   order = clearing.order(in_way, free)
   stuck = positions(is_stuck, true)
-  prove every i in order { 0 <= i < parties.size }
-  prove every i in stuck { 0 <= i < parties.size }
-  queue = Queue {
-    free: order.map(i => parties[i]),
-    stuck: stuck.map(i => parties[i]),
-    jams: found.groups.map(group => Jam { members: ids_at(parties, group) }),
-  }
-
-  proof @reports_jams(parties, waiting, links, found.groups, queue.jams)
-  proof @reports_stuck(parties, waiting, stuck, queue.stuck)
-  proof @clears_the_way(parties, waiting, in_way, free, order, queue.free)
-  proof @keeps_everyone(parties, waiting, order, stuck, queue)
+  spec ranked = parties
+  queue = Queue(parties, order, stuck, found.groups)
+  proof @reports_jams(ranked, waiting, links, found.groups, queue.jams)
+  proof @reports_stuck(ranked, waiting, stuck, queue.stuck)
+  proof @clears_the_way(ranked, waiting, in_way, free, order, queue.free)
+  proof @keeps_everyone(ranked, waiting, order, stuck, queue)
   queue
+}
+
+fn Queue.new(take parties: List<Party>, free: [Int], stuck: [Int], groups: [List<Int>]) -> Queue {
+  proved require are_below(free, parties.size) and are_below(stuck, parties.size)
+  proved require every group in groups { are_below(group, parties.size) }
+  claim are_parties_at(old parties, result.free, free)
+    and are_parties_at(old parties, result.stuck, stuck)
+  claim result.jams.size == groups.size
+  claim every at, jam in result.jams { are_ids_at(old parties, jam.members, groups[at]) }
+
+  Queue {
+    free: free.map(i => parties[i]),
+    stuck: stuck.map(i => parties[i]),
+    jams: groups.map(group => Jam { members: ids_at(parties, group) }),
+  }
 }
 
 fn find_links(parties: [Party]) -> List<List<Int>> {
@@ -67,7 +77,7 @@ fn find_in_way(parties: [Party], is_stuck: [Bool]) -> List<List<Int>> {
 }
 
 fn ids_at(parties: [Party], positions: [Int]) -> List<Text> {
-  proved require every i in positions { 0 <= i < parties.size }
+  proved require are_below(positions, parties.size)
   claim are_ids_at(parties, result, positions)
 
   positions.map(i => parties[i].request.id)

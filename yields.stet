@@ -8,7 +8,7 @@ pub module
 must not panic
 
 part rules, checks, standing, scene, gaps, promises
-part proofs/standing, proofs/scene, proofs/ties, proofs/rounds, proofs/gaps
+part proofs/standing, proofs/scene, proofs/ties, proofs/rounds, proofs/waits, proofs/gaps
 
 import ./circles { Line }
 import ./clearing
@@ -131,6 +131,12 @@ pub fn Policy.new(
     }
   }
 
+  claim if succeeds {
+    every zone: Text {
+      result.has_zone(zone) == any movement in movements { movement.zones.has(zone) }
+    }
+  }
+
   named = by_name(movements)
   known_classes = if classes.is_empty() {
     Set<Text>.of([""])
@@ -156,37 +162,53 @@ pub fn Policy.new(
 pub fn Policy.decide(self, moving: [Request], waiting: [Request], now: Moment) -> Decision
     fails RequestError {
   spec everyone = waiting + moving
+  spec is_valid = everyone.all_distinct(request => request.id)
+    and every request in everyone { @knows(request) and @has_zones(request.stands_in) }
 
   claim terminates
-  claim succeeds
-    == (everyone.all_distinct(request => request.id)
-      and every request in everyone { @knows(request) and @has_zones(request.stands_in) })
-  claim if succeeds { result.is_safe(self, moving) }
+  claim succeeds == (is_valid and not @is_gridlock(moving, waiting))
+  claim (fails :gridlock(_)) == (is_valid and @is_gridlock(moving, waiting))
+  claim if fails :gridlock(found) { @are_the_jams(found, waiting) }
+  claim if succeeds {
+    result.is_safe(self, moving) and result.runs_into_nobody(self, everyone)
+  }
+
   claim if succeeds { result.leaves_alone(moving) and result.accounts_for(waiting) }
   claim if succeeds and moving.is_empty() and not waiting.is_empty() { result.go.size > 0 }
   claim if succeeds { result.is_explained(self, moving, waiting, now) }
   claim if succeeds { result.follows_rules(self, waiting, now) }
-  claim if succeeds { result.names_everyone_in_the_way(self, moving, now) }
-  claim if succeeds { result.follows_tie_break(self) }
-  claim if succeeds { result.breaks_just_the_circles(self, waiting, now) }
-  claim if succeeds { @are_reported(result.circles, waiting, now) }
-  claim if succeeds { has_no_circle(result.held) }
+  claim if succeeds { result.names_everyone_in_the_way(self, moving, waiting, now) }
+  claim if succeeds { result.clears_the_way(self, waiting, now) }
+  claim if succeeds {
+    @are_the_jams(result.jams, waiting) and @are_the_stuck(result.stuck, waiting)
+  }
+
+  claim if succeeds { are_last(result.held, result.stuck) }
+  claim if succeeds {
+    has_no_circle(result.held, result.held.size - result.stuck.size)
+  }
+
+  claim if succeeds { @only_jams_go_round(result.held, waiting) }
 
   requests = waiting + moving
   check_ids(requests)
   @check_zones(requests)
   queue = @queue(waiting)
   under_way = @in_tie_break_order(moving)
+  proof queue.has_the_free(self, waiting)
   if moving.is_empty() and not waiting.is_empty() and queue.free.is_empty() {
     fail :gridlock(queue.jams)
   }
 
   scene = Scene(queue, under_way, @rules, now)
-  proof scene.is_for_its_parties(self, moving, waiting)
-  proof scene.ranks_by_position(self, moving, waiting)
+  spec order = queue.free.map(party => party.request)
+  proof @ranks_parties(under_way, moving)
+  proof scene.is_for_its_parties(self, moving, waiting, queue, under_way)
+  proof scene.ranks_by_position(self, moving, waiting, order)
   yields_to = scene.yielding()
   line = circles.line_up(yields_to)
   goes = scene.releases(line)
+  proof scene.stands_behind_blockers(yields_to, line)
   decision = Decision {
     go: scene.released(goes),
     held: scene.held(line, goes),
@@ -196,15 +218,18 @@ pub fn Policy.decide(self, moving: [Request], waiting: [Request], now: Moment) -
   }
 
   proof scene.keeps_promises(self, moving, waiting, line, goes, decision)
-  proof scene.follows_tie_break(self, moving, waiting, line, goes, decision)
-  proof scene.agrees_on_passing(self, moving, waiting, yields_to)
-  proof scene.breaks_just_the_circles(self, moving, waiting, yields_to, line, goes, decision)
-  proof scene.reports_circles(self, waiting, yields_to, line, decision.circles)
+  proof scene.follows_order(self, moving, waiting, order, line, goes, decision)
+  proof scene.agrees_on_passing(self, moving, waiting, order, yields_to)
+  proof scene.breaks_just_the_circles(self, moving, waiting, order, yields_to, line, goes, decision)
+  proof scene.reports_circles(self, order, yields_to, line, decision.circles)
+  proof decision.clears_the_way_by(Round { members: order }, self, waiting, now)
+  proof scene.only_jams_go_round(self, moving, waiting, line, goes, decision.held)
   decision
 }
 
 fn check_ids(requests: [Request]) fails RequestError {
   claim succeeds == requests.all_distinct(request => request.id)
+  claim never fails :gridlock(_)
 
   var ids = Set<Text>()
   for request in requests {
@@ -214,6 +239,7 @@ fn check_ids(requests: [Request]) fails RequestError {
 
 fn Policy.check_zones(self, requests: [Request]) fails RequestError {
   claim succeeds == every request in requests { @has_zones(request.stands_in) }
+  claim never fails :gridlock(_)
 
   for request in requests {
     if request.stands_in.first_where(zone => not @zones.has(zone)) is some(zone) {
@@ -224,6 +250,7 @@ fn Policy.check_zones(self, requests: [Request]) fails RequestError {
 
 fn Policy.in_tie_break_order(self, requests: [Request]) -> List<Party> fails RequestError {
   claim succeeds == every request in requests { @knows(request) }
+  claim never fails :gridlock(_)
   claim if succeeds {
     @are_parties_for(result, requests) and is_in_order(@tie_break, result)
   }

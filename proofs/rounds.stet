@@ -3,87 +3,93 @@
 part of yields
 
 spec fn Scene.must_yield(self, i: Int, j: Int) -> Bool {
-  i < @waiting_count
-    and j < @waiting_count
-    and @are_rivals(i, j)
+  @are_rivals(i, j)
     and any rule in 0..@rules.size { is_deciding(@rules, rule, @parties[i], @parties[j], @now) }
 }
 
-spec fn Scene.is_yielding(self, yields_to: [List<Int>]) -> Bool {
-  yields_to.size == @waiting_count
-    and walks.is_well_formed(yields_to)
-    and every i in 0..@waiting_count {
-      every j in 0..@waiting_count { walks.yields(yields_to, i, j) == @must_yield(i, j) }
-    }
+spec fn Scene.is_step(self, i: Int, j: Int) -> Bool {
+  @must_yield(i, j) or (j < @free_count and @is_blocked_by(i, j))
 }
 
-// Whether the scene's positions stand for the waiting requests, in ties and in yielding.
-spec fn Scene.stands_for(self, policy: Policy, waiting: [Request], yields_to: [List<Int>]) -> Bool {
+spec fn Scene.is_yielding(self, yields_to: [List<Int>]) -> Bool {
+  yields_to.size == @free_count and walks.is_well_formed(yields_to) and every i in 0..@free_count {
+    every j in 0..@free_count { walks.yields(yields_to, i, j) == @is_step(i, j) }
+  }
+}
+
+// A circle's winner is its lowest member, so it never passes someone in its way, who is lower
+// still.
+proof fn Scene.stands_behind_blockers(self, yields_to: [List<Int>], line: Line) {
+  require @is_cleared(), @is_yielding(yields_to), line.is_for(yields_to)
+  claim @is_behind_blockers(line)
+
+  prove every i in 0..@free_count {
+    every j in 0..i {
+      if @is_blocked_by(i, j) { line.places[j] < line.places[i] }
+    }
+  } by {
+    prove walks.yields(yields_to, i, j) and circles.stands_right(yields_to, line.places, i)
+    prove not circles.passes(yields_to, i, j)
+  }
+}
+
+// Whether the positions of the free stand for their requests, in ties and in a circle's steps.
+spec fn Scene.stands_for(self, policy: Policy, order: [Request], yields_to: [List<Int>]) -> Bool {
   @has_distinct_ids()
-    and @has_between(0, @waiting_count, waiting)
-    and @is_ranked(policy)
-    and yields_to.size == @waiting_count
+    and @is_ranked(order)
+    and yields_to.size == @free_count
     and walks.is_well_formed(yields_to)
-    and every i in 0..@waiting_count {
-      every j in 0..@waiting_count {
+    and every i in 0..@free_count {
+      every j in 0..@free_count {
         walks.yields(yields_to, i, j)
-          == policy.gives_way(@parties[i].request, @parties[j].request, @now)
+          == policy.is_step(@parties[i].request, @parties[j].request, @now)
       }
     }
 }
 
 spec fn Scene.are_at(self, members: [Request], stops: [Int]) -> Bool {
-  members.size == stops.size and every at, i in stops {
-    0 <= i < @waiting_count and @parties[i].request == members[at]
-  }
+  members.size == stops.size
+    and every at, i in stops { 0 <= i < @free_count and @parties[i].request == members[at] }
 }
 
 proof fn Scene.agrees_on_circle(
   self,
   policy: Policy,
-  waiting: [Request],
+  order: [Request],
   yields_to: [List<Int>],
   members: [Request],
   stops: [Int],
 ) {
-  require @stands_for(policy, waiting, yields_to), @are_at(members, stops), stops.size > 1
-  claim policy.is_circle(members, waiting, @now) == walks.is_circle(yields_to, stops)
-}
-
-spec fn Scene.requests_at(self, stops: [Int]) -> [Request] {
-  require every i in stops { 0 <= i < @waiting_count }
-  claim @are_at(result, stops)
-
-  last = stops.last() else return []
-  @requests_at(stops[..stops.size - 1]) + [@parties[last].request]
+  require @stands_for(policy, order, yields_to), @are_at(members, stops), stops.size > 1
+  claim policy.is_circle(members, order, @now) == walks.is_circle(yields_to, stops)
 }
 
 proof fn Scene.passes_as_requests(
   self,
   policy: Policy,
-  waiting: [Request],
+  order: [Request],
   yields_to: [List<Int>],
   walk: Walk,
   i: Int,
   j: Int,
 ) {
-  require @stands_for(policy, waiting, yields_to), circles.starts_circle(walk, yields_to, i, j)
-  claim policy.passes(@parties[i].request, @parties[j].request, waiting, @now)
+  require @stands_for(policy, order, yields_to), circles.starts_circle(walk, yields_to, i, j)
+  claim policy.passes(@parties[i].request, @parties[j].request, order, @now)
 
-  round = Round { members: @requests_at(walk.stops) }
-  @agrees_on_circle(policy, waiting, yields_to, round.members, walk.stops)
+  round = Round { members: requests_at(@parties, walk.stops) }
+  @agrees_on_circle(policy, order, yields_to, round.members, walk.stops)
 }
 
 proof fn Scene.passes_as_positions(
   self,
   policy: Policy,
-  waiting: [Request],
+  order: [Request],
   yields_to: [List<Int>],
   round: Round,
   i: Int,
   j: Int,
 ) {
-  require @stands_for(policy, waiting, yields_to), policy.is_circle(round.members, waiting, @now)
+  require @stands_for(policy, order, yields_to), policy.is_circle(round.members, order, @now)
   require @are_at(round.members[..2], [i, j])
   claim circles.passes(yields_to, i, j)
 
@@ -93,19 +99,14 @@ proof fn Scene.passes_as_positions(
     ),
   }
 
-  @agrees_on_circle(policy, waiting, yields_to, round.members, walk.stops)
+  @agrees_on_circle(policy, order, yields_to, round.members, walk.stops)
 }
 
-spec fn Scene.passes_alike(
-  self,
-  policy: Policy,
-  waiting: [Request],
-  yields_to: [List<Int>],
-) -> Bool {
-  every i in 0..@waiting_count {
-    every j in 0..@waiting_count {
+spec fn Scene.passes_alike(self, policy: Policy, order: [Request], yields_to: [List<Int>]) -> Bool {
+  every i in 0..@free_count {
+    every j in 0..@free_count {
       circles.passes(yields_to, i, j)
-        == policy.passes(@parties[i].request, @parties[j].request, waiting, @now)
+        == policy.passes(@parties[i].request, @parties[j].request, order, @now)
     }
   }
 }
@@ -113,31 +114,31 @@ spec fn Scene.passes_alike(
 proof fn Scene.agrees_on_pair(
   self,
   policy: Policy,
-  waiting: [Request],
+  order: [Request],
   yields_to: [List<Int>],
   i: Int,
   j: Int,
 ) {
-  require @stands_for(policy, waiting, yields_to), 0 <= i < @waiting_count, 0 <= j < @waiting_count
+  require @stands_for(policy, order, yields_to), 0 <= i < @free_count, 0 <= j < @free_count
   claim circles.passes(yields_to, i, j)
-    == policy.passes(@parties[i].request, @parties[j].request, waiting, @now)
+    == policy.passes(@parties[i].request, @parties[j].request, order, @now)
 
   request = @parties[i].request
   other = @parties[j].request
   prove every walk: Walk {
-    if circles.starts_circle(walk, yields_to, i, j) { policy.passes(request, other, waiting, @now) }
+    if circles.starts_circle(walk, yields_to, i, j) { policy.passes(request, other, order, @now) }
   } by {
-    @passes_as_requests(policy, waiting, yields_to, walk, i, j)
+    @passes_as_requests(policy, order, yields_to, walk, i, j)
   }
 
   prove every round: Round {
-    if policy.is_circle(round.members, waiting, @now)
+    if policy.is_circle(round.members, order, @now)
         and round.members[0] == request
         and round.members[1] == other {
       circles.passes(yields_to, i, j)
     }
   } by {
-    @passes_as_positions(policy, waiting, yields_to, round, i, j)
+    @passes_as_positions(policy, order, yields_to, round, i, j)
   }
 }
 
@@ -146,19 +147,29 @@ proof fn Scene.agrees_on_passing(
   policy: Policy,
   moving: [Request],
   waiting: [Request],
+  order: [Request],
   yields_to: [List<Int>],
 ) {
-  require @is_for(policy, moving, waiting), @is_ranked(policy), @is_yielding(yields_to)
-  claim @stands_for(policy, waiting, yields_to)
-  claim @passes_alike(policy, waiting, yields_to)
+  require @is_for(policy, moving, waiting), @is_ranked(order), @is_yielding(yields_to)
+  claim @stands_for(policy, order, yields_to)
+  claim @passes_alike(policy, order, yields_to)
 
-  prove every i in 0..@waiting_count {
-    every j in 0..@waiting_count {
-      circles.passes(yields_to, i, j)
-        == policy.passes(@parties[i].request, @parties[j].request, waiting, @now)
+  prove every i in 0..@free_count {
+    every j in 0..@free_count {
+      @is_step(i, j) == policy.is_step(@parties[i].request, @parties[j].request, @now)
     }
   } by {
-    @agrees_on_pair(policy, waiting, yields_to, i, j)
+    @translates(policy, moving, waiting, i, j)
+  }
+
+  prove @stands_for(policy, order, yields_to)
+  prove every i in 0..@free_count {
+    every j in 0..@free_count {
+      circles.passes(yields_to, i, j)
+        == policy.passes(@parties[i].request, @parties[j].request, order, @now)
+    }
+  } by {
+    @agrees_on_pair(policy, order, yields_to, i, j)
   }
 }
 
@@ -183,17 +194,18 @@ proof fn Scene.breaks_just_the_circles(
   policy: Policy,
   moving: [Request],
   waiting: [Request],
+  order: [Request],
   yields_to: [List<Int>],
   line: Line,
   goes: [Bool],
   decision: Decision,
 ) {
-  require @led_to(policy, moving, waiting, line, goes, decision)
-  require @is_yielding(yields_to), line.is_for(yields_to), @passes_alike(policy, waiting, yields_to)
-  claim decision.breaks_just_the_circles(policy, waiting, @now)
+  require @led_to(policy, moving, waiting, line, goes, decision), @is_ranked(order)
+  require @is_yielding(yields_to), line.is_for(yields_to), @passes_alike(policy, order, yields_to)
+  claim decision.breaks_just_the_circles(policy, order, @now)
 
-  prove every i in 0..@waiting_count {
-    every j in 0..@waiting_count {
+  prove every i in 0..@free_count {
+    every j in 0..@free_count {
       every rule in 0..@rules.size {
         if @are_rivals(i, j) and is_deciding(@rules, rule, @parties[i], @parties[j], @now) {
           decision.has_wait(@parties[j].request, @parties[i].request, :circle(rule))
@@ -214,10 +226,6 @@ proof fn Scene.breaks_just_the_circles(
   }
 }
 
-spec fn Scene.has_all(self, positions: [Int]) -> Bool {
-  every i in positions { 0 <= i < @parties.size }
-}
-
 spec fn Scene.is_report_of(self, entry: Circle, circle: circles.Circle) -> Bool {
   are_ids_at(@parties, entry.members, circle.members)
     and are_ids_at(@parties, entry.passed, circle.passed)
@@ -226,56 +234,56 @@ spec fn Scene.is_report_of(self, entry: Circle, circle: circles.Circle) -> Bool 
 proof fn Scene.reports_truly(
   self,
   policy: Policy,
-  waiting: [Request],
+  order: [Request],
   yields_to: [List<Int>],
   entry: Circle,
   circle: circles.Circle,
 ) {
-  require @stands_for(policy, waiting, yields_to), @passes_alike(policy, waiting, yields_to)
+  require @stands_for(policy, order, yields_to), @passes_alike(policy, order, yields_to)
   require circle.is_true(yields_to), @is_report_of(entry, circle)
-  claim any round: Round { policy.is_entry_for(entry, round.members, waiting, @now) }
+  claim any round: Round { policy.is_entry_for(entry, round.members, order, @now) }
 
-  round = Round { members: @requests_at(circle.members) }
-  @agrees_on_circle(policy, waiting, yields_to, round.members, circle.members)
+  round = Round { members: requests_at(@parties, circle.members) }
+  @agrees_on_circle(policy, order, yields_to, round.members, circle.members)
   prove every at, id in entry.passed {
-    any other in waiting {
-      other.id == id and policy.passes(round.members[0], other, waiting, @now)
+    any other in order {
+      other.id == id and policy.passes(round.members[0], other, order, @now)
     }
   } by {
     j = circle.passed[at]
-    prove circles.passes(yields_to, circle.members[0], j) and waiting.has(@parties[j].request)
+    prove circles.passes(yields_to, circle.members[0], j) and order.has(@parties[j].request)
   }
 
-  prove policy.is_entry_for(entry, round.members, waiting, @now)
+  prove policy.is_entry_for(entry, round.members, order, @now)
 }
 
 proof fn Scene.reports_circles(
   self,
   policy: Policy,
-  waiting: [Request],
+  order: [Request],
   yields_to: [List<Int>],
   line: Line,
   entries: [Circle],
 ) {
-  require @stands_for(policy, waiting, yields_to), @passes_alike(policy, waiting, yields_to)
+  require @stands_for(policy, order, yields_to), @passes_alike(policy, order, yields_to)
   require line.is_for(yields_to), entries.size == line.circles.size
   require every at, entry in entries { @is_report_of(entry, line.circles[at]) }
-  claim policy.are_reported(entries, waiting, @now)
+  claim policy.are_reported(entries, order, @now)
 
   prove every at, entry in entries {
-    any round: Round { policy.is_entry_for(entry, round.members, waiting, @now) }
+    any round: Round { policy.is_entry_for(entry, round.members, order, @now) }
   } by {
-    @reports_truly(policy, waiting, yields_to, entry, line.circles[at])
+    @reports_truly(policy, order, yields_to, entry, line.circles[at])
   }
 
   prove every at, entry in entries {
-    every i in 0..@waiting_count {
+    every i in 0..@free_count {
       entry.is_won_by(@parties[i].request) == (line.circles[at].members[0] == i)
     }
   }
 
-  prove every i in 0..@waiting_count {
-    every j in 0..@waiting_count {
+  prove every i in 0..@free_count {
+    every j in 0..@free_count {
       if circles.passes(yields_to, i, j) {
         any entry in entries {
           entry.is_won_by(@parties[i].request) and entry.passed.has(@parties[j].request.id)

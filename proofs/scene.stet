@@ -10,37 +10,36 @@ spec fn Scene.is_blocked_by(self, i: Int, j: Int) -> Bool {
 
 // Whether exactly those go who have nobody to wait for.
 spec fn Scene.is_settled(self, line: Line, goes: [Bool]) -> Bool {
-  goes.size <= @waiting_count == line.places.size and every i, is_free in goes {
-    is_free == every j in @rivals[i] { not @is_held_by(i, j, line, goes) }
+  goes.size <= @free_count == line.places.size and every i, may_go in goes {
+    may_go == every j in 0..@parties.size { not @is_held_by(i, j, line, goes) }
   }
 }
 
 spec fn Scene.is_held_by(self, i: Int, j: Int, line: Line, goes: [Bool]) -> Bool {
-  0 <= i < @waiting_count <= line.places.size
-    and @are_rivals(i, j)
-    and (j >= @waiting_count
-      or if is_silent(@rules, @parties[i], @parties[j], @now) {
+  @is_blocked_by(i, j)
+    or (@free_count <= line.places.size
+      and @are_rivals(i, j)
+      and if is_silent(@rules, @parties[i], @parties[j], @now) {
         j < goes.size and goes[j]
       } else {
         line.place(j) < line.place(i)
       })
 }
 
-proof fn Scene.settle_next(self, line: Line, goes: [Bool], is_free: Bool) {
-  require @is_settled(line, goes), goes.size < @waiting_count
-  require is_free == every j in @rivals[goes.size] { not @is_held_by(goes.size, j, line, goes) }
-  claim @is_settled(line, goes + [is_free])
-  claim if @favors_earlier(line, goes) { @favors_earlier(line, goes + [is_free]) }
+proof fn Scene.settle_next(self, line: Line, goes: [Bool], may_go: Bool) {
+  require @is_settled(line, goes), goes.size < @free_count
+  require may_go == every j in 0..@parties.size { not @is_held_by(goes.size, j, line, goes) }
+  claim @is_settled(line, goes + [may_go])
+  claim if @favors_earlier(line, goes) { @favors_earlier(line, goes + [may_go]) }
 }
 
 spec fn Scene.explains(self, reason: Reason, i: Int, j: Int) -> Bool {
   0 <= i < @parties.size and 0 <= j < @parties.size and match reason {
-    :under_way => j >= @waiting_count
+    :under_way => j >= @waiting_count and @is_blocked_by(i, j)
     :in_the_way => j < @waiting_count and @is_blocked_by(i, j)
-    :rule(rule) => j < @waiting_count and is_deciding(@rules, rule, @parties[i], @parties[j], @now)
-    :circle(rule) =>
-      j < @waiting_count and is_deciding(@rules, rule, @parties[j], @parties[i], @now)
-    :unsettled => j < @waiting_count and is_silent(@rules, @parties[i], @parties[j], @now)
+    :rule(rule) => @are_rivals(i, j) and is_deciding(@rules, rule, @parties[i], @parties[j], @now)
+    :circle(rule) => @are_rivals(i, j) and is_deciding(@rules, rule, @parties[j], @parties[i], @now)
+    :unsettled => @are_rivals(i, j) and is_silent(@rules, @parties[i], @parties[j], @now)
   }
 }
 
@@ -60,7 +59,7 @@ spec fn Scene.lists_waits(self, waits: [Wait], i: Int, line: Line, goes: [Bool])
 }
 
 spec fn Scene.lists_released(self, go: [Request], goes: [Bool]) -> Bool {
-  goes.size == @waiting_count
+  goes.size == @free_count
     and go.size == goes.count_of(true)
     and (every request in go {
       any i in 0..goes.size { goes[i] and @parties[i].request == request }
@@ -80,22 +79,57 @@ spec fn is_held_in_line(order: [Int], line: Line, goes: [Bool]) -> Bool {
     }
 }
 
+spec fn Scene.is_held(self, i: Int, goes: [Bool]) -> Bool {
+  0 <= i < @waiting_count and (i >= goes.size or not goes[i])
+}
+
 spec fn Scene.is_entry_for(self, entry: Held, i: Int, line: Line, goes: [Bool]) -> Bool {
-  0 <= i < goes.size == @waiting_count
-    and not goes[i]
+  @is_held(i, goes)
     and entry.request == @parties[i].request
     and @lists_waits(entry.waits_for, i, line, goes)
 }
 
 spec fn Scene.lists_held(self, held: [Held], line: Line, goes: [Bool]) -> Bool {
-  goes.size == @waiting_count == line.places.size
-    and held.size == goes.count_of(false)
+  goes.size == @free_count == line.places.size
+    and held.size == goes.count_of(false) + @waiting_count - @free_count
     and (every entry in held {
-      any i in 0..goes.size { @is_entry_for(entry, i, line, goes) }
+      any i in 0..@waiting_count { @is_entry_for(entry, i, line, goes) }
     })
-    and (every i in 0..goes.size {
-      goes[i] or any entry in held { @is_entry_for(entry, i, line, goes) }
+    and (every i in 0..@waiting_count {
+      not @is_held(i, goes) or any entry in held { @is_entry_for(entry, i, line, goes) }
     })
+}
+
+spec fn Scene.ends_with_stuck(self, held: [Held]) -> Bool {
+  first = held.size - (@waiting_count - @free_count)
+  first >= 0 and every at in first..held.size {
+    held[at].request == @parties[@free_count + at - first].request
+  }
+}
+
+// Whether these are the entries for those in `free`, and then for the stuck.
+spec fn Scene.are_entries_for(self, held: [Held], free: [Int], line: Line, goes: [Bool]) -> Bool {
+  goes.size == @free_count
+    and is_held_in_line(free, line, goes)
+    and held.size == free.size + @waiting_count - @free_count
+    and every at, entry in held {
+      @is_entry_for(
+        entry,
+        if at < free.size { free[at] } else { @free_count + at - free.size },
+        line,
+        goes,
+      )
+    }
+}
+
+proof fn Scene.holds_everyone(self, held: [Held], free: [Int], line: Line, goes: [Bool]) {
+  require @are_entries_for(held, free, line, goes)
+  claim @lists_held(held, line, goes) and @ends_with_stuck(held)
+
+  prove every at, i in free { @is_entry_for(held[at], i, line, goes) }
+  prove every i in @free_count..@waiting_count {
+    @is_entry_for(held[free.size + i - @free_count], i, line, goes)
+  }
 }
 
 spec fn Policy.are_parties_for(self, parties: [Party], requests: [Request]) -> Bool {
@@ -126,25 +160,106 @@ spec fn Scene.is_for(self, policy: Policy, moving: [Request], waiting: [Request]
     and @has_distinct_ids()
     and @has_between(0, @waiting_count, waiting)
     and @has_between(@waiting_count, @parties.size, moving)
-    and every party in @parties { identical(party, policy.as_party(party.request)) }
+    and (every party in @parties { identical(party, policy.as_party(party.request)) })
+    and every i in 0..@waiting_count {
+      policy.is_stuck(@parties[i].request, waiting) == (i >= @free_count)
+    }
 }
 
-proof fn Scene.is_for_its_parties(self, policy: Policy, moving: [Request], waiting: [Request]) {
-  require identical(@rules, policy.rules[..])
+proof fn Queue.has_the_free(self, policy: Policy, waiting: [Request]) {
+  require @is_for(policy, waiting)
+  claim every i, party in @free + @stuck {
+    policy.is_stuck(party.request, waiting) == (i >= @free.size)
+  }
+
+  claim @free.is_empty() == every request in waiting { policy.is_stuck(request, waiting) }
+
+  parties = @free + @stuck
+  prove every i in 0..@free.size {
+    waiting.has(parties[i].request) and not policy.is_stuck(parties[i].request, waiting)
+  } by {
+    prove @free.map(party => party.request)[i] == parties[i].request
+  }
+
+  prove every i in @free.size..parties.size { policy.is_stuck(parties[i].request, waiting) } by {
+    prove @stuck.map(party => party.request.id)[i - @free.size] == parties[i].request.id
+  }
+
+  prove @free.is_empty()
+    or (waiting.has(parties[0].request) and not policy.is_stuck(parties[0].request, waiting))
+}
+
+proof fn Scene.is_for_its_parties(
+  self,
+  policy: Policy,
+  moving: [Request],
+  waiting: [Request],
+  queue: Queue,
+  under_way: [Party],
+) {
+  require identical(@rules, policy.rules[..]),
+    identical(@parties, queue.free + queue.stuck + under_way)
+  require @free_count == queue.free.size, @waiting_count == queue.free.size + queue.stuck.size
   require (waiting + moving).all_distinct(request => request.id)
-  require policy.are_parties_for(@parties[..@waiting_count], waiting)
-  require policy.are_parties_for(@parties[@waiting_count..], moving)
+  require policy.are_all_of(queue.free + queue.stuck, waiting), policy.are_all_of(under_way, moving)
+  require every i, party in queue.free + queue.stuck {
+    policy.is_stuck(party.request, waiting) == (i >= queue.free.size)
+  }
+
   claim @is_for(policy, moving, waiting)
 
-  first = @parties[..@waiting_count].map(party => party.request)
-  second = @parties[@waiting_count..].map(party => party.request)
-  permutation_distinct(first + second, waiting + moving, request => request.id)
+  first = queue.free + queue.stuck
+  prove every i in 0..first.size { identical(@parties[i], first[i]) }
+  prove every i in 0..under_way.size { identical(@parties[@waiting_count + i], under_way[i]) }
+  prove @has_between(0, @waiting_count, waiting)
+  prove @has_between(@waiting_count, @parties.size, moving)
+  prove every i in 0..waiting.size {
+    every j in 0..moving.size { waiting[i].id != moving[j].id }
+  } by {
+    prove (waiting + moving)[i].id != (waiting + moving)[waiting.size + j].id
+  }
 }
 
-proof fn Scene.waits_lead_forward(self, held: [Held], order: [Int], line: Line, goes: [Bool]) {
-  require is_held_in_line(order, line, goes), held.size == order.size
-  require every k in 0..held.size { @is_entry_for(held[k], order[k], line, goes) }
-  claim if @has_distinct_ids() { has_no_circle(held) }
+// Whether whoever waits in the way of someone free is free too, and is ahead of them in the line.
+spec fn Scene.is_behind_blockers(self, line: Line) -> Bool {
+  line.places.size == @free_count and every i in 0..@free_count {
+    every j in 0..@waiting_count {
+      if @is_blocked_by(i, j) { j < @free_count and line.places[j] < line.places[i] }
+    }
+  }
+}
+
+proof fn Scene.waits_lead_forward(self, held: [Held], free: [Int], line: Line, goes: [Bool]) {
+  require @are_entries_for(held, free, line, goes)
+  claim if @has_distinct_ids() and @is_behind_blockers(line) { has_no_circle(held, free.size) }
+
+  prove every at, i in free { @is_entry_for(held[at], i, line, goes) }
+}
+
+// Whether the scene's words for two positions mean what the promises' do for their requests.
+spec fn Scene.agrees_on(self, policy: Policy, waiting: [Request], i: Int, j: Int) -> Bool {
+  require 0 <= i < @waiting_count, 0 <= j < @parties.size
+
+  request = @parties[i].request
+  other = @parties[j].request
+  @is_blocked_by(i, j)
+      == (policy.has_in_way(request, other)
+        or (j >= @waiting_count and policy.clash(request, other)))
+    and @are_rivals(i, j)
+      == (i < @free_count and j < @free_count and policy.contend(request, other))
+    and @are_rivals(i, j) == (j < @waiting_count and policy.are_rivals(request, other, waiting))
+}
+
+proof fn Scene.translates(
+  self,
+  policy: Policy,
+  moving: [Request],
+  waiting: [Request],
+  i: Int,
+  j: Int,
+) {
+  require @is_for(policy, moving, waiting), 0 <= i < @waiting_count, 0 <= j < @parties.size
+  claim @agrees_on(policy, waiting, i, j)
 }
 
 // Whether the decision was put together from these steps, for these arguments of `decide`.
@@ -158,6 +273,7 @@ spec fn Scene.led_to(
   decision: Decision,
 ) -> Bool {
   @is_for(policy, moving, waiting)
+    and @is_behind_blockers(line)
     and @is_settled(line, goes)
     and @lists_released(decision.go, goes)
     and @lists_held(decision.held, line, goes)
@@ -173,17 +289,113 @@ proof fn Scene.keeps_promises(
   decision: Decision,
 ) {
   require @led_to(policy, moving, waiting, line, goes, decision)
+  require if moving.is_empty() and not waiting.is_empty() { @free_count > 0 }
   claim decision.is_safe(policy, moving)
+  claim decision.runs_into_nobody(policy, waiting + moving)
   claim decision.leaves_alone(moving)
   claim decision.accounts_for(waiting)
   claim if moving.is_empty() and not waiting.is_empty() { decision.go.size > 0 }
   claim decision.is_explained(policy, moving, waiting, @now)
   claim decision.follows_rules(policy, waiting, @now)
-  claim decision.names_everyone_in_the_way(policy, moving, @now)
+  claim decision.names_everyone_in_the_way(policy, moving, waiting, @now)
+
+  @is_safe(policy, moving, waiting, line, goes, decision)
+  @releases_someone(line, goes)
+  @is_explained(policy, moving, waiting, line, goes, decision)
+  @follows_rules(policy, moving, waiting, line, goes, decision)
+  @names_everyone(policy, moving, waiting, line, goes, decision)
+}
+
+proof fn Scene.is_safe(
+  self,
+  policy: Policy,
+  moving: [Request],
+  waiting: [Request],
+  line: Line,
+  goes: [Bool],
+  decision: Decision,
+) {
+  require @is_for(policy, moving, waiting),
+    @is_settled(line, goes),
+    @lists_released(decision.go, goes)
+  claim decision.is_safe(policy, moving)
+  claim decision.runs_into_nobody(policy, waiting + moving)
 
   @releases_no_rivals(line, goes)
-  @releases_someone(line, goes)
-  @follows_rules(policy, moving, waiting, line, goes, decision)
+}
+
+proof fn Policy.stuck_has_someone_in_way(self, request: Request, waiting: [Request]) {
+  require @is_stuck(request, waiting)
+  claim any other in waiting { @has_in_way(request, other) }
+
+  if every other in waiting { not @has_in_way(request, other) } {
+    prove every row: Round {
+      if @is_row(row.members, waiting) and row.members[0] == request { row.members.size == 1 }
+    } by {
+      prove row.members.size == 1
+        or (@has_in_way(row.members[0], row.members[1]) and waiting.has(row.members[1]))
+    }
+  }
+}
+
+proof fn Scene.is_explained(
+  self,
+  policy: Policy,
+  moving: [Request],
+  waiting: [Request],
+  line: Line,
+  goes: [Bool],
+  decision: Decision,
+) {
+  require @led_to(policy, moving, waiting, line, goes, decision)
+  claim decision.is_explained(policy, moving, waiting, @now)
+
+  prove every i in @free_count..@waiting_count {
+    any j in 0..@waiting_count { @is_blocked_by(i, j) }
+  } by {
+    policy.stuck_has_someone_in_way(@parties[i].request, waiting)
+  }
+
+  prove every held in decision.held { held.waits_for.size > 0 }
+  prove every party in @parties { (moving + waiting).has(party.request) }
+  prove every i in 0..@waiting_count {
+    every j in 0..@parties.size {
+      every reason: Reason {
+        if @is_held_by(i, j, line, goes) and @explains(reason, i, j) {
+          decision.is_true_reason(
+            policy,
+            reason,
+            @parties[i].request,
+            @parties[j].request,
+            moving,
+            waiting,
+            @now,
+          )
+        }
+      }
+    }
+  } by {
+    @translates(policy, moving, waiting, i, j)
+  }
+}
+
+proof fn Scene.names_everyone(
+  self,
+  policy: Policy,
+  moving: [Request],
+  waiting: [Request],
+  line: Line,
+  goes: [Bool],
+  decision: Decision,
+) {
+  require @led_to(policy, moving, waiting, line, goes, decision)
+  claim decision.names_everyone_in_the_way(policy, moving, waiting, @now)
+
+  prove every i in 0..@waiting_count {
+    every j in 0..@parties.size { @agrees_on(policy, waiting, i, j) }
+  } by {
+    @translates(policy, moving, waiting, i, j)
+  }
 }
 
 proof fn Scene.follows_rules(
@@ -228,7 +440,7 @@ proof fn Scene.reports_wait(
   }
 
   if @is_held_by(i, j, line, goes) and @explains(reason, i, j) {
-    prove not goes[i]
+    prove @is_held(i, goes)
     prove every other: Reason {
       if @explains(other, i, j) { other == reason }
     }
@@ -242,20 +454,22 @@ proof fn Scene.reports_wait(
 // Of two rivals who wait, either one is behind the other or no rule settles them, and in both cases
 // one's release holds the other.
 proof fn Scene.releases_no_rivals(self, line: Line, goes: [Bool]) {
-  require @is_settled(line, goes), goes.size == @waiting_count
+  require @is_settled(line, goes), goes.size == @free_count
   claim every i in 0..goes.size {
     every j in 0..@parties.size {
-      if goes[i] and @are_rivals(i, j) { j < goes.size and not goes[j] }
+      if goes[i] {
+        not @is_blocked_by(i, j) and not (@are_rivals(i, j) and goes[j])
+      }
     }
   }
 }
 
 // With nothing moving, whoever is first in line can only be held by someone who is released.
 proof fn Scene.releases_someone(self, line: Line, goes: [Bool]) {
-  require @is_settled(line, goes), goes.size == @waiting_count
-  claim if 0 < goes.size == @parties.size { goes.has(true) }
+  require @is_settled(line, goes), goes.size == @free_count, @is_behind_blockers(line)
+  claim if 0 < goes.size and @waiting_count == @parties.size { goes.has(true) }
 
-  if 0 < goes.size == @parties.size {
+  if 0 < goes.size and @waiting_count == @parties.size {
     first = first_in_line(line, goes.size)
     prove goes[first] or any j in 0..goes.size { @is_held_by(first, j, line, goes) }
   }

@@ -28,6 +28,10 @@ spec fn Queue.is_for(self, policy: Policy, waiting: [Request]) -> Bool {
     and policy.are_the_jams(@jams, waiting)
 }
 
+spec fn are_below(positions: [Int], count: Int) -> Bool {
+  every i in positions { 0 <= i < count }
+}
+
 spec fn are_parties_at(parties: [Party], chosen: [Party], positions: [Int]) -> Bool {
   chosen.size == positions.size
     and every at, i in positions { 0 <= i < parties.size and identical(chosen[at], parties[i]) }
@@ -44,7 +48,7 @@ spec fn are_ids_at(parties: [Party], ids: [Text], positions: [Int]) -> Bool {
 }
 
 spec fn requests_at(parties: [Party], positions: [Int]) -> [Request] {
-  require every i in positions { 0 <= i < parties.size }
+  require are_below(positions, parties.size)
   claim are_requests_at(parties, result, positions)
 
   last = positions.last() else return []

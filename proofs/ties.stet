@@ -1,4 +1,4 @@
-// Why sorting by scores gives the declared order, and why the releases follow it.
+// Why sorting by scores gives the declared order, and why the releases follow the clearing order.
 
 part of yields
 
@@ -40,26 +40,44 @@ proof fn one_is_ahead(tie_break: [TieBreak], party: Party, other: Party) {
   }
 }
 
-// Whether, of two who wait, the one at the lower position wins a tie.
-spec fn Scene.is_ranked(self, policy: Policy) -> Bool {
-  every i in 0..@waiting_count {
-    every j in 0..@waiting_count {
-      policy.wins_tie(@parties[i].request, @parties[j].request) == (i < j)
+// Whether the free are just the requests in the order, at the same positions.
+spec fn Scene.is_ranked(self, order: [Request]) -> Bool {
+  @has_between(0, @free_count, order) and every i in 0..@free_count {
+    every j in 0..@free_count {
+      is_before(order, @parties[i].request, @parties[j].request) == (i < j)
     }
   }
 }
 
-proof fn Scene.ranks_by_position(self, policy: Policy, moving: [Request], waiting: [Request]) {
-  require @is_for(policy, moving, waiting),
-    is_in_order(policy.tie_break, @parties[..@waiting_count])
-  claim @is_ranked(policy)
-
-  prove every i in 0..@waiting_count {
+// Whether whoever waits in the way of someone free is at a lower position.
+spec fn Scene.is_cleared(self) -> Bool {
+  every i in 0..@free_count {
     every j in 0..@waiting_count {
-      is_ahead(policy.tie_break, @parties[i], @parties[j]) == (i < j)
+      if @is_blocked_by(i, j) { j < i }
+    }
+  }
+}
+
+proof fn Scene.ranks_by_position(
+  self,
+  policy: Policy,
+  moving: [Request],
+  waiting: [Request],
+  order: [Request],
+) {
+  require @is_for(policy, moving, waiting), policy.is_clearing_order(order, waiting)
+  require order.size == @free_count, every i in 0..@free_count { order[i] == @parties[i].request }
+  claim @is_ranked(order)
+  claim @is_cleared()
+
+  prove every i in 0..@free_count {
+    every j in 0..@waiting_count {
+      if @is_blocked_by(i, j) { j < i }
     }
   } by {
-    one_is_ahead(policy.tie_break, @parties[i], @parties[j])
+    @translates(policy, moving, waiting, i, j)
+    prove policy.has_in_way(order[i], @parties[j].request)
+    prove order[..i].has(@parties[j].request)
   }
 }
 
@@ -86,18 +104,20 @@ spec fn Scene.keeps_order(self, requests: [Request]) -> Bool {
   }
 }
 
-proof fn Scene.follows_tie_break(
+proof fn Scene.follows_order(
   self,
   policy: Policy,
   moving: [Request],
   waiting: [Request],
+  order: [Request],
   line: Line,
   goes: [Bool],
   decision: Decision,
 ) {
   require @led_to(policy, moving, waiting, line, goes, decision)
-  require @is_ranked(policy), @favors_earlier(line, goes), @keeps_order(decision.go)
-  claim decision.follows_tie_break(policy)
+  require @is_ranked(order), @favors_earlier(line, goes), @keeps_order(decision.go)
+  require every held in decision.held { held.waits_for.size > 0 }
+  claim decision.follows_order(order)
 
   // Whoever has only unsettled waits was held by the release of someone at a lower position.
   prove every held in decision.held {
@@ -105,9 +125,27 @@ proof fn Scene.follows_tie_break(
       if @is_entry_for(held, i, line, goes)
           and every wait in held.waits_for { wait.reason == :unsettled } {
         any j in 0..i {
-          goes[j] and held.waits_for.has(Wait { id: @parties[j].request.id, reason: :unsettled })
+          j < goes.size
+            and goes[j]
+            and held.waits_for.has(Wait { id: @parties[j].request.id, reason: :unsettled })
         }
       }
     }
+  } by {
+    prove held.waits_for[0].reason == :unsettled
+    prove i < @free_count
   }
+}
+
+proof fn Decision.clears_the_way_by(
+  self,
+  order: Round,
+  policy: Policy,
+  waiting: [Request],
+  now: Moment,
+) {
+  require policy.is_clearing_order(order.members, waiting), @follows_order(order.members)
+  require @breaks_just_the_circles(policy, order.members, now)
+  require policy.are_reported(@circles, order.members, now)
+  claim @clears_the_way(policy, waiting, now)
 }
