@@ -85,8 +85,14 @@ fn find_rivals(parties: [Party], free_count: Size, blockers: [List<Int>]) -> Lis
   proved require free_count <= blockers.size <= parties.size and are_blockers(parties, blockers)
   claim result.size == blockers.size and are_rival_lists(parties, free_count, result)
 
-  sharing = zones.rivals(parties[..free_count].map(party => party.movement.zones[..]))
-  var rivals = List.filled_by(free_count, i => clear_of(i, sharing[i], blockers))
+  free = parties[..free_count]
+  sharing = zones.rivals(free.map(party => party.movement.zones[..]))
+  var rivals = if free.all(party => party.request.stands_in.is_empty()) {
+    sharing
+  } else {
+    List.filled_by(free_count, i => clear_of(i, sharing[i], blockers))
+  }
+
   rivals.grow_to(blockers.size, [])
   rivals
 }
@@ -245,9 +251,15 @@ fn Scene.ruling(self, i: Int, j: Int) -> Ruling {
   ruling_between(@rules, @parties[i], @parties[j], @now)
 }
 
+fn Scene.report_all(self, found: [circles.Circle]) -> List<Circle> {
+  proved require every circle in found { @has_all_of(circle) }
+  claim result.size == found.size and every at, entry in result { @is_report_of(entry, found[at]) }
+
+  found.map(circle => @report(circle))
+}
+
 fn Scene.report(self, circle: circles.Circle) -> Circle {
-  proved require are_below(circle.members, @parties.size)
-    and are_below(circle.passed, @parties.size)
+  proved require @has_all_of(circle)
   claim @is_report_of(result, circle)
 
   Circle { members: ids_at(@parties, circle.members), passed: ids_at(@parties, circle.passed) }

@@ -212,7 +212,7 @@ pub fn Policy.decide(self, moving: [Request], waiting: [Request], now: Moment) -
   decision = Decision {
     go: scene.released(goes),
     held: scene.held(line, goes),
-    circles: line.circles.map(circle => scene.report(circle)),
+    circles: scene.report_all(line.circles),
     jams: copy queue.jams,
     stuck: queue.stuck.map(party => party.request.id),
   }

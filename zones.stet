@@ -21,6 +21,7 @@ pub fn occupiers(wanted: [[Text]], occupants: [[Text]]) -> List<List<Int>> {
   claim every i, others in result { are_occupiers_of(wanted[i], i, others, occupants) }
 
   users = users_by_zone(occupants)
+  if users.is_empty() { return List.filled(wanted.size, List<Int>()) }
   List.filled_by(wanted.size, i => occupiers_of(wanted[i], i, users))
 }
 

@@ -226,6 +226,10 @@ proof fn Scene.breaks_just_the_circles(
   }
 }
 
+spec fn Scene.has_all_of(self, circle: circles.Circle) -> Bool {
+  are_below(circle.members, @parties.size) and are_below(circle.passed, @parties.size)
+}
+
 spec fn Scene.is_report_of(self, entry: Circle, circle: circles.Circle) -> Bool {
   are_ids_at(@parties, entry.members, circle.members)
     and are_ids_at(@parties, entry.passed, circle.passed)
