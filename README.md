@@ -47,7 +47,7 @@ over several seconds, with a circle and a gap in its rules.
 | Call | What it returns |
 |-|-|
 | `Policy.new(movements, rules, tie_break, classes)` | A policy. It fails if a rule or the tie-break uses an undefined name or a negative time, or a name is defined or ranked twice. `classes` is optional. |
-| `decide(moving, waiting, now)` | `go`, `held` (each with whom it waits for, and why) and `circles`. It fails on an unknown movement or class, or a repeated id. |
+| `decide(moving, waiting, now)` | `go`, `held` (each with whom it waits for, and why), `circles`, `jams` and `stuck`. It fails on an unknown movement, class or zone, a repeated id, or [gridlock](#standing-and-jams). |
 | `unsettled()` | The conflicting pairs of movements that the rules don't always settle, and for which classes. That includes a movement against itself: see [Gaps](#gaps). |
 | `conflicts()` | Every pair of different movements that share a zone. Zones aren't declared, so look here for a misspelled one. |
 | `ruling(first, second, now)` | Which of two requests yields, and by which rule. |
@@ -65,12 +65,14 @@ decides. Answers name a rule by its position, from 0.
 
 You wait for everyone you yield to, even while they're held up themselves. Priority can starve the
 lower side, and with no rule between them, so can a stream of others who each need just one of your
-zones. So put `:overdue` first if everyone has to get a turn. Take `arrived` and `now` from one
-clock, since a request that's dated an hour ahead is overdue an hour late.
+zones. So put `:overdue` first if everyone has to get a turn, though
+[standing](#standing-and-jams) can still starve someone. Take `arrived` and `now` from one clock,
+since a request that's dated an hour ahead is overdue an hour late.
 
 ## Circles and ties
 The tie-break is a list of `:longest_wait`, `:by_class(order)` and `:by_approach(order)`, tried in
-order, and then the lowest id. It has two jobs.
+order, and then the lowest id. It has two jobs. Where someone is in another's way, the
+[clearing order](#standing-and-jams) does them instead.
 
 - **Yielding goes round in a circle.** The member who is first by the tie-break stops yielding to
   the next member, who waits for it instead. `circles` has an entry for each such winner, with the
@@ -80,6 +82,70 @@ order, and then the lowest id. It has two jobs.
 
 A release doesn't take effect within the same decision. Releasing a member of a circle can end a
 circle that someone else was held for, so asking again at once can, rarely, release more.
+
+## Standing and jams
+A request, waiting or moving, can list the zones that it takes up now in `stands_in`. They needn't
+be its own movement's, but some movement has to have each. `conflicts`, `unsettled` and `ruling`
+ignore standing.
+
+- **In the way.** B is in A's way if B stands in a zone of A's movement. A then waits for B, as
+  `:in_the_way` if B is waiting, even if B is released in that decision, or as `:under_way` if B is
+  moving. No rule applies between the two. A keeps its right of way over others.
+- **Jams.** A jam is a largest group of two or more who wait, each in every other's way, directly or
+  through other members. They're *stuck*, and so is anyone waiting with someone stuck in their way.
+  The stuck wait for just those who stand or move in their zones, and no rule applies to them.
+  `stuck` and each jam's `members` are in tie-break order, and `jams` is in that of their first
+  members. The stuck come last in `held`.
+- **Gridlock.** If nothing is moving, someone is waiting and all who wait are stuck, `decide` fails
+  with `:gridlock(jams)`.
+- **The clearing order** takes those who aren't stuck in tie-break order, but before each, in the
+  same manner, everyone not yet taken who is in its way. A step of a circle can be to someone in the
+  way, but its winner's never is, so only rules are ever set aside.
+
+A jam lasts until you reroute one of its members. Here two robots meet head on, and the last turns
+into a bay:
+
+```stet
+import local/yields { Movement, Policy, Request }
+
+fn main() {
+  policy = Policy.new(
+    movements: [
+      Movement { name: "east", zones: ["a", "b"] },
+      Movement { name: "west", zones: ["b", "a"] },
+      Movement { name: "aside", zones: ["b", "bay"] },
+    ],
+    rules: [],
+    tie_break: [:longest_wait],
+  )
+
+  now = Clock.now()
+  ada = Request { id: "Ada", movement: "east", arrived: now - 9s, stands_in: ["a"] }
+  bo = Request { id: "Bo", movement: "west", arrived: now - 2s, stands_in: ["b"] }
+  report(policy, [ada, bo], now)
+  report(policy, [ada, Request { ..bo, movement: "aside" }], now)
+  report(policy, [ada], now + 1s)  // Bo has left the floor by the bay.
+}
+
+fn report(policy: Policy, waiting: [Request], now: Moment) {
+  decision = policy.decide([], waiting, now) catch :gridlock(jams) {
+    for jam in jams { Console.print("Gridlock: {jam.members.join(", ")}") }
+    return
+  }
+
+  // While anyone else can move, the jams come with the decision.
+  for jam in decision.jams { Console.print("Jam: {jam.members.join(", ")}") }
+  for request in decision.go { Console.print("{request.id} goes") }
+}
+```
+
+This prints `Gridlock: Ada, Bo`, `Bo goes` and `Ada goes`. A robot that's parked takes up floor too,
+so pass it as moving, on a movement with no zones. Gridlock is then never an error, so watch `jams`.
+
+**With standing, `:overdue` no longer promises everyone a turn.** No rule moves someone who is in
+the way. The stuck wait until you clear their jam, and have no right of way meanwhile, however long
+they've waited. Even with no jam, a request waits for as long as others stay in its zones or keep
+turning up in them, and so does everyone who yields to it.
 
 ## Gaps
 `unsettled` has a gap for each pair of movements that share a zone, and a case in it for each pair
@@ -100,30 +166,41 @@ their first class, and then their second. A pair with no open case has no gap.
 These hold for every policy and every input. [promises.stet](promises.stet) has their exact terms.
 
 **Every call comes back.** None panics or runs forever. `decide` fails just when there's an unknown
-movement or class, or a repeated id. `Policy.new` fails just in the cases in the table above, and
-otherwise keeps the movements, classes, rules and tie-break that it was given.
+movement, class or zone, a repeated id, or gridlock. `Policy.new` fails just in the cases in the
+table above, and otherwise keeps the movements, classes, rules and tie-break that it was given.
+
+Below, *rivals* are two who wait and share a zone, of whom neither is stuck or in the other's way.
+The rules apply only between rivals.
 
 **Who goes**
 - No two who share a zone are released together, and nobody is released into a zone that someone
-  moving occupies.
+  moving occupies, or where someone else stands.
 - Nobody who is moving is held or released again. Everyone waiting is either released or held, once.
-- If nothing is moving and someone is waiting, at least one is released.
+- If nothing is moving and someone who is waiting isn't stuck, at least one is released.
 - Each kind of rule means what its table says, and the first that tells two apart decides.
-- `go` is in tie-break order. Whoever is held with no rule against them, and nobody moving in their
-  way, lost the tie-break to someone who is released and whom they wait for.
+- `go` is in the clearing order. Whoever is held with no rule against them, and nobody moving or
+  standing in their way, is later in that order than someone who is released and whom they wait for.
+
+**Jams**
+- `jams` has just the jams and `stuck` just the stuck, in the orders given above, and the stuck are
+  last in `held`.
+- The error is gridlock just when the requests are valid, nothing is moving, someone is waiting and
+  all who wait are stuck. It carries just the jams, in the same order.
 
 **Circles**
-- In every circle, the member who is first by the tie-break stops yielding to the next, who waits
-  for it instead. No rule is set aside anywhere else: all others who must yield are held for it.
-- `circles` has one entry for each such winner, in tie-break order, and no others. Its `members` are
-  a real circle that the winner wins, and `passed` has just those that it stopped yielding to.
-- The waits in an answer never form a circle.
+- In every circle, the member who is first in the clearing order stops yielding to the next, who
+  waits for it instead. No rule is set aside anywhere else: all others who must yield to a rival are
+  held for it.
+- `circles` has one entry for each such winner, in the clearing order, and no others. Its `members`
+  are a real circle that the winner wins, and `passed` has just those that it stopped yielding to.
+- The waits in an answer never form a circle, except among one jam's members.
 
 **Waits**
-- Everyone held waits for someone. Each wait names someone who shares a zone, and who is moving, is
-  on the stated side of the deciding rule, or is released with no rule between them.
-- A list of waits leaves out nobody who is moving in the held request's zones, who has right of way
-  over it or passed it, or who is released into its zones with no rule between them.
+- Everyone held waits for someone. Each wait names someone who is moving or standing in the held
+  request's zones, or else a rival who is on the stated side of the deciding rule, or is released
+  with no rule between them.
+- A list of waits leaves out nobody who is moving or standing in the held request's zones, and no
+  rival who has right of way over it, passed it, or is released with no rule between them.
 
 **Conflicts**
 - `conflicts` has just the pairs of different movements that share a zone.
@@ -142,20 +219,27 @@ a check at run time.
 - That a reported circle is a shortest one of those that its winner wins. The circle finder is tried
   on every way that five can yield, and compared with Stet's `graph` library on larger crowds.
 - That no list of waits or of those passed names anyone twice, and that the order of `moving` and
-  `waiting` makes no difference. Whole decisions are compared with a plain version on 10,000 random
-  policies.
-- That nobody starves with `:overdue` first, as long as movements end and arrival times are true.
+  `waiting` makes no difference. Whole decisions are compared with a plain version on 30,000 random
+  policies, 20,000 of them with standing.
+- That the clearing order, as the proofs define it, is the recursion that's described above. They
+  find each next one by going from the first who isn't taken to the first left in its way, and so on.
+- That nobody starves with `:overdue` first, as long as nobody stands anywhere, movements end and
+  arrival times are true.
 - The zones that a conflict names, and the order of `conflicts`, `unsettled` and a gap's cases, with
   nothing listed twice.
-- Which error a refused policy or request gets, and its wording.
+- Which error a refused policy or an invalid request gets, and the wording of errors.
 - That time keeps in step with a call's arguments and answer on large floors of many shapes
   ([test/growth.stet](test/growth.stet)).
 
 ## Speed
 Time grows with the conflicting pairs, times the zones that each pair shares and the rules tried for
 it. A rule costs as much as its lists are long. As measured by [test/large.stet](test/large.stet),
-10,000 robots on a grid take about 20 ms, 22,500 in gridlock take 0.15 s, and 1,000 under a table of
-1,000 rules take 25 ms.
+10,000 robots on a grid take about 20 ms, 22,500 in a tangle of circles take 0.15 s, and 1,000 under
+a table of 1,000 rules take 25 ms.
+
+Standing adds time for each zone that's stood in or wanted, and for each wait that it causes, times
+the zones involved. Conflicts with the stuck cost nothing. A row of 100,000 robots takes 0.25 s, and
+a jam of 100,000 takes 0.1 s, even if they all stand in one cell.
 
 `unsettled` tries each pair of classes for each conflict, and for each movement against itself, so
 its time grows with the square of the classes too. With all the classes ranked by a rule, 10,000
@@ -165,3 +249,7 @@ A crowd that all wants one zone is the worst case, since every pair conflicts. B
 then grow with the square of the crowd: first come, first served takes 40 ms for 1,000, and up to a
 second and 700 MB for 4,000. If nearly all of them are in circles too, finding each winner's
 shortest grows with the cube: 0.15 s for 1,000, and 5 s for 4,000.
+
+Each winner's circle is searched for separately, so time also grows with the square of the circles
+that all pass through one request, such as a sweep of the whole floor. With or without standing,
+32,000 such circles among 96,000 robots take about 2 s.

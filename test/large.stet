@@ -88,7 +88,7 @@ fn swept_warehouse(side: Size) {
 
 // There's a robot in every cell, and each yields to the right, so they make one tangle of
 // circles.
-fn gridlock(side: Size) {
+fn tangle(side: Size) {
   movements = grid(side, reach: 4)
   to_the_right: List<Rule> = [("N", "W"), ("W", "S"), ("S", "E"), ("E", "N")].map(
     ((from, to)) => :yields(Group { approaches: [from] }, Group { approaches: [to] })
@@ -98,11 +98,11 @@ fn gridlock(side: Size) {
   var rng = random.new(1)
   waiting = crowd(side * side, i => movements[4 * i + rng.below(4)].name)
   compare(
-    "{waiting.size} robots in gridlock",
+    "{waiting.size} robots in a tangle",
     () => { _ = calm.decide([], waiting, now) },
     () => {
       if tangled.decide([], waiting, now).circles.size < waiting.size / 3 {
-        fail WrongAnswer { job: "gridlock" }
+        fail WrongAnswer { job: "tangle" }
       }
     },
   )
@@ -248,7 +248,7 @@ fn main() {
   workshop(10_000, ranked: 8)
   warehouse(100)
   swept_warehouse(100)
-  gridlock(150)
+  tangle(150)
   _ = one_machine("first come, first served", 1000, [:first_come(0s)])
 
   going_round: List<Rule> = List.filled_by(
