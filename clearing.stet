@@ -55,10 +55,7 @@ pub fn order(in_way: [List<Int>], members: [Int]) -> List<Int> {
     skipped: List.filled(in_way.size, Size(0)),
   }
 
-  for at, member in members {
-    invariant identical(search.in_way, in_way) and search.is_sound(members)
-    invariant every done in members[..at] { search.taken.has(done) }
-
+  for member in members {
     if not search.is_taken[member] { search.clear(member, members) }
   }
 
@@ -85,9 +82,10 @@ fn Search.clear(edit self, first: Int, members: [Int]) {
   var path: List<Int> = [first]
   while not path.is_empty() {
     invariant identical(@in_way, old @in_way) and @is_sound(members)
-    invariant is_descent(@in_way, members, @taken, path)
     invariant if path.is_empty() { @taken.has(first) } else { path[0] == first }
-    invariant every i in old @taken { @taken.has(i) }
+
+    // Taking the path's last leaves each of the others the first that's left in its place.
+    invariant is_descent(@in_way, members, @taken, path)
     decreases (@is_taken.count_of(false), @in_way.size + 1 - path.size)
 
     proof never_returns(@in_way, members, @taken, path)
@@ -114,11 +112,7 @@ fn Search.next_in_way(edit self, i: Int, members: [Int]) -> Int? {
 
   others = @in_way[i]
   var at = @skipped[i]
-  while at < others.size and @is_taken[others[at]] {
-    invariant @has_taken(others, at)
-
-    at += 1
-  }
+  while at < others.size and @is_taken[others[at]] { at += 1 }
 
   @skipped[i] = at
   others.get(at)

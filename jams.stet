@@ -90,6 +90,7 @@ fn stuck_flags(links: [List<Int>], found: [Knot], count: Size) -> List<Bool> {
 
   // A knot only leads to later ones.
   for at, knot in reverse found {
+    // The later knots have their final flags, and nobody else is flagged yet.
     invariant are_flags_from(links, found, count, is_stuck, at)
 
     proof judges_knot(links, found, count, is_stuck, at)

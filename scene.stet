@@ -188,7 +188,6 @@ fn Scene.held(self, line: Line, goes: [Bool]) -> List<Held> {
   spec free = order
   order.append(List.filled_by(@waiting_count - @free_count, at => @free_count + at))
   held = order.map(i => Held { request: @parties[i].request, waits_for: @waits(i, line, goes) })
-  prove @are_entries_for(held, free, line, goes)
   proof @holds_everyone(held, free, line, goes)
   proof @waits_lead_forward(held, free, line, goes)
   held

@@ -25,7 +25,6 @@ fn Policy.queue(self, waiting: [Request]) -> Queue fails RequestError {
   found = jams.find(links, parties.size)
   is_stuck = found.is_stuck[..parties.size]
   proof @agrees_on_jams(parties, waiting, links)
-  prove @are_flags(parties, waiting, is_stuck)
 
   in_way = find_in_way(parties, is_stuck)
   free = positions(is_stuck, false)

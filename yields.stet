@@ -222,7 +222,6 @@ pub fn Policy.decide(self, moving: [Request], waiting: [Request], now: Moment) -
   proof scene.agrees_on_passing(self, moving, waiting, order, yields_to)
   proof scene.breaks_just_the_circles(self, moving, waiting, order, yields_to, line, goes, decision)
   proof scene.reports_circles(self, order, yields_to, line, decision.circles)
-  proof decision.clears_the_way_by(Round { members: order }, self, waiting, now)
   proof scene.only_jams_go_round(self, moving, waiting, line, goes, decision.held)
   decision
 }

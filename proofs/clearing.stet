@@ -18,7 +18,6 @@ proof fn never_returns(in_way: [List<Int>], members: [Int], taken: [Int], path: 
   require can_clear(in_way, members), is_descent(in_way, members, taken, path)
   claim path.all_distinct(i => i) and path.size <= in_way.size
 
-  prove walks.is_walk(in_way, path) or path.is_empty()
   prove every later in 0..path.size {
     every earlier in 0..later { path[earlier] != path[later] }
   } by {
@@ -29,7 +28,6 @@ proof fn never_returns(in_way: [List<Int>], members: [Int], taken: [Int], path: 
       path[earlier],
       path[later - 1],
     )
-    prove reaches(in_way, members, path[earlier], path[later - 1])
   }
 
   pigeonhole_in_range(path, i => i, 0, in_way.size)
@@ -49,5 +47,4 @@ proof fn takes_last(in_way: [List<Int>], members: [Int], taken: [Int], path: [In
 
   last = path[path.size - 1]
   descends_by(Walk { stops: path }, in_way, members, taken, last)
-  prove every at in 0..=taken.size { (taken + [last])[..at] == taken[..at] }
 }

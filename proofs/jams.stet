@@ -94,8 +94,6 @@ proof fn sorts_groups(
   }
 
   claim are_groups(links, count, groups)
-
-  permutation_distinct(unsorted, groups, group => group.first())
 }
 
 spec fn are_flags_from(
@@ -147,7 +145,6 @@ proof fn stays_free(links: [List<Int>], count: Int, knot: [Int], i: Int) {
       if leads(links, i, j) { not are_jammed(links, count, j, k) }
     }
   } by {
-    walks.reaches_directly(links, everyone, j, j)
     walks.carries_to(
       links,
       everyone,
@@ -185,12 +182,9 @@ proof fn judges_knot(links: [List<Int>], found: [Knot], count: Int, is_stuck: [B
   } by {
     walks.reaches_directly(links, onward(links, 0), j, k)
     sticks_behind(links, count, j, k)
-    sticks_behind(links, count, i, j)
   }
 
-  if has_two_below(knot, count) {
-    prove every i in knot { leads(links, i, knot[0]) and leads_to_jam(links, count, i) }
-  } else if every j in knot {
+  if not has_two_below(knot, count) and every j in knot {
     every k in links[j] { not is_stuck[k] }
   } {
     prove every j in knot {

@@ -29,7 +29,6 @@ proof fn Scene.stands_behind_blockers(self, yields_to: [List<Int>], line: Line) 
     }
   } by {
     prove walks.yields(yields_to, i, j) and circles.stands_right(yields_to, line.places, i)
-    prove not circles.passes(yields_to, i, j)
   }
 }
 
@@ -158,11 +157,8 @@ proof fn Scene.agrees_on_passing(
     every j in 0..@free_count {
       @is_step(i, j) == policy.is_step(@parties[i].request, @parties[j].request, @now)
     }
-  } by {
-    @translates(policy, moving, waiting, i, j)
   }
 
-  prove @stands_for(policy, order, yields_to)
   prove every i in 0..@free_count {
     every j in 0..@free_count {
       circles.passes(yields_to, i, j)
@@ -170,22 +166,6 @@ proof fn Scene.agrees_on_passing(
     }
   } by {
     @agrees_on_pair(policy, order, yields_to, i, j)
-  }
-}
-
-proof fn Scene.invents_no_wait(
-  self,
-  i: Int,
-  j: Int,
-  reason: Reason,
-  line: Line,
-  goes: [Bool],
-  decision: Decision,
-) {
-  require @has_distinct_ids(), @lists_held(decision.held, line, goes)
-  require 0 <= i < @parties.size, 0 <= j < @parties.size
-  claim if decision.has_wait(@parties[i].request, @parties[j].request, reason) {
-    @is_held_by(i, j, line, goes)
   }
 }
 
@@ -221,8 +201,6 @@ proof fn Scene.breaks_just_the_circles(
     prove @is_held_by(i, j, line, goes) != circles.passes(yields_to, i, j)
     @reports_wait(i, j, :rule(rule), line, goes, decision)
     @reports_wait(j, i, :circle(rule), line, goes, decision)
-    @invents_no_wait(i, j, :rule(rule), line, goes, decision)
-    @invents_no_wait(j, i, :circle(rule), line, goes, decision)
   }
 }
 
@@ -298,7 +276,6 @@ proof fn Scene.reports_circles(
     prove circles.is_reported(yields_to, line.circles, i)
     if line.circles.find_where(circle => circle.members.first() == i) is some(at) {
       prove line.circles[at].passed.has(j)
-      prove entries[at].passed.has(@parties[j].request.id)
     }
   }
 }

@@ -173,20 +173,6 @@ proof fn Queue.has_the_free(self, policy: Policy, waiting: [Request]) {
   }
 
   claim @free.is_empty() == every request in waiting { policy.is_stuck(request, waiting) }
-
-  parties = @free + @stuck
-  prove every i in 0..@free.size {
-    waiting.has(parties[i].request) and not policy.is_stuck(parties[i].request, waiting)
-  } by {
-    prove @free.map(party => party.request)[i] == parties[i].request
-  }
-
-  prove every i in @free.size..parties.size { policy.is_stuck(parties[i].request, waiting) } by {
-    prove @stuck.map(party => party.request.id)[i - @free.size] == parties[i].request.id
-  }
-
-  prove @free.is_empty()
-    or (waiting.has(parties[0].request) and not policy.is_stuck(parties[0].request, waiting))
 }
 
 proof fn Scene.is_for_its_parties(
@@ -207,17 +193,6 @@ proof fn Scene.is_for_its_parties(
   }
 
   claim @is_for(policy, moving, waiting)
-
-  first = queue.free + queue.stuck
-  prove every i in 0..first.size { identical(@parties[i], first[i]) }
-  prove every i in 0..under_way.size { identical(@parties[@waiting_count + i], under_way[i]) }
-  prove @has_between(0, @waiting_count, waiting)
-  prove @has_between(@waiting_count, @parties.size, moving)
-  prove every i in 0..waiting.size {
-    every j in 0..moving.size { waiting[i].id != moving[j].id }
-  } by {
-    prove (waiting + moving)[i].id != (waiting + moving)[waiting.size + j].id
-  }
 }
 
 // Whether whoever waits in the way of someone free is free too, and is ahead of them in the line.
@@ -232,8 +207,6 @@ spec fn Scene.is_behind_blockers(self, line: Line) -> Bool {
 proof fn Scene.waits_lead_forward(self, held: [Held], free: [Int], line: Line, goes: [Bool]) {
   require @are_entries_for(held, free, line, goes)
   claim if @has_distinct_ids() and @is_behind_blockers(line) { has_no_circle(held, free.size) }
-
-  prove every at, i in free { @is_entry_for(held[at], i, line, goes) }
 }
 
 // Whether the scene's words for two positions mean what the promises' do for their requests.
@@ -327,15 +300,6 @@ proof fn Scene.is_safe(
 proof fn Policy.stuck_has_someone_in_way(self, request: Request, waiting: [Request]) {
   require @is_stuck(request, waiting)
   claim any other in waiting { @has_in_way(request, other) }
-
-  if every other in waiting { not @has_in_way(request, other) } {
-    prove every row: Round {
-      if @is_row(row.members, waiting) and row.members[0] == request { row.members.size == 1 }
-    } by {
-      prove row.members.size == 1
-        or (@has_in_way(row.members[0], row.members[1]) and waiting.has(row.members[1]))
-    }
-  }
 }
 
 proof fn Scene.is_explained(
@@ -357,7 +321,6 @@ proof fn Scene.is_explained(
   }
 
   prove every held in decision.held { held.waits_for.size > 0 }
-  prove every party in @parties { (moving + waiting).has(party.request) }
   prove every i in 0..@waiting_count {
     every j in 0..@parties.size {
       every reason: Reason {
@@ -374,8 +337,6 @@ proof fn Scene.is_explained(
         }
       }
     }
-  } by {
-    @translates(policy, moving, waiting, i, j)
   }
 }
 
@@ -440,13 +401,8 @@ proof fn Scene.reports_wait(
   }
 
   if @is_held_by(i, j, line, goes) and @explains(reason, i, j) {
-    prove @is_held(i, goes)
     prove every other: Reason {
       if @explains(other, i, j) { other == reason }
-    }
-
-    if decision.held.first_where(entry => @is_entry_for(entry, i, line, goes)) is some(entry) {
-      prove entry.waits_for.has(Wait { id: @parties[j].request.id, reason })
     }
   }
 }

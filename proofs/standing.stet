@@ -61,7 +61,6 @@ proof fn Policy.ranks_parties(self, parties: [Party], requests: [Request]) {
   claim @is_ranking_of(parties, requests)
 
   permutation_distinct(requests, parties.map(party => party.request), request => request.id)
-  prove @are_all_of(parties, requests)
   prove every i in 0..parties.size {
     every j in 0..parties.size { is_ahead(@tie_break, parties[i], parties[j]) == (i < j) }
   } by {
@@ -91,21 +90,15 @@ proof fn Policy.needs_no_clearing(self, queue: Queue, waiting: [Request]) {
 
   prove every row: Round {
     if @is_row(row.members, waiting) { row.members.size == 1 }
-  } by {
-    prove row.members.size == 1 or @has_in_way(row.members[0], row.members[1])
   }
 
   prove every request in waiting {
     every other in waiting { not @are_jammed(request, other, waiting) }
   }
 
-  prove every request in waiting { not @is_stuck(request, waiting) }
-
   order = queue.free.map(party => party.request)
   prove every at, request in order { @is_in_first_row(request, order[..at], waiting) } by {
-    prove every i in 0..at { order[..at].has(queue.free[i].request) } by {
-      prove order[..at][i] == queue.free[i].request
-    }
+    prove every i in 0..at { order[..at].has(queue.free[i].request) }
 
     @ends_first_row(Round { members: [request] }, request, order[..at], waiting)
   }
@@ -268,8 +261,6 @@ proof fn Policy.row_makes_links(
     } by {
       leads_on(links, i, last, next)
     }
-
-    prove @has_in_way(row.members[at - 1], row.members[at]) and waiting.has(row.members[at])
   }
 }
 
@@ -320,11 +311,6 @@ proof fn Policy.agrees_on_jams(self, parties: [Party], waiting: [Request], links
   } by {
     @agrees_on_rows(parties, waiting, links, i, j)
   }
-}
-
-spec fn Policy.are_flags(self, parties: [Party], waiting: [Request], is_stuck: [Bool]) -> Bool {
-  is_stuck.size == parties.size
-    and every i in 0..parties.size { is_stuck[i] == @is_stuck(parties[i].request, waiting) }
 }
 
 proof fn Policy.ranks_ids(
@@ -414,7 +400,6 @@ proof fn Policy.sticks_behind(self, request: Request, other: Request, waiting: [
   }
 
   @rows_grow(request, waiting)
-  prove @is_behind(request, other, waiting)
   prove every member in waiting {
     if @is_behind(other, member, waiting) { @is_behind(request, member, waiting) }
   } by {
@@ -510,7 +495,6 @@ proof fn Policy.takes_in_turn(
   } by {
     row = Round { members: requests_at(parties, walk.stops) }
     @descent_is_first_row(parties, waiting, in_way, free, done, taken, walk.stops, row.members)
-    @ends_first_row(row, parties[i].request, taken, waiting)
   }
 }
 
@@ -529,7 +513,6 @@ proof fn Policy.clears_the_way(
   claim @is_clearing_order(chosen.map(party => party.request), waiting)
 
   requests = chosen.map(party => party.request)
-  prove are_requests_at(parties, requests, order)
   prove every i in 0..parties.size { requests.has(parties[i].request) == order.has(i) }
   prove every at, request in requests {
     @is_in_first_row(request, requests[..at], waiting) and every other in waiting {
@@ -557,6 +540,5 @@ proof fn Policy.keeps_everyone(
   both = order + stuck
   prove are_parties_at(parties, queue.free + queue.stuck, both)
   pigeonhole_in_range(both, i => i, 0, parties.size)
-  prove every i in 0..parties.size { both.has(i) }
   pigeonhole(range_list(0, parties.size), i => i, both)
 }

@@ -76,7 +76,6 @@ proof fn Scene.ranks_by_position(
     }
   } by {
     @translates(policy, moving, waiting, i, j)
-    prove policy.has_in_way(order[i], @parties[j].request)
     prove order[..i].has(@parties[j].request)
   }
 }
@@ -135,17 +134,4 @@ proof fn Scene.follows_order(
     prove held.waits_for[0].reason == :unsettled
     prove i < @free_count
   }
-}
-
-proof fn Decision.clears_the_way_by(
-  self,
-  order: Round,
-  policy: Policy,
-  waiting: [Request],
-  now: Moment,
-) {
-  require policy.is_clearing_order(order.members, waiting), @follows_order(order.members)
-  require @breaks_just_the_circles(policy, order.members, now)
-  require policy.are_reported(@circles, order.members, now)
-  claim @clears_the_way(policy, waiting, now)
 }

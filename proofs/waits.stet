@@ -16,10 +16,7 @@ proof fn goes_round_the_stuck(held: [Held], count: Int, stops: [Int], at: Int) {
   require has_no_circle(held, count), goes_round(held, stops), 0 <= at < stops.size
   claim stops[at] >= count
 
-  if stops[at] < count {
-    only_descends(held, count, stops, at, stops.size - 1)
-    only_descends(held, count, stops, 0, stops.size - 1)
-  }
+  if stops[at] < count { only_descends(held, count, stops, 0, stops.size - 1) }
 }
 
 // Whether the held from `count` on are stuck, and only wait for each other by being in the way.
@@ -50,11 +47,7 @@ proof fn Policy.waits_make_row(
   decreases to
 
   @rows_grow(held[stops[from]].request, waiting)
-  if from < to {
-    @waits_make_row(held, count, waiting, stops, from, to - 1)
-    prove @has_in_way(held[stops[to - 1]].request, held[stops[to]].request)
-    prove waiting.has(held[stops[to - 1]].request) and waiting.has(held[stops[to]].request)
-  }
+  if from < to { @waits_make_row(held, count, waiting, stops, from, to - 1) }
 }
 
 proof fn Policy.rounds_are_jams(self, held: [Held], count: Int, waiting: [Request]) {
@@ -95,23 +88,5 @@ proof fn Scene.only_jams_go_round(
   require has_no_circle(held, goes.count_of(false))
   claim policy.only_jams_go_round(held, waiting)
 
-  count = goes.count_of(false)
-  prove every at in count..held.size {
-    @is_entry_for(held[at], @free_count + at - count, line, goes)
-  }
-
-  prove every at in count..held.size {
-    every next in count..held.size {
-      every wait in held[at].waits_for {
-        if wait.id == held[next].request.id {
-          policy.has_in_way(held[at].request, held[next].request)
-        }
-      }
-    }
-  } by {
-    prove @is_blocked_by(@free_count + at - count, @free_count + next - count)
-    @translates(policy, moving, waiting, @free_count + at - count, @free_count + next - count)
-  }
-
-  policy.rounds_are_jams(held, count, waiting)
+  policy.rounds_are_jams(held, goes.count_of(false), waiting)
 }
