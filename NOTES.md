@@ -1,11 +1,15 @@
 # Notes
 
 ## Open questions
-None.
+- Is a zone free if a moving request has left it behind, but also says that it stands in it? It's
+  taken not to be, since rule 11 outranks "free at once".
+- Is a zone free if it was left behind, but the movement lists it again further on? It's taken not
+  to be, since it's one of the remaining zones too.
 
 ## Rules that must always hold
 1. Two movements that share a zone are never released together, and nobody is released into a zone
-   that's in use.
+   that a moving request still holds. It holds those that its movement lists after the ones that it
+   has left behind.
 2. A movement that's under way is never revoked.
 3. If nothing is moving and someone who is waiting isn't stuck, at least one is released. If nothing
    is moving, someone is waiting and all who wait are stuck, the decision fails with gridlock.
@@ -18,11 +22,14 @@ None.
    unless `unsettled` lists their case.
 8. Each listed case is really open when both have just arrived, and its `depends_on_timing` is true
    just when some arrivals and some time would have a rule settle it.
-9. A list of waits leaves out nobody who is moving or standing in the held request's zones.
+9. A list of waits leaves out nobody who still holds, or stands in, one of the held request's zones.
+   Nobody waits for a moving request on any other account.
 10. No call panics or runs forever.
 11. Nobody is released into a zone where someone else stands.
 12. The jams and the stuck are reported exactly, and waits never go round in a circle except among
     one jam's members.
+13. How many zones a moving request has left behind never changes the circles, the jams or who is
+    stuck.
 
 ## Other rules that a user would notice
 - An arrival later than `now` is accepted, so that one fast clock can't stop everyone. It has waited
@@ -37,7 +44,7 @@ None.
 - A pair that only arrival or waiting time separates isn't settled, since two can arrive together.
 - A movement with no zones conflicts with nothing.
 - Requests on one approach aren't a queue. If one can't pass another, submit only the one in front.
-- Two who are already moving in the same zone are accepted, and both go on holding their zones.
+- Two who are already moving in the same zone are accepted, and each holds it until it has left it.
 - An id stands for one request, so it can't be both moving and waiting.
 - Among the held who aren't stuck, only those who wait for each other, directly or not, have a
   promised order.
@@ -48,4 +55,7 @@ None.
 - In the clearing order, those in one request's way are taken in tie-break order. Being in the way
   of someone who is stuck or moving brings nobody forward.
 - `ruling` accepts a request that stands in a zone that no movement has, since it ignores standing.
+- A request that has left all of its zones behind still counts as moving, and its id is still taken.
+- A decision fails if the number of zones left behind is negative, is more than the movement lists,
+  or isn't 0 for a request that's waiting. `ruling` ignores the number, even a bad one.
 - A bad request is reported ahead of gridlock.
