@@ -25,13 +25,15 @@ pub data Movement { name: Text, zones: List<Text>, approach: Text = "" }
 pub data Conflict { first: Text, second: Text, zones: List<Text> }
 
 // Someone's wish to make a movement. `arrived` is when they began to wait for it. `stands_in` has
-// the zones that they take up now, which needn't be the movement's.
+// the zones that they take up now, which needn't be the movement's. Once they're moving,
+// `left_behind` is how many of the movement's zones they have left, counted from its first.
 pub data Request {
   id: Text,
   movement: Text,
   class: Text = "",
   arrived: Moment,
   stands_in: List<Text> = [],
+  left_behind: Int = 0,
 }
 
 // Each waiting request is in `go` or in `held`. The clearing order takes those who aren't stuck in
@@ -76,6 +78,8 @@ pub type RequestError =
   | repeated_id(Text)
   // The request stands in this zone, which no movement has.
   | unknown_zone(Request, Text)
+  // This number is negative, or more than the movement lists, or the request is still waiting.
+  | bad_left_behind(Request, Int)
   // Nothing is moving, and all who wait are in these jams or stuck behind them.
   | gridlock(List<Jam>)
 
@@ -87,6 +91,8 @@ RequestError is Shown {
       :unknown_class(request) => "\"{request.id}\" has the unknown class \"{request.class}\""
       :repeated_id(id) => "two requests have the id \"{id}\""
       :unknown_zone(request, zone) => "\"{request.id}\" stands in the unknown zone \"{zone}\""
+      :bad_left_behind(request, count) =>
+        "\"{request.id}\" can't have left {count} of its zones behind"
       :gridlock(found) => {
         groups = found.map(jam => jam.members.map(id => "\"{id}\"").join(", "))
         "gridlock: all who wait are stuck, because of the jam of {groups.join(" and the jam of ")}"
@@ -195,6 +201,7 @@ pub fn Policy.decide(self, moving: [Request], waiting: [Request], now: Moment) -
   @check_zones(requests)
   queue = @queue(waiting)
   under_way = @in_tie_break_order(moving)
+  check_left_behind(under_way, waiting)
   proof queue.has_the_free(self, waiting)
   if moving.is_empty() and not waiting.is_empty() and queue.free.is_empty() {
     fail :gridlock(queue.jams)
@@ -243,6 +250,19 @@ fn Policy.check_zones(self, requests: [Request]) fails RequestError {
   for request in requests {
     if request.stands_in.first_where(zone => not @zones.has(zone)) is some(zone) {
       fail :unknown_zone(request, zone)
+    }
+  }
+}
+
+fn check_left_behind(moving: [Party], waiting: [Request]) fails RequestError {
+  for request in waiting {
+    if request.left_behind != 0 { fail :bad_left_behind(request, request.left_behind) }
+  }
+
+  for party in moving {
+    count = party.request.left_behind
+    if count < 0 or count > party.movement.zones.size {
+      fail :bad_left_behind(party.request, count)
     }
   }
 }

@@ -12,6 +12,8 @@ test "an error says what's wrong, and names the culprit" {
   expect "{RequestError.unknown_movement(stray)}" == "\"up\" asks for the unknown movement \"up\""
   expect "{RequestError.unknown_class(stray)}" == "\"up\" has the unknown class \"tram\""
   expect "{RequestError.unknown_zone(stray, "q")}" == "\"up\" stands in the unknown zone \"q\""
+  expect "{RequestError.bad_left_behind(stray, 4)}"
+    == "\"up\" can't have left 4 of its zones behind"
 }
 
 test "gridlock names each jam's members" {
