@@ -73,7 +73,7 @@ fn find_blockers(parties: [Party], waiting_count: Size) -> List<List<Int>> {
     if i < waiting_count {
       party.request.stands_in
     } else {
-      party.request.stands_in + party.movement.zones
+      party.request.stands_in + party.movement.zones[party.request.left_behind..]
     }
   })
 

@@ -16,8 +16,9 @@ import ./jams
 import ./walks { Walk }
 import ./zones
 
-// A way through the shared space, or a kind of job. It holds all of its zones from its release
-// until it ends. Its approach is where it comes from, which rules can name.
+// A way through the shared space, or a kind of job. It holds each of its zones from its release
+// until it ends, or its request has left that zone behind, for which they have to be in the order
+// of travel. Its approach is where it comes from, which rules can name.
 pub data Movement { name: Text, zones: List<Text>, approach: Text = "" }
 
 // Two movements, in the order they were defined, and the zones that they share. Only in a Gap can
@@ -52,7 +53,7 @@ pub data Held { request: Request, waits_for: List<Wait> }
 pub data Wait { id: Text, reason: Reason }
 
 pub type Reason =
-  // They're already moving.
+  // They're already moving, and still hold or stand in one of its zones.
   | under_way
   // The rule at this position gives them right of way.
   | rule(Int)

@@ -1,6 +1,6 @@
 // Moving requests that have left zones behind. Each zone is a letter, and each movement is named by
 // its zones in order.
-import yields { Movement, Policy, Request }
+import yields { Decision, Jam, Movement, Policy, Reason, Request, Wait }
 
 const now = Moment.epoch()
 const names: List<Text> = ["a", "abc", "b", "c", "cba", "de", "ed"]
@@ -30,6 +30,80 @@ fn mover(id: Text, movement: Text, left_behind: Int, stands_in: Str = "") -> Req
 
 fn jammed() -> List<Request> {
   [picker("Bo", "de", 5s, stands_in: "d"), picker("Cy", "ed", 2s, stands_in: "e")]
+}
+
+fn going(decision: Decision) -> List<Text> { decision.go.map(request => request.id) }
+
+// Each wait in the decision, as who waits, for whom, and why.
+fn waits(decision: Decision) -> List<(Text, Text, Reason)> {
+  decision.held.flat_map(
+    held => held.waits_for.map(wait => (held.request.id, wait.id, wait.reason))
+  )
+}
+
+test "each zone is free as soon as it's left behind" {
+  count = each(0..=3)
+  waiting = [picker("Bo", "a", 3s), picker("Cy", "b", 2s), picker("Di", "c", 1s)]
+  decision = floor().decide([mover("Ada", "abc", count)], waiting, now)
+  expect decision.go == waiting[..count]
+  expect decision.held.size == 3 - count
+  for held in decision.held {
+    expect held.waits_for == [Wait { id: "Ada", reason: :under_way }]
+  }
+}
+
+test "zones are counted in the order that the movement lists them" {
+  waiting = [picker("Bo", "a", 3s), picker("Di", "c", 1s)]
+  decision = floor().decide([mover("Ada", "cba", 1)], waiting, now)
+  expect going(decision) == ["Di"] and waits(decision) == [("Bo", "Ada", :under_way)]
+}
+
+test "whoever needs a remaining zone waits, once" {
+  decision = floor().decide([mover("Ada", "abc", each(2, 1))], [picker("Bo", "cba", 3s)], now)
+  expect decision.go.is_empty() and waits(decision) == [("Bo", "Ada", :under_way)]
+}
+
+test "a zone that one has left behind can still be held by another" {
+  moving = [mover("Ada", "abc", 1), mover("Bo", "a", 0)]
+  decision = floor().decide(moving, [picker("Cy", "a", 3s)], now)
+  expect decision.go.is_empty() and waits(decision) == [("Cy", "Bo", :under_way)]
+}
+
+test "the rules say who gets a freed zone" {
+  waiting = [picker("Bo", "a", 5s), forklift("Cy", "a", 2s)]
+  decision = floor().decide([mover("Ada", "abc", 1)], waiting, now)
+  expect going(decision) == ["Cy"] and waits(decision) == [("Bo", "Cy", :rule(0))]
+}
+
+test "right of way over a freed zone holds while its owner waits for a remaining one" {
+  waiting = [picker("Bo", "a", 5s), forklift("Cy", "cba", 2s)]
+  decision = floor().decide([mover("Ada", "abc", 1)], waiting, now)
+  expect decision.go.is_empty()
+  expect waits(decision) == [("Cy", "Ada", :under_way), ("Bo", "Cy", :rule(0))]
+}
+
+test "someone who has left every zone behind is still moving, so it isn't gridlock" {
+  decision = floor().decide([mover("Ada", "abc", 3)], jammed(), now)
+  expect decision.go.is_empty() and decision.jams == [Jam { members: ["Bo", "Cy"] }]
+}
+
+test "someone who has left every zone behind still has their id" {
+  waiting = [picker("Ada", "a", 1s)]
+  expect floor().decide([mover("Ada", "abc", 3)], waiting, now) fails :repeated_id("Ada")
+}
+
+test "a zone that the movement comes back to is held until it's left for the last time" {
+  waiting = [picker("Bo", "a", 3s), picker("Cy", "b", 2s)]
+  policy = floor(["aba"])
+  expect going(policy.decide([mover("Ada", "aba", 1)], waiting, now)).is_empty()
+  expect going(policy.decide([mover("Ada", "aba", 2)], waiting, now)) == ["Cy"]
+  expect going(policy.decide([mover("Ada", "aba", 3)], waiting, now)) == ["Bo", "Cy"]
+}
+
+test "nobody is released into a zone where someone still stands, even if they've left it behind" {
+  waiting = [picker("Bo", "a", 3s), picker("Cy", "b", 2s)]
+  decision = floor().decide([mover("Ada", "abc", each(2, 3), stands_in: "a")], waiting, now)
+  expect going(decision) == ["Cy"] and waits(decision) == [("Bo", "Ada", :under_way)]
 }
 
 // The id and the number that the decision refuses, if it does.
