@@ -148,7 +148,10 @@ fn Model.waits(self, a: Request, going: [Request]) -> List<Wait> {
 }
 
 fn Model.reason(self, a: Request, b: Request, going: [Request]) -> Reason? {
-  if @moving.has(b) { return :under_way }
+  if @moving.has(b) {
+    return if @world.needs_remaining(a, b) or @world.has_in_way(a, b) { :under_way } else { none }
+  }
+
   if @world.has_in_way(a, b) { return :in_the_way }
   if not @compete(a, b) { return none }
   if @yielding(a, b) is some(rule) {
@@ -239,6 +242,37 @@ test "decisions and gridlock agree with the plain version when requests stand so
 fn Model.has_standing_step(self, circle: Circle) -> Bool {
   members = circle.members.flat_map(id => @order.filter(a => a.id == id))
   any i, member in members { @world.has_in_way(member, members[(i + 1) % members.size]) }
+}
+
+test "decisions agree with the plain version when zones are left behind, and circles and jams stay" {
+  set_time_limit(120s)
+  var rng = random.new(3), with_freed = 0, with_circles = 0, with_jams = 0
+  for _ in 0..20_000 {
+    var world = World(edit rng)
+    edit looping = world.movements[0].zones
+    if looping.size > 1 and rng.below(2) == 0 { looping.push(looping[0]) }
+
+    var moving = world.crowd(edit rng, "moving", 4, now)
+    var waiting = world.crowd(edit rng, "waiting", 13, now)
+    if moving.is_empty() { continue }
+    rarity = 2 + rng.below(20)
+    world.stand(edit rng, edit moving, rarity)
+    world.stand(edit rng, edit waiting, rarity)
+    policy = world.policy()
+    before = policy.decide(moving, waiting, now)
+    for edit request in moving { world.advance(edit rng, edit request) }
+    decision = policy.decide(moving, waiting, now)
+    Model(world, moving, waiting).expect_agreement(decision)
+    expect policy.decide(moving.reversed(), waiting.reversed(), now) == decision
+    expect decision.circles == before.circles
+    expect decision.jams == before.jams and decision.stuck == before.stuck
+    if decision.held == before.held { continue }
+    with_freed += Int(decision.go.size > before.go.size)
+    with_circles += Int(decision.circles.size > 0)
+    with_jams += Int(decision.jams.size > 0)
+  }
+
+  expect with_freed >= 1000 and with_circles >= 200 and with_jams >= 200
 }
 
 test "the order of the lists makes no difference" (seed: u32) {

@@ -46,6 +46,12 @@ pub fn World.clash(self, a: Request, b: Request) -> Bool {
   a.id != b.id and @movement(a.movement).zones.any(zone => others.has(zone))
 }
 
+// Whether a needs one of the zones that b, who is moving, hasn't left behind.
+pub fn World.needs_remaining(self, a: Request, b: Request) -> Bool {
+  needed = @movement(a.movement).zones
+  any at, zone in @movement(b.movement).zones { at >= b.left_behind and needed.has(zone) }
+}
+
 pub fn World.has_in_way(self, a: Request, b: Request) -> Bool {
   a.id != b.id and @movement(a.movement).zones.any(zone => b.stands_in.has(zone))
 }
@@ -74,6 +80,12 @@ pub fn World.stand(self, edit rng: Rng, edit crowd: [Request], rarity: Int) {
     if used.is_empty() or rng.below(rarity) != 0 { continue }
     for _ in 0..1 + rng.below(2) { request.stands_in.push(used[rng.below(used.size)]) }
   }
+}
+
+// Has the moving request leave any number of its remaining zones behind, from none to all.
+pub fn World.advance(self, edit rng: Rng, edit request: Request) {
+  remaining = @movement(request.movement).zones.size - request.left_behind
+  request.left_behind += rng.below(remaining + 1)
 }
 
 fn approaches(movements: [Movement]) -> List<Text> {
