@@ -238,12 +238,38 @@ fn car_park(count: Size) {
   }
 }
 
+// A robot waits for each cell of a lane. As many are moving through a gate and then a cell each,
+// and the first half have left both behind. One more sweeps the lane, and has a quarter to go.
+fn half_cleared_lane(count: Size) {
+  cells = List.filled_by(count, i => "{i}")
+  var movements: List<Movement> = [Movement { name: "sweep", zones: cells }]
+  var moving: List<Request> = [
+    Request { id: "sweeper", movement: "sweep", arrived: now, left_behind: count - count / 4 },
+  ]
+  var waiting = List<Request>()
+  for i, cell in cells {
+    movements.push(Movement { name: "enter {cell}", zones: ["gate", cell] })
+    movements.push(Movement { name: cell, zones: [cell] })
+    left_behind = if i < count / 2 { 2 } else { 1 }
+    moving.push(Request { id: "cart {i}", movement: "enter {cell}", arrived: now, left_behind })
+    waiting.push(Request { id: "robot {i}", movement: cell, arrived: now - (count - i) * 1ms })
+  }
+
+  policy = Policy.new(movements, [], [:longest_wait])
+  decision = decide_promptly("{count} robots behind as many moving", policy, moving, waiting)
+  if decision.go != waiting[..count / 2]
+      or decision.held.sum(held => held.waits_for.size) != count / 2 + count / 4 {
+    fail WrongAnswer { job: "half-cleared lane" }
+  }
+}
+
 fn main() {
   row(100_000)
   closed_row(100_000)
   heap(100_000)
   behind_a_jam(100_000)
   car_park(100_000)
+  half_cleared_lane(100_000)
   ring(1000)
   workshop(10_000, ranked: 8)
   warehouse(100)
