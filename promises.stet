@@ -81,6 +81,23 @@ pub spec fn Policy.clash(self, first: Request, second: Request) -> Bool {
     and zones.overlap(@definition(first.movement).zones, @definition(second.movement).zones)
 }
 
+// Whether nobody who waits has left a zone behind, and each who is moving has left from none to
+// all.
+pub spec fn Policy.can_have_left(self, moving: [Request], waiting: [Request]) -> Bool {
+  (every request in waiting { request.left_behind == 0 }) and every request in moving {
+    0 <= request.left_behind <= @definition(request.movement).zones.size
+  }
+}
+
+// Whether `request` needs a zone that `other`, who is moving, still holds.
+pub spec fn Policy.needs_remaining(self, request: Request, other: Request) -> Bool {
+  request.id != other.id and @as_party(other).still_holds_any(@definition(request.movement).zones)
+}
+
+spec fn Party.still_holds_any(self, wanted: [Text]) -> Bool {
+  any at, zone in @movement.zones { at >= @request.left_behind and wanted.has(zone) }
+}
+
 // Whether the rule at this position is the first to tell the two apart, and has `request` yield.
 pub spec fn Policy.must_yield(
   self,
@@ -309,11 +326,11 @@ pub spec fn Decision.has_wait(self, request: Request, other: Request, reason: Re
   }
 }
 
-// No zone is given to two, or taken from someone who is moving.
+// No zone is given to two, or taken from someone who is moving and still holds it.
 pub spec fn Decision.is_safe(self, policy: Policy, moving: [Request]) -> Bool {
   every request in @go {
     (every other in @go { not policy.clash(request, other) })
-      and every other in moving { not policy.clash(request, other) }
+      and every other in moving { not policy.needs_remaining(request, other) }
   }
 }
 
@@ -373,8 +390,8 @@ pub spec fn Decision.is_true_reason(
 ) -> Bool {
   rules_apply = policy.are_rivals(request, other, waiting)
   match reason {
-    :under_way =>
-      moving.has(other) and (policy.clash(request, other) or policy.has_in_way(request, other))
+    :under_way => moving.has(other)
+      and (policy.needs_remaining(request, other) or policy.has_in_way(request, other))
     :in_the_way => waiting.has(other) and policy.has_in_way(request, other)
     :rule(rule) => rules_apply and policy.must_yield(rule, request, other, now)
     :circle(rule) => rules_apply and policy.must_yield(rule, other, request, now)
@@ -460,7 +477,7 @@ pub spec fn Policy.is_entry_for(
     }
 }
 
-// A list of waits has everyone who is moving or standing in the held request's zones, and each
+// A list of waits has everyone who still holds or stands in the held request's zones, and each
 // rival released into them whom no rule tells apart from it. `follows_rules` covers the other
 // rivals.
 pub spec fn Decision.names_everyone_in_the_way(
@@ -472,7 +489,7 @@ pub spec fn Decision.names_everyone_in_the_way(
 ) -> Bool {
   every held in @held {
     (every other in moving {
-      if policy.clash(held.request, other) or policy.has_in_way(held.request, other) {
+      if policy.needs_remaining(held.request, other) or policy.has_in_way(held.request, other) {
         held.waits_for.has(Wait { id: other.id, reason: :under_way })
       }
     })

@@ -24,14 +24,13 @@ spec fn are_blockers(parties: [Party], blockers: [List<Int>]) -> Bool {
   }
 }
 
-// Whether j stands in a zone of i's movement, or is moving through one.
+// Whether j stands in a zone of i's movement, or is moving and still holds one.
 spec fn is_blocked_by(parties: [Party], waiting_count: Int, i: Int, j: Int) -> Bool {
   0 <= i < waiting_count <= parties.size
     and 0 <= j < parties.size
     and i != j
     and (zones.overlap(parties[i].movement.zones, parties[j].request.stands_in)
-      or (j >= waiting_count
-        and zones.overlap(parties[i].movement.zones, parties[j].movement.zones)))
+      or (j >= waiting_count and parties[j].still_holds_any(parties[i].movement.zones)))
 }
 
 spec fn are_rival_lists(parties: [Party], free_count: Int, rivals: [List<Int>]) -> Bool {
@@ -50,7 +49,10 @@ spec fn are_rivals(parties: [Party], free_count: Int, i: Int, j: Int) -> Bool {
     and not zones.overlap(parties[j].movement.zones, parties[i].request.stands_in)
 }
 
+spec fn Party.is_on_its_way(self) -> Bool { 0 <= @request.left_behind <= @movement.zones.size }
+
 fn Scene.new(queue: Queue, moving: [Party], rules: [Rule], now: Moment) -> Scene {
+  proved require every party in moving { party.is_on_its_way() }
   claim identical(result.parties, queue.free + queue.stuck + moving)
   claim result.free_count == queue.free.size
   claim result.waiting_count == queue.free.size + queue.stuck.size
@@ -66,6 +68,7 @@ fn Scene.new(queue: Queue, moving: [Party], rules: [Rule], now: Moment) -> Scene
 
 fn find_blockers(parties: [Party], waiting_count: Size) -> List<List<Int>> {
   proved require waiting_count <= parties.size
+  proved require every i in waiting_count..parties.size { parties[i].is_on_its_way() }
   claim result.size == waiting_count and are_blockers(parties, result)
 
   occupied: List<List<Text>> = List.filled_by(parties.size, i => {

@@ -170,6 +170,7 @@ pub fn Policy.decide(self, moving: [Request], waiting: [Request], now: Moment) -
     fails RequestError {
   spec everyone = waiting + moving
   spec is_valid = everyone.all_distinct(request => request.id)
+    and @can_have_left(moving, waiting)
     and every request in everyone { @knows(request) and @has_zones(request.stands_in) }
 
   claim terminates
@@ -256,6 +257,11 @@ fn Policy.check_zones(self, requests: [Request]) fails RequestError {
 }
 
 fn check_left_behind(moving: [Party], waiting: [Request]) fails RequestError {
+  claim succeeds
+    == ((every request in waiting { request.left_behind == 0 })
+      and every party in moving { party.is_on_its_way() })
+  claim never fails :gridlock(_)
+
   for request in waiting {
     if request.left_behind != 0 { fail :bad_left_behind(request, request.left_behind) }
   }

@@ -217,7 +217,7 @@ spec fn Scene.agrees_on(self, policy: Policy, waiting: [Request], i: Int, j: Int
   other = @parties[j].request
   @is_blocked_by(i, j)
       == (policy.has_in_way(request, other)
-        or (j >= @waiting_count and policy.clash(request, other)))
+        or (j >= @waiting_count and policy.needs_remaining(request, other)))
     and @are_rivals(i, j)
       == (i < @free_count and j < @free_count and policy.contend(request, other))
     and @are_rivals(i, j) == (j < @waiting_count and policy.are_rivals(request, other, waiting))
