@@ -98,6 +98,12 @@ spec fn Party.still_holds_any(self, wanted: [Text]) -> Bool {
   any at, zone in @movement.zones { at >= @request.left_behind and wanted.has(zone) }
 }
 
+// So for someone who has left nothing behind, the promises are about all of their movement's zones.
+pub proof fn Policy.holds_all_at_first(self, request: Request, other: Request) {
+  require other.left_behind == 0
+  claim @needs_remaining(request, other) == @clash(request, other)
+}
+
 // Whether the rule at this position is the first to tell the two apart, and has `request` yield.
 pub spec fn Policy.must_yield(
   self,

@@ -19,7 +19,7 @@ type Scene {
 
 spec fn are_blockers(parties: [Party], blockers: [List<Int>]) -> Bool {
   every i, others in blockers {
-    others.sorted((j, k) => j < k)
+    others.strictly_sorted((j, k) => j < k)
       and every j: Int { others.has(j) == is_blocked_by(parties, blockers.size, i, j) }
   }
 }
@@ -35,7 +35,8 @@ spec fn is_blocked_by(parties: [Party], waiting_count: Int, i: Int, j: Int) -> B
 
 spec fn are_rival_lists(parties: [Party], free_count: Int, rivals: [List<Int>]) -> Bool {
   every i, others in rivals {
-    every j: Int { others.has(j) == are_rivals(parties, free_count, i, j) }
+    others.strictly_sorted((j, k) => j < k)
+      and every j: Int { others.has(j) == are_rivals(parties, free_count, i, j) }
   }
 }
 
@@ -49,10 +50,12 @@ spec fn are_rivals(parties: [Party], free_count: Int, i: Int, j: Int) -> Bool {
     and not zones.overlap(parties[j].movement.zones, parties[i].request.stands_in)
 }
 
-spec fn Party.is_on_its_way(self) -> Bool { 0 <= @request.left_behind <= @movement.zones.size }
+spec fn Party.has_left_none_to_all(self) -> Bool {
+  0 <= @request.left_behind <= @movement.zones.size
+}
 
 fn Scene.new(queue: Queue, moving: [Party], rules: [Rule], now: Moment) -> Scene {
-  proved require every party in moving { party.is_on_its_way() }
+  proved require every party in moving { party.has_left_none_to_all() }
   claim identical(result.parties, queue.free + queue.stuck + moving)
   claim result.free_count == queue.free.size
   claim result.waiting_count == queue.free.size + queue.stuck.size
@@ -68,7 +71,7 @@ fn Scene.new(queue: Queue, moving: [Party], rules: [Rule], now: Moment) -> Scene
 
 fn find_blockers(parties: [Party], waiting_count: Size) -> List<List<Int>> {
   proved require waiting_count <= parties.size
-  proved require every i in waiting_count..parties.size { parties[i].is_on_its_way() }
+  proved require every i in waiting_count..parties.size { parties[i].has_left_none_to_all() }
   claim result.size == waiting_count and are_blockers(parties, result)
 
   occupied: List<List<Text>> = List.filled_by(parties.size, i => {
@@ -104,6 +107,7 @@ fn find_rivals(parties: [Party], free_count: Size, blockers: [List<Int>]) -> Lis
 fn clear_of(i: Int, others: [Int], blockers: [List<Int>]) -> List<Int> {
   proved require 0 <= i < blockers.size and every j in others { 0 <= j < blockers.size }
   proved require every listed in blockers { listed.sorted((j, k) => j < k) }
+  claim if others.strictly_sorted((j, k) => j < k) { result.strictly_sorted((j, k) => j < k) }
   claim every j: Int {
     result.has(j) == (others.has(j) and not blockers[i].has(j) and not blockers[j].has(i))
   }
@@ -128,6 +132,7 @@ fn is_listed(rising: [Int], i: Int) -> Bool {
 // yield to, and to those who wait in its way.
 fn Scene.yielding(self) -> List<List<Int>> {
   claim @is_yielding(result)
+  claim are_steps_among(@parties[..@free_count], @rules, @now, result)
 
   List.filled_by(@free_count, i => @steps_from(i))
 }
@@ -135,13 +140,16 @@ fn Scene.yielding(self) -> List<List<Int>> {
 fn Scene.steps_from(self, i: Int) -> List<Int> {
   proved require 0 <= i < @free_count
   claim every j: Int { result.has(j) == @is_step(i, j) }
+  claim result == steps_among(@parties[..@free_count], @rules, @now, i)
 
+  proof @steps_among_the_free(i, @yields_to(i), @blockers[i].filter(j => j < @free_count))
   @yields_to(i) + @blockers[i].filter(j => j < @free_count)
 }
 
 fn Scene.yields_to(self, i: Int) -> List<Int> {
   proved require 0 <= i < @free_count
   claim every j: Int { result.has(j) == @must_yield(i, j) }
+  claim result.strictly_sorted((j, k) => j < k)
 
   @rivals[i].filter(j => @has_to_yield(i, j))
 }

@@ -9,6 +9,7 @@ must not panic
 
 part rules, checks, standing, scene, gaps, promises
 part proofs/standing, proofs/scene, proofs/ties, proofs/rounds, proofs/waits, proofs/gaps
+part proofs/moving
 
 import ./circles { Line }
 import ./clearing
@@ -197,6 +198,7 @@ pub fn Policy.decide(self, moving: [Request], waiting: [Request], now: Moment) -
   }
 
   claim if succeeds { @only_jams_go_round(result.held, waiting) }
+  claim if succeeds { result.comes_from_the_waiting(self, waiting, now) }
 
   requests = waiting + moving
   check_ids(requests)
@@ -232,6 +234,7 @@ pub fn Policy.decide(self, moving: [Request], waiting: [Request], now: Moment) -
   proof scene.breaks_just_the_circles(self, moving, waiting, order, yields_to, line, goes, decision)
   proof scene.reports_circles(self, order, yields_to, line, decision.circles)
   proof scene.only_jams_go_round(self, moving, waiting, line, goes, decision.held)
+  prove are_circles_by(queue.free, @rules, now, yields_to, decision.circles)
   decision
 }
 
@@ -259,7 +262,7 @@ fn Policy.check_zones(self, requests: [Request]) fails RequestError {
 fn check_left_behind(moving: [Party], waiting: [Request]) fails RequestError {
   claim succeeds
     == ((every request in waiting { request.left_behind == 0 })
-      and every party in moving { party.is_on_its_way() })
+      and every party in moving { party.has_left_none_to_all() })
   claim never fails :gridlock(_)
 
   for request in waiting {

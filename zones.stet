@@ -26,7 +26,7 @@ pub fn occupiers(wanted: [[Text]], occupants: [[Text]]) -> List<List<Int>> {
 }
 
 pub spec fn are_occupiers_of(zones: [Text], i: Int, others: [Int], occupants: [[Text]]) -> Bool {
-  others.sorted((j, k) => j < k) and every j: Int {
+  others.strictly_sorted((j, k) => j < k) and every j: Int {
     others.has(j) == (0 <= j < occupants.size and j != i and overlap(zones, occupants[j]))
   }
 }
@@ -94,7 +94,7 @@ pub spec fn is_rival_pair(pair: (Int, Int), occupants: [[Text]], with_itself: Bo
 
 // Whether `others` has all the occupants that share a zone with the one at i, and nothing else.
 pub spec fn are_rivals_of(i: Int, others: [Int], occupants: [[Text]]) -> Bool {
-  0 <= i < occupants.size and every j: Int {
+  0 <= i < occupants.size and others.strictly_sorted((j, k) => j < k) and every j: Int {
     others.has(j) == (0 <= j < occupants.size and j != i and overlap(occupants[i], occupants[j]))
   }
 }
@@ -142,7 +142,7 @@ fn add_user(edit users: Map<Text, List<Int>>, user: Int, zones: [Text]) {
 }
 
 spec fn are_others_in(zones: [Text], i: Int, others: [Int], users: Map<Text, List<Int>>) -> Bool {
-  others.sorted((j, k) => j < k) and every j: Int {
+  others.strictly_sorted((j, k) => j < k) and every j: Int {
     others.has(j) == (j != i and any zone in zones { lists(users, zone, j) })
   }
 }
