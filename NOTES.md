@@ -55,7 +55,5 @@
 - In the clearing order, those in one request's way are taken in tie-break order. Being in the way
   of someone who is stuck or moving brings nobody forward.
 - `ruling` accepts a request that stands in a zone that no movement has, since it ignores standing.
-- A request that has left all of its zones behind still counts as moving, and its id is still taken.
-- A decision fails if the number of zones left behind is negative, is more than the movement lists,
-  or isn't 0 for a request that's waiting. `ruling` ignores the number, even a bad one.
+- A zone that a movement lists twice counts twice toward the number left behind.
 - A bad request is reported ahead of gridlock.

@@ -3,8 +3,8 @@
 A Stet package that decides who yields to whom: warehouse robots at a crossing, simulated traffic,
 or jobs that share equipment. You define movements, the zones each occupies, and ordered rules. Given
 who is moving and who is waiting, it says who may go now and whom each of the others is waiting for.
-It keeps no state and reads no clock, so call it again whenever someone arrives or finishes, or time
-passes.
+It keeps no state and reads no clock, so call it again whenever someone arrives, leaves a zone or
+finishes, or time passes.
 
 Add it with `stet add PATH/TO/THIS/FOLDER local/yields`, and then:
 
@@ -47,7 +47,7 @@ over several seconds, with a circle and a gap in its rules.
 | Call | What it returns |
 |-|-|
 | `Policy.new(movements, rules, tie_break, classes)` | A policy. It fails if a rule or the tie-break uses an undefined name or a negative time, or a name is defined or ranked twice. `classes` is optional. |
-| `decide(moving, waiting, now)` | `go`, `held` (each with whom it waits for, and why), `circles`, `jams` and `stuck`. It fails on an unknown movement, class or zone, a repeated id, or [gridlock](#standing-and-jams). |
+| `decide(moving, waiting, now)` | `go`, `held` (each with whom it waits for, and why), `circles`, `jams` and `stuck`. It fails on an unknown movement, class or zone, a repeated id, a bad number of [zones left behind](#zones-left-behind), or [gridlock](#standing-and-jams). |
 | `unsettled()` | The conflicting pairs of movements that the rules don't always settle, and for which classes. That includes a movement against itself: see [Gaps](#gaps). |
 | `conflicts()` | Every pair of different movements that share a zone. Zones aren't declared, so look here for a misspelled one. |
 | `ruling(first, second, now)` | Which of two requests yields, and by which rule. |
@@ -83,6 +83,44 @@ order, and then the lowest id. It has two jobs. Where someone is in another's wa
 A release doesn't take effect within the same decision. Releasing a member of a circle can end a
 circle that someone else was held for, so asking again at once can, rarely, release more.
 
+## Zones left behind
+A moving request holds all of its movement's zones, unless it says in `left_behind` how many of them
+it has left. They're counted from the first that the movement lists, so if you use this, **list each
+movement's zones in the order of travel.** Those zones are free at once, and others may be released
+into them by the usual rules. Whoever needs a remaining zone still waits, as `:under_way`.
+
+```stet
+import local/yields { Movement, Policy, Request }
+
+fn main() {
+  policy = Policy.new(
+    movements: [
+      Movement { name: "north", zones: ["se", "ne"] },
+      Movement { name: "east", zones: ["sw", "se"] },
+    ],
+    rules: [],
+    tie_break: [:longest_wait],
+  )
+
+  now = Clock.now()
+  bo = Request { id: "Bo", movement: "east", arrived: now - 2s }
+  for left_behind in [0, 1] {
+    ada = Request { id: "Ada", movement: "north", arrived: now - 9s, left_behind }
+    decision = policy.decide(moving: [ada], waiting: [bo], now: now)
+    Console.print(if decision.go.is_empty() { "Bo waits" } else { "Bo goes" })
+  }
+}
+```
+
+This prints `Bo waits`, and then `Bo goes`, since Ada has left "se".
+
+- A request that has left all of its zones still counts as moving, and its id is still taken.
+- A zone stays held if the movement lists it again further on, or if the request still has it in
+  [`stands_in`](#standing-and-jams).
+- `decide` fails with `:bad_left_behind(request, number)` if the number is negative, is more than
+  the movement lists, or isn't 0 for a request that's waiting. That's reported ahead of gridlock.
+- `conflicts`, `unsettled` and `ruling` ignore the number, even a bad one.
+
 ## Standing and jams
 A request, waiting or moving, can list the zones that it takes up now in `stands_in`. They needn't
 be its own movement's, but some movement has to have each. `conflicts`, `unsettled` and `ruling`
@@ -93,7 +131,7 @@ ignore standing.
   moving. No rule applies between the two. A keeps its right of way over others.
 - **Jams.** A jam is a largest group of two or more who wait, each in every other's way, directly or
   through other members. They're *stuck*, and so is anyone waiting with someone stuck in their way.
-  The stuck wait for just those who stand or move in their zones, and no rule applies to them.
+  The stuck wait for just those who stand in or still hold their zones, and no rule applies to them.
   `stuck` and each jam's `members` are in tie-break order, and `jams` is in that of their first
   members. The stuck come last in `held`.
 - **Gridlock.** If nothing is moving, someone is waiting and all who wait are stuck, `decide` fails
@@ -163,23 +201,27 @@ movement's gap with itself comes just before its gaps with later ones. Cases are
 their first class, and then their second. A pair with no open case has no gap.
 
 ## What's proved
-These hold for every policy and every input. [promises.stet](promises.stet) has their exact terms.
+These hold for every policy and every input. [promises.stet](promises.stet) and
+[proved.stet](proved.stet) have their exact terms.
 
 **Every call comes back.** None panics or runs forever. `decide` fails just when there's an unknown
-movement, class or zone, a repeated id, or gridlock. `Policy.new` fails just in the cases in the
-table above, and otherwise keeps the movements, classes, rules and tie-break that it was given.
+movement, class or zone, a repeated id, a bad number of zones left behind, or gridlock. `Policy.new`
+fails just in the cases in the table above, and otherwise keeps the movements, classes, rules and
+tie-break that it was given.
 
 Below, *rivals* are two who wait and share a zone, of whom neither is stuck or in the other's way.
-The rules apply only between rivals.
+The rules apply only between rivals. Someone moving *holds* the zones that their movement lists
+after those that they've left behind.
 
 **Who goes**
 - No two who share a zone are released together, and nobody is released into a zone that someone
-  moving occupies, or where someone else stands.
+  moving holds, or where someone else stands.
 - Nobody who is moving is held or released again. Everyone waiting is either released or held, once.
 - If nothing is moving and someone who is waiting isn't stuck, at least one is released.
 - Each kind of rule means what its table says, and the first that tells two apart decides.
-- `go` is in the clearing order. Whoever is held with no rule against them, and nobody moving or
-  standing in their way, is later in that order than someone who is released and whom they wait for.
+- `go` is in the clearing order. Whoever is held with no rule against them, and nobody holding or
+  standing in their zones, is later in that order than someone who is released and whom they wait
+  for.
 
 **Jams**
 - `jams` has just the jams and `stuck` just the stuck, in the orders given above, and the stuck are
@@ -194,12 +236,13 @@ The rules apply only between rivals.
 - `circles` has one entry for each such winner, in the clearing order, and no others. Its `members`
   are a real circle that the winner wins, and `passed` has just those that it stopped yielding to.
 - The waits in an answer never form a circle, except among one jam's members.
+- Who is moving, and how many zones they've left behind, never changes `circles`, `jams` or `stuck`.
 
 **Waits**
-- Everyone held waits for someone. Each wait names someone who is moving or standing in the held
+- Everyone held waits for someone. Each wait names someone who holds or stands in one of the held
   request's zones, or else a rival who is on the stated side of the deciding rule, or is released
-  with no rule between them.
-- A list of waits leaves out nobody who is moving or standing in the held request's zones, and no
+  with no rule between them. So nobody waits on account of a zone that's been left.
+- A list of waits leaves out nobody who holds or stands in one of the held request's zones, and no
   rival who has right of way over it, passed it, or is released with no rule between them.
 
 **Conflicts**
@@ -210,21 +253,22 @@ The rules apply only between rivals.
   just arrived. Its `depends_on_timing` is true just when some arrivals and some time would have a
   rule settle it.
 
-**Where the proofs stop.** Each is about one call, and takes your word for who is moving. They don't
-cover running out of memory, or how long a call takes. They rely on Stet's standard library, of
-which a few facts, such as that a sort only looks at its own items, are assumed. No rule is left to
-a check at run time.
+**Where the proofs stop.** They don't follow traffic over time, and take your word for who is moving
+and how far they've come. They don't cover running out of memory, or how long a call takes. They
+rely on Stet's standard library, of which a few facts, such as that a sort only looks at its own
+items, are assumed. No rule is left to a check at run time.
 
 ## What's only tested
 - That a reported circle is a shortest one of those that its winner wins. The circle finder is tried
   on every way that five can yield, and compared with Stet's `graph` library on larger crowds.
 - That no list of waits or of those passed names anyone twice, and that the order of `moving` and
-  `waiting` makes no difference. Whole decisions are compared with a plain version on 30,000 random
-  policies, 20,000 of them with standing.
+  `waiting` makes no difference. Whole decisions are compared with a plain version on about 45,000
+  random policies: 35,000 of them with standing, and 15,000 of those with zones left behind too.
 - That the clearing order, as the proofs define it, is the recursion that's described above. They
   find each next one by going from the first who isn't taken to the first left in its way, and so on.
 - That nobody starves with `:overdue` first, as long as nobody stands anywhere, movements end and
   arrival times are true.
+- That no two meet, over time, as they pass through their zones in order and leave them behind.
 - The zones that a conflict names, and the order of `conflicts`, `unsettled` and a gap's cases, with
   nothing listed twice.
 - Which error a refused policy or an invalid request gets, and the wording of errors.
@@ -239,7 +283,8 @@ a table of 1,000 rules take 25 ms.
 
 Standing adds time for each zone that's stood in or wanted, and for each wait that it causes, times
 the zones involved. Conflicts with the stuck cost nothing. A row of 100,000 robots takes 0.25 s, and
-a jam of 100,000 takes 0.1 s, even if they all stand in one cell.
+a jam of 100,000 takes 0.1 s, even if they all stand in one cell. Zones that are left behind cost
+nothing, and 100,000 robots behind as many that are moving take 0.1 s.
 
 `unsettled` tries each pair of classes for each conflict, and for each movement against itself, so
 its time grows with the square of the classes too. With all the classes ranked by a rule, 10,000
