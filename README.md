@@ -217,11 +217,11 @@ after those that they've left behind.
 - No two who share a zone are released together, and nobody is released into a zone that someone
   moving holds, or where someone else stands.
 - Nobody who is moving is held or released again. Everyone waiting is either released or held, once.
-- If nothing is moving and someone who is waiting isn't stuck, at least one is released.
+- If nothing is moving and someone who is waiting isn't stuck, at least one is released. A parked
+  robot that you pass as moving counts as moving, and can hold everyone up with no jam reported.
 - Each kind of rule means what its table says, and the first that tells two apart decides.
-- `go` is in the clearing order. Whoever is held with no rule against them, and nobody holding or
-  standing in their zones, is later in that order than someone who is released and whom they wait
-  for.
+- `go` is in the clearing order. If all of someone's waits are `:unsettled`, one of those whom they
+  wait for is earlier in that order.
 
 **Jams**
 - `jams` has just the jams and `stuck` just the stuck, in the orders given above, and the stuck are
@@ -239,11 +239,14 @@ after those that they've left behind.
 - Who is moving, and how many zones they've left behind, never changes `circles`, `jams` or `stuck`.
 
 **Waits**
-- Everyone held waits for someone. Each wait names someone who holds or stands in one of the held
-  request's zones, or else a rival who is on the stated side of the deciding rule, or is released
-  with no rule between them. So nobody waits on account of a zone that's been left.
-- A list of waits leaves out nobody who holds or stands in one of the held request's zones, and no
-  rival who has right of way over it, passed it, or is released with no rule between them.
+- Everyone held waits for someone, and each wait's reason is true. It names someone who holds or
+  stands in one of the held request's zones, or else a rival who has right of way over it, passed it
+  in a circle, or is released with no rule between them.
+- Nobody waits for a moving request on account of a zone that it has left, unless it still has that
+  zone in `stands_in` or comes to it again.
+- A list of waits leaves out nobody who holds or stands in one of the held request's zones. Nor does
+  it leave out a rival who passed it, is released with no rule between them, or has right of way
+  over it and wasn't passed.
 
 **Conflicts**
 - `conflicts` has just the pairs of different movements that share a zone.
@@ -253,10 +256,11 @@ after those that they've left behind.
   just arrived. Its `depends_on_timing` is true just when some arrivals and some time would have a
   rule settle it.
 
-**Where the proofs stop.** They don't follow traffic over time, and take your word for who is moving
-and how far they've come. They don't cover running out of memory, or how long a call takes. They
-rely on Stet's standard library, of which a few facts, such as that a sort only looks at its own
-items, are assumed. No rule is left to a check at run time.
+**Where the proofs stop.** They don't follow traffic over time, so they don't promise anyone a turn.
+They take your word for who is moving, how far they've come and where everyone stands. They don't
+cover running out of memory, or how long a call takes. They rely on Stet's standard library, of
+which a few facts, such as that a sort only looks at its own items, are assumed. No rule is left to
+a check at run time.
 
 ## What's only tested
 - That a reported circle is a shortest one of those that its winner wins. The circle finder is tried
@@ -283,8 +287,10 @@ a table of 1,000 rules take 25 ms.
 
 Standing adds time for each zone that's stood in or wanted, and for each wait that it causes, times
 the zones involved. Conflicts with the stuck cost nothing. A row of 100,000 robots takes 0.25 s, and
-a jam of 100,000 takes 0.1 s, even if they all stand in one cell. Zones that are left behind cost
-nothing, and 100,000 robots behind as many that are moving take 0.1 s.
+gridlock among 100,000 takes 0.1 s, even if they all stand in one cell. But if anyone is moving or
+isn't stuck, the decision lists each one's waits, and 8,000 jammed in one cell take 8 s and 4 GB.
+Zones that are left behind cost nothing, and 100,000 robots behind as many that are moving take
+0.1 s.
 
 `unsettled` tries each pair of classes for each conflict, and for each movement against itself, so
 its time grows with the square of the classes too. With all the classes ranked by a rule, 10,000
