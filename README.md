@@ -52,6 +52,15 @@ over several seconds, with a circle and a gap in its rules.
 | `conflicts()` | Every pair of different movements that share a zone. Zones aren't declared, so look here for a misspelled one. |
 | `ruling(first, second, now)` | Which of two requests yields, and by which rule. |
 
+## Changing the policy
+**A movement must keep its zones, and their order, until nobody is moving on it.** A moving request
+holds the zones that its movement has in the policy that you ask, and the package can't tell that it
+was released on others. If Ada was released on "out" with the zone a, and a new policy gives "out"
+the zone b, then Bo is released into a while she's still there, with no error.
+
+So give a changed route a new name meanwhile. Keep "out" as it was, and add "detour" with b for
+those who are still to go. Once nobody is moving on "out", you can change it or drop it.
+
 ## Rules
 For two requests that share a zone, the first rule that tells one to yield, and not the other,
 decides. Answers name a rule by its position, from 0.
@@ -257,10 +266,10 @@ after those that they've left behind.
   rule settle it.
 
 **Where the proofs stop.** They don't follow traffic over time, so they don't promise anyone a turn.
-They take your word for who is moving, how far they've come and where everyone stands. They don't
-cover running out of memory, or how long a call takes. They rely on Stet's standard library, of
-which a few facts, such as that a sort only looks at its own items, are assumed. No rule is left to
-a check at run time.
+They take your word for who is moving, on [which zones](#changing-the-policy), how far they've come
+and where everyone stands. They don't cover running out of memory, or how long a call takes. They
+rely on Stet's standard library, of which a few facts, such as that a sort only looks at its own
+items, are assumed. No rule is left to a check at run time.
 
 ## What's only tested
 - That a reported circle is a shortest one of those that its winner wins. The circle finder is tried

@@ -1,0 +1,41 @@
+// The traps that README.md warns of, and the cures that it gives. Each zone is a letter.
+import yields { Decision, Held, Movement, Policy, Request, Wait }
+
+const now = Moment.epoch()
+
+fn letters(text: Str) -> List<Text> { text.char_list().map(letter => "{letter}") }
+
+fn movement(name: Text, zones: Str) -> Movement {
+  Movement { name, approach: name, zones: letters(zones) }
+}
+
+fn request(id: Text, movement: Text, waited: Duration, class: Text = "") -> Request {
+  Request { id, movement, class, arrived: now - waited }
+}
+
+fn going(decision: Decision) -> List<Text> { decision.go.map(each => each.id) }
+
+fn policy_of(movements: [Movement]) -> Policy { Policy.new(movements, [], [:longest_wait]) }
+
+test "a new policy can't tell that a moving request was released on other zones, or in another order" {
+  ada = request("Ada", "out", 9s)
+  bo = request("Bo", "a", 2s)
+  rerouted = policy_of([movement("out", "b"), movement("a", "a")])
+  expect going(rerouted.decide([ada], [bo], now)) == ["Bo"]
+
+  // She was released on "ba", and has left b.
+  reordered = policy_of([movement("out", "ab"), movement("a", "a")])
+  expect going(reordered.decide([Request { ..ada, left_behind: 1 }], [bo], now)) == ["Bo"]
+}
+
+test "a moving request keeps its zones under a new policy that gives the changed route a new name" {
+  ada = request("Ada", "out", 9s)
+  bo = request("Bo", "a", 2s)
+  expect policy_of([movement("out", "a"), movement("a", "a")]).decide([], [ada], now).go == [ada]
+
+  policy = policy_of([movement("out", "a"), movement("detour", "b"), movement("a", "a")])
+  decision = policy.decide([ada], [bo], now)
+  expect decision.go.is_empty()
+  expect decision.held
+    == [Held { request: bo, waits_for: [Wait { id: "Ada", reason: :under_way }] }]
+}
