@@ -130,6 +130,13 @@ This prints `Bo waits`, and then `Bo goes`, since Ada has left "se".
   the movement lists, or isn't 0 for a request that's waiting. That's reported ahead of gridlock.
 - `conflicts`, `unsettled` and `ruling` ignore the number, even a bad one.
 
+**Reporting zones left behind can starve someone who used to get a turn, so put `:overdue` first.**
+Others can now follow each other so closely that a request's zones are never all free at once. Say
+that there are no rules, carts keep coming for the zones a, b and for a, c, and each takes a second
+for a zone. Bo, who arrives at 1 second and needs b and c, goes at 4 if the carts report nothing. If
+they report, one always takes a as the last one leaves it, and Bo never goes. With `:overdue(5s)` as
+the first rule, the carts that came after Bo yield, and Bo goes at 7.
+
 ## Standing and jams
 A request, waiting or moving, can list the zones that it takes up now in `stands_in`. They needn't
 be its own movement's, but some movement has to have each. `conflicts`, `unsettled` and `ruling`

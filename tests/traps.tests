@@ -1,5 +1,5 @@
 // The traps that README.md warns of, and the cures that it gives. Each zone is a letter.
-import yields { Decision, Held, Movement, Policy, Request, Wait }
+import yields { Decision, Held, Movement, Policy, Request, Rule, Wait }
 
 const now = Moment.epoch()
 
@@ -38,4 +38,38 @@ test "a moving request keeps its zones under a new policy that gives the changed
   expect decision.go.is_empty()
   expect decision.held
     == [Held { request: bo, waits_for: [Wait { id: "Ada", reason: :under_way }] }]
+}
+
+// The second at which Bo, who arrives at 1 for bc, is released between two streams of carts. A cart
+// takes a second for each of its two zones.
+fn turn_among_carts(rules: List<Rule>, carts_report: Bool) -> Int? {
+  policy = Policy.new(["ab", "ac", "bc"].map(name => movement(name, name)), rules, [:longest_wait])
+  var moving = List<Request>(), waiting = List<Request>()
+  for second in 0..300 {
+    time = Moment.from_seconds(second)
+    if second == 1 {
+      waiting.push(Request { id: "Bo", movement: "bc", arrived: time })
+    }
+
+    for name in ["ab", "ac"] {
+      if not waiting.any(cart => cart.movement == name) {
+        waiting.push(Request { id: "cart {name} {second}", movement: name, arrived: time })
+      }
+    }
+
+    decision = policy.decide(moving, waiting, time)
+    if going(decision).has("Bo") { return second }
+
+    // In a second, those who were moving are gone, and those just released have left one zone.
+    moving = decision.go.map(cart => Request { ..cart, left_behind: Int(carts_report) })
+    waiting = decision.held.map(held => held.request)
+  }
+
+  none
+}
+
+test "reporting zones left behind can starve someone, unless overdue is the first rule" {
+  expect turn_among_carts([], carts_report: false) == 4
+  expect turn_among_carts([], carts_report: true) is none
+  expect turn_among_carts([:overdue(5s)], carts_report: true) == 7
 }
