@@ -63,7 +63,8 @@ those who are still to go. Once nobody is moving on "out", you can change it or 
 
 ## Rules
 For two requests that share a zone, the first rule that tells one to yield, and not the other,
-decides. Answers name a rule by its position, from 0.
+decides, unless it's [set aside in a circle](#circles-and-ties). Answers name a rule by its position,
+from 0.
 
 | Rule | Who yields |
 |-|-|
@@ -88,6 +89,13 @@ order, and then the lowest id. It has two jobs. Where someone is in another's wa
   shortest circle that it wins and everyone it passed. A winner still waits for whatever else is in
   its way.
 - **No rule settles a pair, and both could go.** The one who is first by the tie-break goes.
+
+**A circle can set aside any rule, even the first.** Say that rule 0 has pickers yield to medics,
+but later rules have a medic yield to a forklift, and the forklift to a picker. If the picker wins
+that circle by the longest wait, it goes ahead of the medic. So a class that must win its circles
+belongs first in the tie-break too, as in `tie_break: [:by_class(["medic"]), :longest_wait]`. Even
+then, standing can bring another ahead: a picker who is in one medic's way comes before that medic
+in the clearing order, and so can win a circle against a medic who comes later.
 
 A release doesn't take effect within the same decision. Releasing a member of a circle can end a
 circle that someone else was held for, so asking again at once can, rarely, release more.

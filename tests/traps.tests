@@ -1,5 +1,5 @@
 // The traps that README.md warns of, and the cures that it gives. Each zone is a letter.
-import yields { Decision, Held, Movement, Policy, Request, Rule, Wait }
+import yields { Circle, Decision, Group, Held, Movement, Policy, Request, Rule, TieBreak, Wait }
 
 const now = Moment.epoch()
 
@@ -72,4 +72,45 @@ test "reporting zones left behind can starve someone, unless overdue is the firs
   expect turn_among_carts([], carts_report: false) == 4
   expect turn_among_carts([], carts_report: true) is none
   expect turn_among_carts([:overdue(5s)], carts_report: true) == 7
+}
+
+fn ward(tie_break: List<TieBreak>) -> Policy {
+  Policy.new(
+    movements: ["ab", "ac", "ad", "e"].map(name => movement(name, name)),
+    rules: [
+      :yields(Group { classes: ["picker"] }, Group { classes: ["medic"] }),
+      :by_approach(["ab", "ac", "ad"]),
+    ],
+    tie_break: tie_break,
+    classes: ["picker", "forklift", "medic"],
+  )
+}
+
+fn picker_forklift_and_medic() -> List<Request> {
+  [
+    request("Ada", "ab", 9s, "picker"),
+    request("Bo", "ac", 1s, "forklift"),
+    request("Cy", "ad", 2s, "medic"),
+  ]
+}
+
+test "a circle can set aside even the first rule" {
+  decision = ward([:longest_wait]).decide([], picker_forklift_and_medic(), now)
+  expect going(decision) == ["Ada"]
+  expect decision.circles == [Circle { members: ["Ada", "Cy", "Bo"], passed: ["Cy"] }]
+}
+
+test "a class that's first in the tie-break wins its circles" {
+  policy = ward([:by_class(["medic"]), :longest_wait])
+  decision = policy.decide([], picker_forklift_and_medic(), now)
+  expect going(decision) == ["Cy"]
+  expect decision.circles == [Circle { members: ["Cy", "Bo", "Ada"], passed: ["Bo"] }]
+}
+
+test "standing can still bring another ahead of the class that's first in the tie-break" {
+  var waiting = picker_forklift_and_medic() + [request("Di", "e", 5s, "medic")]
+  waiting[0].stands_in = ["e"]
+  decision = ward([:by_class(["medic"]), :longest_wait]).decide([], waiting, now)
+  expect going(decision) == ["Ada"]
+  expect decision.circles == [Circle { members: ["Ada", "Cy", "Bo"], passed: ["Cy"] }]
 }
