@@ -1,15 +1,12 @@
 # Notes
 
 ## Open questions
-- Is a zone free if a moving request has left it behind, but also says that it stands in it? It's
-  taken not to be, since rule 11 outranks "free at once".
-- Is a zone free if it was left behind, but the movement lists it again further on? It's taken not
-  to be, since it's one of the remaining zones too.
+None.
 
 ## Rules that must always hold
 1. Two movements that share a zone are never released together, and nobody is released into a zone
    that a moving request still holds. It holds those that its movement lists after the ones that it
-   has left behind.
+   has left behind, even one that it has been through before.
 2. A movement that's under way is never revoked.
 3. If nothing is moving and someone who is waiting isn't stuck, at least one is released. If nothing
    is moving, someone is waiting and all who wait are stuck, the decision fails with gridlock.
@@ -25,11 +22,13 @@
 9. A list of waits leaves out nobody who still holds, or stands in, one of the held request's zones.
    Nobody waits for a moving request on any other account.
 10. No call panics or runs forever.
-11. Nobody is released into a zone where someone else stands.
+11. Nobody is released into a zone where someone else stands, even one that they have left behind.
 12. The jams and the stuck are reported exactly, and waits never go round in a circle except among
     one jam's members.
 13. How many zones a moving request has left behind never changes the circles, the jams or who is
     stuck.
+14. A reported circle is a shortest one that its winner wins.
+15. How often a movement lists a zone never multiplies the time spent on each pair of rivals.
 
 ## Other rules that a user would notice
 - An arrival later than `now` is accepted, so that one fast clock can't stop everyone. It has waited
@@ -37,7 +36,8 @@
   with `:overdue` first, and nobody is told.
 - Waiting time is the time from arrival until now.
 - A release doesn't take effect within the same decision. Circles are found among all who wait.
-- A reported circle is a shortest one that its winner wins.
+- Any of a winner's equally short circles may be reported, but the order of the requests never
+  changes which.
 - Nobody goes while someone they yield to is itself held up, unless they won a circle against them.
 - If no rule settles a conflicting pair, neither has right of way, so neither waits for the other
   while that one is held. If both could go, the tie-break picks one.

@@ -106,6 +106,23 @@ test "nobody is released into a zone where someone still stands, even if they've
   expect going(decision) == ["Cy"] and waits(decision) == [("Bo", "Ada", :under_way)]
 }
 
+test "a zone that's left behind is held while the request stands in it" {
+  decision = floor().decide([mover("Ada", "abc", 1, stands_in: "a")], [picker("Bo", "a", 2s)], now)
+  expect decision.go.is_empty() and waits(decision) == [("Bo", "Ada", :under_way)]
+}
+
+test "a shuttle holds both of its zones until its last trip" {
+  (count, freed) = each((1998, 0), (1999, 1), (2000, 2))
+  shuttle = "ab".repeat(1000)
+  waiting = [picker("Bo", "a", 2s), picker("Cy", "b", 1s)]
+  decision = floor([shuttle]).decide([mover("Ada", shuttle, count)], waiting, now)
+  expect decision.go == waiting[..freed]
+  expect decision.held.size == 2 - freed
+  for held in decision.held {
+    expect held.waits_for == [Wait { id: "Ada", reason: :under_way }]
+  }
+}
+
 // The id and the number that the decision refuses, if it does.
 fn refused(moving: [Request], waiting: [Request]) -> (Text, Int)? {
   _ = floor(["", "aba"]).decide(moving, waiting, now) catch :bad_left_behind(request, count) {
