@@ -1,4 +1,5 @@
 // Times the package on large crowds, and checks what it can of each answer.
+import crc
 import random
 import yields { Case, Decision, Group, Movement, Policy, Request, Rule, Wait }
 
@@ -263,6 +264,55 @@ fn half_cleared_lane(count: Size) {
   }
 }
 
+// Each class yields to the next, round in a circle.
+fn going_round() -> List<Rule> {
+  List.filled_by(
+    3,
+    i => :yields(Group { classes: [classes[i]] }, Group { classes: [classes[(i + 1) % 3]] }),
+  )
+}
+
+// Covers who goes, the waits, and each circle's winner, length and those that it passed. It leaves
+// out a circle's other members, since any of the shortest may be reported.
+fn checksum(decision: Decision) -> u32 {
+  var text = ""
+  for request in decision.go { text.add("{request.id} goes\n") }
+  for held in decision.held {
+    for wait in held.waits_for {
+      reason = match wait.reason {
+        :rule(rule) => "rule {rule}"
+        :circle(rule) => "circle {rule}"
+        :under_way | :unsettled | :in_the_way => "no rule"
+      }
+
+      text.add("{held.request.id} waits for {wait.id}, {reason}\n")
+    }
+  }
+
+  for circle in decision.circles {
+    text.add("{circle.members[0]} wins among {circle.members.size}, past {circle.passed}\n")
+  }
+
+  crc.crc32(0, text)
+}
+
+// Each job has a movement of its own, on a few machines that are drawn at random. The expected
+// checksum comes from a plain breadth-first search for each winner's circle.
+fn scattered_jobs(job: Str, machines: Size, per_job: Size, rules: List<Rule>, expected: u32) {
+  var rng = random.new(1), movements = List<Movement>(), waiting = List<Request>()
+  for i in 0..100_000 {
+    zones = List.filled_by(per_job, _ => "machine {rng.below(machines)}")
+    movements.push(Movement { name: "m{i}", zones })
+    class = classes[rng.below(3)]
+    arrived = now - rng.below(60_000) * 1ms
+    waiting.push(Request { id: "job {i}", movement: "m{i}", class, arrived })
+  }
+
+  policy = Policy.new(movements, rules, [:longest_wait], classes)
+  decision = decide_promptly("{waiting.size} scattered jobs, {job}", policy, [], waiting)
+  if checksum(decision) != expected { fail WrongAnswer { job } }
+}
+
 fn main() {
   row(100_000)
   closed_row(100_000)
@@ -277,10 +327,10 @@ fn main() {
   tangle(150)
   _ = one_machine("first come, first served", 1000, [:first_come(0s)])
 
-  going_round: List<Rule> = List.filled_by(
-    3,
-    i => :yields(Group { classes: [classes[i]] }, Group { classes: [classes[(i + 1) % 3]] }),
-  )
-  knotted = one_machine("nearly all in circles", 1000, going_round)
+  knotted = one_machine("nearly all in circles", 1000, going_round())
   if knotted.circles.size < 900 { fail WrongAnswer { job: "circles" } }
+
+  scattered_jobs("classes in a circle", 100_000, 3, going_round() + [:first_come(0s)], 532470519)
+  by_margin: List<Rule> = [:first_come(30s), :by_class(classes), :first_come(0s)]
+  scattered_jobs("a margin and then class", 50_000, 4, by_margin, 3221483235)
 }
