@@ -5,6 +5,7 @@ import yields { Conflict, Decision, Group, Movement, Policy, Request, Rule, TieB
 
 const side = 70
 const cells = side * side
+const approaches: List<Text> = ["N", "E", "S", "W"]
 const now = Moment.epoch()
 
 data TooSlow { floor: Int, call: Text, took: Duration, allowed: Duration }
@@ -38,7 +39,7 @@ fn cell(x: Int, y: Int) -> Text { "{x},{y}" }
 
 // From each cell, a movement goes a short way in each direction. Up to two more, anywhere in the
 // list, go far: they sweep much of the floor, or go back and forth many times.
-fn any_movements(edit rng: Rng) -> List<Movement> {
+fn any_grid(edit rng: Rng) -> List<Movement> {
   reach = 2 + rng.below(2)
   var movements = List<Movement>()
   for i in 0..cells {
@@ -57,6 +58,20 @@ fn any_movements(edit rng: Rng) -> List<Movement> {
   movements
 }
 
+// Each movement takes a few zones from anywhere. So it has few rivals, as on a grid, but most of
+// the floor is within a few steps of it.
+fn any_scattering(edit rng: Rng) -> List<Movement> {
+  count = 100_000
+  reach = 2 + rng.below(3)
+  rivals = 8 + rng.below(6)
+  zone_count = count * reach * reach / rivals
+  List.filled_by(count, i => Movement {
+    name: "{i}",
+    approach: approaches[i % 4],
+    zones: List.filled_by(reach, _ => "{rng.below(zone_count)}"),
+  })
+}
+
 // Each pair of approaches has a rule one way or the other, so the rules often go round.
 fn any_rules(edit rng: Rng) -> List<Rule> {
   var rules = List<Rule>()
@@ -69,6 +84,13 @@ fn any_rules(edit rng: Rng) -> List<Rule> {
   rules + [:first_come(0s)]
 }
 
+// Three or four of the approaches each yield to the next, so that there are sure to be circles.
+fn any_round(edit rng: Rng) -> List<Rule> {
+  count = 3 + rng.below(2)
+  groups = approaches[..count].map(approach => Group { approaches: [approach] })
+  List.filled_by(count, i => :yields(groups[i], groups[(i + 1) % count]))
+}
+
 fn size_of(conflicts: [Conflict]) -> Int { conflicts.sum(conflict => 1 + conflict.zones.size) }
 
 fn answer_size(decision: Decision) -> Int {
@@ -76,12 +98,13 @@ fn answer_size(decision: Decision) -> Int {
   waits + decision.circles.sum(circle => circle.members.size + circle.passed.size)
 }
 
-fn check_floor(floor: Int) {
+fn check_floor(floor: Int, is_grid: Bool) {
   var rng = random.new(floor)
-  movements = any_movements(edit rng)
+  movements = if is_grid { any_grid(edit rng) } else { any_scattering(edit rng) }
   given = movements.sum(movement => 1 + movement.zones.size)
   tie_break: List<TieBreak> = if rng.below(2) == 0 { [:longest_wait] } else { [] }
-  policy = Policy.new(movements, any_rules(edit rng), tie_break)
+  rules = if is_grid { any_rules(edit rng) } else { any_round(edit rng) + any_rules(edit rng) }
+  policy = Policy.new(movements, rules, tie_break)
   check(floor, "conflicts", 40, () => given + size_of(policy.conflicts()))
 
   // However few are unsettled, every conflict has to be looked at.
@@ -111,5 +134,6 @@ fn check_floor(floor: Int) {
 }
 
 fn main() {
-  for floor in 0..8 { check_floor(floor) }
+  for floor in 0..8 { check_floor(floor, is_grid: true) }
+  for floor in 8..11 { check_floor(floor, is_grid: false) }
 }
