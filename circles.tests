@@ -81,7 +81,7 @@ test "larger crowds are too" (sparseness: u8) {
   expect_exact_breaks(crowd(14, _ => Sim.below(2 + sparseness % 12)))
 }
 
-test "a winner's circle is the graph library's shortest path among higher numbers" (
+test "a winner's circle is as short as the graph library's shortest path among higher numbers" (
   sparseness: u8,
 ) {
   everyone = List.filled_by(20, i => i)
@@ -91,8 +91,13 @@ test "a winner's circle is the graph library's shortest path among higher number
   for winner in everyone {
     higher = Graph.of_lists(yields_to.map(others => others.filter(j => j >= winner)))
     circle = circles.first_where(each => each.members[0] == winner)
-    expect higher.shortest_path(winner, i => i == winner)
-      == circle.map(each => each.members + [winner])
+    expect higher.shortest_path(winner, i => i == winner).map(path => path.size - 1)
+      == circle.map(each => each.members.size)
+    members = circle?.members else []
+    for at, member in members {
+      expect member >= winner and yields_to[member].has(members[(at + 1) % members.size])
+    }
+
     passed = yields_to[winner].filter(j => steps_back(yields_to, j, winner) is not none)
     expect (circle?.passed else []) == passed
   }

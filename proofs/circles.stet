@@ -43,45 +43,3 @@ spec fn are_reported(yields_to: [List<Int>], circles: [Circle], next: Int) -> Bo
       every earlier in 0..later { circles[earlier].members[0] < circles[later].members[0] }
     }
 }
-
-// Whether these are different members, each of whom was found from an earlier one.
-spec fn is_tree(yields_to: [List<Int>], visits: [Visit], first: Int) -> Bool {
-  visits.size > 0
-    and visits[0].member == first
-    and visits.all_distinct(visit => visit.member)
-    and every at in 1..visits.size {
-      visits[at].from < at and yields(yields_to, visits[visits[at].from].member, visits[at].member)
-    }
-}
-
-spec fn are_seen(visits: [Visit], first: Int, seen_by: [Int]) -> Bool {
-  (every visit in visits {
-    0 <= first <= visit.member < seen_by.size and seen_by[visit.member] == first
-  })
-    and every i, winner in seen_by {
-      winner < first or any visit in visits { visit.member == i }
-    }
-}
-
-// Whether i doesn't yield to `first`, or to anyone unseen whom `first` beats.
-spec fn is_dead_end(yields_to: [List<Int>], i: Int, first: Int, seen_by: [Int]) -> Bool {
-  0 <= i < yields_to.size and every j in yields_to[i] {
-    j != first and 0 <= j < seen_by.size and if beats(yields_to, first, j) { seen_by[j] == first }
-  }
-}
-
-// If the search ran out, it would have seen someone whom the first beats, but who couldn't lead
-// back to it.
-proof fn leads_back(yields_to: [List<Int>], first: Int, visits: [Visit], seen_by: [Int]) {
-  require 0 <= first < yields_to.size == seen_by.size
-  require any j in yields_to[first] { beats(yields_to, first, j) }
-  require is_tree(yields_to, visits, first), are_seen(visits, first, seen_by)
-  claim not every visit in visits { is_dead_end(yields_to, visit.member, first, seen_by) }
-
-  if (every visit in visits { is_dead_end(yields_to, visit.member, first, seen_by) })
-      and yields_to[first].first_where(j => beats(yields_to, first, j)) is some(next) {
-    among = walks.onward(yields_to, first).filter(i => i == first or beats(yields_to, first, i))
-    walks.beats_among(yields_to, among, first, next)
-    walks.carries_to(yields_to, among, next, first, i => i != first and seen_by.get(i) == first)
-  }
-}

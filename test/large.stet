@@ -16,13 +16,14 @@ fn timed<T, E>(job: Str, work: fn() -> T fails E) -> T fails E {
   answer
 }
 
-// Fails if the work takes over 50 times as long as the usual work, which is of the same size.
-fn compare<E>(job: Str, usual: fn() fails E, work: fn() fails E) fails E | TooSlow {
+// Fails if the work takes over `times` as long as the usual work, which is of the same size.
+fn compare<E>(job: Str, usual: fn() fails E, work: fn() fails E, times: Int = 50)
+    fails E | TooSlow {
   start = Clock.monotonic()
   usual()
   middle = Clock.monotonic()
   timed(job, () => work())
-  if Clock.monotonic() - middle > (middle - start) * 50 { fail TooSlow { job } }
+  if Clock.monotonic() - middle > (middle - start) * times { fail TooSlow { job } }
 }
 
 fn crowd(count: Size, movement_of: fn(Int) -> Text) -> List<Request> {
@@ -264,6 +265,36 @@ fn half_cleared_lane(count: Size) {
   }
 }
 
+// Each circle goes from its winner to a robot, to the one sweeper, to another robot and back.
+fn circles_through_a_sweep(count: Size) {
+  var movements = List<Movement>(), swept = List<Text>()
+  for i in 0..count {
+    movements.push(Movement { name: "winner {i}", approach: "winner", zones: ["a{i}", "d{i}"] })
+    movements.push(Movement { name: "in {i}", approach: "in", zones: ["a{i}", "b{i}"] })
+    movements.push(Movement { name: "out {i}", approach: "out", zones: ["c{i}", "d{i}"] })
+    swept.append(["b{i}", "c{i}"])
+  }
+
+  movements.push(Movement { name: "sweep", approach: "sweep", zones: swept })
+  rules: List<Rule> = [("winner", "in"), ("in", "sweep"), ("sweep", "out"), ("out", "winner")].map(
+    ((from, to)) => :yields(Group { approaches: [from] }, Group { approaches: [to] })
+  )
+  policy = Policy.new(movements, rules, [:by_approach(["winner"])])
+  waiting = movements.map(each => Request { id: each.name, movement: each.name, arrived: now })
+  calm = Policy.new(movements, rules[1..], [:by_approach(["winner"])])
+  compare(
+    "{count} circles through one sweep",
+    () => { _ = calm.decide([], waiting, now) },
+    () => {
+      circles = policy.decide([], waiting, now).circles
+      if circles.count(circle => circle.members.get(2) == "sweep") != count {
+        fail WrongAnswer { job: "circles through a sweep" }
+      }
+    },
+    times: 8,
+  )
+}
+
 // Each class yields to the next, round in a circle.
 fn going_round() -> List<Rule> {
   List.filled_by(
@@ -309,8 +340,15 @@ fn scattered_jobs(job: Str, machines: Size, per_job: Size, rules: List<Rule>, ex
   }
 
   policy = Policy.new(movements, rules, [:longest_wait], classes)
-  decision = decide_promptly("{waiting.size} scattered jobs, {job}", policy, [], waiting)
-  if checksum(decision) != expected { fail WrongAnswer { job } }
+  calm = Policy.new(movements, [:first_come(0s)], [:longest_wait], classes)
+  compare(
+    "{waiting.size} scattered jobs, {job}",
+    () => { _ = calm.decide([], waiting, now) },
+    () => {
+      if checksum(policy.decide([], waiting, now)) != expected { fail WrongAnswer { job } }
+    },
+    times: 15,
+  )
 }
 
 fn main() {
@@ -325,6 +363,7 @@ fn main() {
   warehouse(100)
   swept_warehouse(100)
   tangle(150)
+  circles_through_a_sweep(100_000)
   _ = one_machine("first come, first served", 1000, [:first_come(0s)])
 
   knotted = one_machine("nearly all in circles", 1000, going_round())
