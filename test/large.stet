@@ -1,7 +1,7 @@
 // Times the package on large crowds, and checks what it can of each answer.
 import crc
 import random
-import yields { Case, Decision, Group, Movement, Policy, Request, Rule, Wait }
+import yields { Case, Decision, Group, Held, Movement, Policy, Request, Rule, Wait }
 
 const classes: List<Text> = ["picker", "forklift", "urgent"]
 const now = Moment.epoch()
@@ -118,6 +118,35 @@ fn one_machine(job: Str, count: Size, rules: List<Rule>) -> Decision {
   decision = timed("{count} jobs at one machine, {job}", () => policy.decide([], waiting, now))
   if decision.go.size != 1 or decision.held.size != count - 1 { fail WrongAnswer { job } }
   decision
+}
+
+fn shuttle_policy(trips: Size) -> Policy {
+  zones: List<Text> = List.filled_by(2 * trips, step => if step % 2 == 0 { "a" } else { "b" })
+  Policy.new([Movement { name: "shuttle", zones }], [:first_come(0s)], [:longest_wait])
+}
+
+// Everyone waits for a shuttle that goes back and forth between two zones, and arrived in turn.
+fn shuttle(count: Size, trips: Size) {
+  (once, repeated) = (shuttle_policy(1), shuttle_policy(trips))
+  waiting = List.filled_by(count, i => Request {
+    id: "robot {i}",
+    movement: "shuttle",
+    arrived: now - (count - i) * 1ms,
+  })
+
+  var decision = Decision { go: [], held: [], circles: [] }
+  compare(
+    "{count} robots at a shuttle of {trips} trips",
+    () => { _ = once.decide([], waiting, now) },
+    () => { decision = repeated.decide([], waiting, now) },
+    times: 15,
+  )
+
+  waits = waiting.map(request => Wait { id: request.id, reason: :rule(0) })
+  held = List.filled_by(count - 1, i => Held { request: waiting[i + 1], waits_for: waits[..i + 1] })
+  if decision != (Decision { go: [waiting[0]], held, circles: [] }) {
+    fail WrongAnswer { job: "shuttle" }
+  }
 }
 
 // A right-of-way table with a row for each pair of neighbors, around a ring.
@@ -358,6 +387,7 @@ fn main() {
   behind_a_jam(100_000)
   car_park(100_000)
   half_cleared_lane(100_000)
+  shuttle(1000, trips: 1000)
   ring(1000)
   workshop(10_000, ranked: 8)
   warehouse(100)
