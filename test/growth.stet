@@ -133,7 +133,42 @@ fn check_floor(floor: Int, is_grid: Bool) {
   )
 }
 
+// A crowd shares a few movements, each of which wanders among a few zones and so lists them many
+// times. Some of it is moving, and some stand in a zone that they name many times too.
+fn check_crowd(floor: Int, with_standing: Bool) {
+  var rng = random.new(floor)
+  zones = List.filled_by(2 + rng.below(3), i => cell(0, i))
+  movements = List.filled_by(1 + rng.below(3), i => Movement {
+    name: "{i}",
+    zones: List.filled_by(2000, _ => zones[rng.below(zones.size)]),
+  })
+
+  parking = Movement { name: "parking", zones: ["bay"] }
+  policy = Policy.new(movements + [parking], [:first_come(0s)], [:longest_wait])
+  var moving = List<Request>(), waiting = List<Request>(), given = 0
+  for i in 0..2000 {
+    movement = movements[rng.below(movements.size)]
+    var request = Request { id: "{i}", movement: movement.name, arrived: now - i * 1ms }
+    if with_standing and rng.below(4) == 0 {
+      request.stands_in = List.filled(500, parking.zones[0])
+    }
+
+    given += movement.zones.size + request.stands_in.size
+    if rng.below(3) == 0 {
+      request.left_behind = rng.below(movement.zones.size + 1)
+      moving.push(request)
+    } else {
+      waiting.push(request)
+    }
+  }
+
+  // Two who stand in the zones would be a jam, and no rule would apply to anyone behind it.
+  if with_standing { waiting[0].stands_in = List.filled(500, zones[0]) }
+  check(floor, "decide", 10, () => given + answer_size(policy.decide(moving, waiting, now)))
+}
+
 fn main() {
   for floor in 0..8 { check_floor(floor, is_grid: true) }
   for floor in 8..11 { check_floor(floor, is_grid: false) }
+  for floor in 11..15 { check_crowd(floor, with_standing: floor % 2 == 1) }
 }
