@@ -79,7 +79,9 @@ fn find_blockers(parties: [Party], waiting_count: Size) -> List<List<Int>> {
     if i < waiting_count {
       party.request.stands_in
     } else {
-      party.request.stands_in + party.movement.zones[party.request.left_behind..]
+      // The set keeps a zone that's listed many times from being copied as many.
+      remaining = Set.of(party.movement.zones[party.request.left_behind..])
+      party.request.stands_in + remaining.into_list()
     }
   })
 

@@ -22,7 +22,7 @@ pub fn occupiers(wanted: [[Text]], occupants: [[Text]]) -> List<List<Int>> {
 
   users = users_by_zone(occupants)
   if users.is_empty() { return List.filled(wanted.size, List<Int>()) }
-  List.filled_by(wanted.size, i => occupiers_of(wanted[i], i, users))
+  List.filled_by(wanted.size, i => others_in(wanted[i], i, users))
 }
 
 pub spec fn are_occupiers_of(zones: [Text], i: Int, others: [Int], occupants: [[Text]]) -> Bool {
@@ -42,7 +42,7 @@ pub fn links(wanted: [[Text]], occupants: [[Text]]) -> List<List<Int>> {
   }
 
   users = users_by_zone(occupants)
-  to_zones = wanted.map(zones => zones.filter_map(zone => wanted.size + try users.position(zone)))
+  to_zones = wanted.map(zones => positions_in(users, zones).map(at => wanted.size + at))
   to_zones + users.values()
 }
 
@@ -147,12 +147,18 @@ spec fn are_others_in(zones: [Text], i: Int, others: [Int], users: Map<Text, Lis
   }
 }
 
-// This reads a zone's occupants once, however often the zone is wanted.
-fn occupiers_of(zones: [Text], i: Int, users: Map<Text, List<Int>>) -> List<Int> {
-  claim are_others_in(zones, i, result, users)
+// The positions in `users` of those of the zones that have any, once each. A movement may come back
+// to a zone many times, and going through its users each time would multiply the work on each pair.
+fn positions_in(users: Map<Text, List<Int>>, zones: [Text]) -> List<Int> {
+  claim result.all_distinct(at => at)
+  claim every at: Int {
+    result.has(at) == any zone in zones { users.position(zone) == at }
+  }
 
-  occupied = zones.filter(zone => users.has(zone))
-  if occupied.is_empty() { [] } else { others_in(Set.of(occupied).into_list(), i, users) }
+  var found = zones.filter_map(zone => users.position(zone))
+  found.sort()
+  found.dedup()
+  found
 }
 
 // Who uses any of these zones, apart from i.
@@ -160,13 +166,7 @@ fn others_in(zones: [Text], i: Int, users: Map<Text, List<Int>>) -> List<Int> {
   claim are_others_in(zones, i, result, users)
 
   var found = Set<Int>()
-  for at, zone in zones {
-    invariant every j: Int {
-      found.has(j) == any used in zones[..at] { lists(users, used, j) }
-    }
-
-    if users.get(zone) is some(positions) { found.extend(positions) }
-  }
+  for at in positions_in(users, zones) { found.extend(users.value_at(at)) }
 
   found.swap_remove(i)
   found.keys().sorted()
