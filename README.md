@@ -85,7 +85,7 @@ order, and then the lowest id. It has two jobs. Where someone is in another's wa
 [clearing order](#standing-and-jams) does them instead.
 
 - **Yielding goes round in a circle.** The member who is first by the tie-break stops yielding to
-  the next member, who waits for it instead. `circles` has an entry for each such winner, with the
+  the next member, who waits for it instead. `circles` has an entry for each such winner, with a
   shortest circle that it wins and everyone it passed. A winner still waits for whatever else is in
   its way.
 - **No rule settles a pair, and both could go.** The one who is first by the tie-break goes.
@@ -258,7 +258,8 @@ after those that they've left behind.
   waits for it instead. No rule is set aside anywhere else: all others who must yield to a rival are
   held for it.
 - `circles` has one entry for each such winner, in the clearing order, and no others. Its `members`
-  are a real circle that the winner wins, and `passed` has just those that it stopped yielding to.
+  are a shortest one of the circles that the winner wins, and `passed` has just those that it
+  stopped yielding to.
 - The waits in an answer never form a circle, except among one jam's members.
 - Who is moving, and how many zones they've left behind, never changes `circles`, `jams` or `stuck`.
 
@@ -287,8 +288,6 @@ rely on Stet's standard library, of which a few facts, such as that a sort only 
 items, are assumed. No rule is left to a check at run time.
 
 ## What's only tested
-- That a reported circle is a shortest one of those that its winner wins. The circle finder is tried
-  on every way that five can yield, and compared with Stet's `graph` library on larger crowds.
 - That no list of waits or of those passed names anyone twice, and that the order of `moving` and
   `waiting` makes no difference. Whole decisions are compared with a plain version on about 45,000
   random policies: 35,000 of them with standing, and 15,000 of those with zones left behind too.

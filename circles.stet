@@ -44,7 +44,7 @@ pub spec fn stands_right(yields_to: [List<Int>], places: [Int], i: Int) -> Bool 
 }
 
 pub spec fn Circle.is_true(self, yields_to: [List<Int>]) -> Bool {
-  is_circle(yields_to, @members)
+  walks.is_shortest_circle(yields_to, @members)
     and @members.size > 1
     and @members.all_distinct(i => i)
     and (every i in @members { 0 <= i < yields_to.size })
@@ -75,19 +75,34 @@ pub fn line_up(yields_to: [List<Int>]) -> Line {
 
   places = order.places(yields_to)
   proof passes_those_behind(yields_to, places)
+  passed = List.filled_by(yields_to.size, i => passed_by(i, yields_to, places))
 
-  // The finder would keep a second copy of all the yielding.
-  if every i, others in yields_to { others.all(j => places[j] < places[i]) } {
-    return Line { places, circles: [] }
+  prove every i, others in passed {
+    if others.is_empty() { is_reported(yields_to, [], i) }
   }
 
-  var circles = List<Circle>(), finder = shortest.Finder(yields_to, places)
-  for i, others in yields_to {
-    invariant are_reported(yields_to, circles, i)
+  // A finder keeps a second copy of all the yielding, so there's none unless it's needed.
+  if passed.all(others => others.is_empty()) { return Line { places, circles: [] } }
 
-    passed = others.filter(j => places[i] < places[j])
-    if not passed.is_empty() { circles.push(Circle { members: finder.circle(i), passed }) }
+  var circles = List<Circle>(), finder = shortest.Finder(yields_to, places)
+  for i, others in passed {
+    invariant are_reported(yields_to, circles, i) and identical(finder.yields_to, yields_to)
+
+    prove every j: Int { others.has(j) == passes(yields_to, i, j) }
+    if not others.is_empty() {
+      circles.push(Circle { members: finder.circle(i), passed: others })
+    }
   }
 
   Line { places, circles }
+}
+
+fn passed_by(i: Int, yields_to: [List<Int>], places: [Int]) -> List<Int> {
+  proved require stands_right(yields_to, places, i)
+  claim every j: Int { result.has(j) == passes(yields_to, i, j) }
+  claim if not result.is_empty() { shortest.wins_a_circle(yields_to, i) } by {
+    prove passes(yields_to, i, result[0])
+  }
+
+  yields_to[i].filter(j => places[i] < places[j])
 }

@@ -467,7 +467,7 @@ pub spec fn Policy.are_reported(self, entries: [Circle], order: [Request], now: 
 pub spec fn Circle.is_won_by(self, request: Request) -> Bool { @members.first() == request.id }
 
 // Whether the entry names the members of this circle, once each, and only those whom its winner
-// passes.
+// passes, and the winner wins no shorter circle.
 pub spec fn Policy.is_entry_for(
   self,
   entry: Circle,
@@ -478,9 +478,24 @@ pub spec fn Policy.is_entry_for(
   @is_circle(members, order, now)
     and entry.members == members.map(member => member.id)
     and entry.members.all_distinct(id => id)
+    and @wins_none_shorter(members, order, now)
     and every id in entry.passed {
       any other in order { other.id == id and @passes(members[0], other, order, now) }
     }
+}
+
+pub spec fn Policy.wins_none_shorter(
+  self,
+  members: [Request],
+  order: [Request],
+  now: Moment,
+) -> Bool {
+  opaque
+  every other: Round {
+    if @is_circle(other.members, order, now) and other.members.first() == members.first() {
+      members.size <= other.members.size
+    }
+  }
 }
 
 // A list of waits has everyone who still holds or stands in the held request's zones, and each

@@ -5,7 +5,7 @@
 part proofs/shortest
 
 import ./order
-import ./walks { is_well_formed, yields }
+import ./walks { Walk, is_circle, is_shortest_circle, is_walk, is_well_formed, yields }
 
 // The searches are kept between winners, so that a short one costs little in a large crowd.
 pub type Finder {
@@ -38,27 +38,77 @@ fn reverse_of(yields_to: [List<Int>]) -> List<List<Int>> {
 
   var reverse_steps = List.filled(yields_to.size, List<Int>())
   for i, others in yields_to {
-    for j in others { reverse_steps[j].push(i) }
+    invariant every from: Int {
+      every to: Int {
+        yields(reverse_steps, to, from) == (from < i and yields(yields_to, from, to))
+      }
+    }
+
+    spec before = reverse_steps
+    for done, j in others {
+      invariant every from: Int {
+        every to: Int {
+          yields(reverse_steps, to, from)
+            == (yields(before, to, from) or (from == i and others[..done].has(to)))
+        }
+      }
+
+      reverse_steps[j].push(i)
+    }
   }
 
   reverse_steps
 }
 
+pub spec fn wins_a_circle(yields_to: [List<Int>], winner: Int) -> Bool {
+  any circle: Walk {
+    is_circle(yields_to, circle.stops) and circle.stops[0] == winner
+  }
+}
+
 // A shortest one of the circles that `winner` wins, which starts with it.
 pub fn Finder.circle(edit self, winner: Int) -> List<Int> {
+  proved require 0 <= winner < @yields_to.size and wins_a_circle(@yields_to, winner)
+  claim identical(@yields_to, old @yields_to) and identical(@places, old @places)
+  claim is_shortest_circle(@yields_to, result) and result[0] == winner
+  claim result.all_distinct(i => i) and every i in result { i < @yields_to.size }
+
   @forward.start(winner, @yields_to)
   @backward.start(winner, @yielded_to_by)
   loop {
+    invariant @is_searching(winner)
+    decreases 2 * @yields_to.size - @forward.done - @backward.done
+
+    proof @has_not_met(winner)
+
     // Taking the cheaper side keeps a search from reading the long list of someone who conflicts
     // with everyone, or from following a long queue that leads into the circle.
     if @forward.cost <= @backward.cost {
-      if @forward.widen(@backward, @yields_to, @places) is some((last, next)) {
-        return joined(@forward, last, @backward, next)
+      if @forward.widen(@backward, @yields_to, @places, winner) is some((last, next)) {
+        return @joined(last, next)
       }
-    } else if @backward.widen(@forward, @yielded_to_by, @places) is some((next, last)) {
-      return joined(@forward, last, @backward, next)
+    } else if @backward.widen(@forward, @yielded_to_by, @places, winner) is some((next, last)) {
+      return @joined(last, next)
     }
   }
+}
+
+// The circle that goes out to the forward visit at `last`, and back from the backward one at
+// `next`.
+fn Finder.joined(self, last: Size, next: Size) -> List<Int> {
+  proved require last < @forward.visits.size and next < @backward.visits.size
+
+  spec winner = @forward.visits[0].member
+  proved require @forward.is_tree(@yields_to, winner) and @backward.is_tree(@yielded_to_by, winner)
+  proved require @forward.is_apart_from(@backward)
+  proved require yields(@yields_to, @forward.visits[last].member, @backward.visits[next].member)
+  claim is_circle(@yields_to, result) and result[0] == winner
+  claim result.all_distinct(i => i) and every i in result { i < @yields_to.size }
+  claim result.size == @forward.visits[last].distance + 1 + @backward.visits[next].distance
+
+  out = @forward.trail(last, @yields_to).reversed()
+  back = @backward.trail(next, @yielded_to_by)
+  out + back[..back.size - 1]
 }
 
 // A breadth-first search from a winner, who is its first visit. The steps from the first `done`
@@ -70,6 +120,9 @@ type Search { visits: List<Visit> = [], done: Size = 0, cost: i128 = 0, position
 data Visit { member: Int, from: Size, distance: Size }
 
 fn Search.start(edit self, winner: Int, steps: [List<Int>]) {
+  proved require 0 <= winner < steps.size == @positions.size
+  claim @is_tree(steps, winner) and @visits.size == 1 and @done == 0
+
   @visits.clear()
   @done = 0
   @cost = 0
@@ -77,24 +130,60 @@ fn Search.start(edit self, winner: Int, steps: [List<Int>]) {
 }
 
 fn Search.add(edit self, visit: Visit, steps: [List<Int>]) {
+  proved require 0 <= visit.member < steps.size == @positions.size
+  proved require 0 <= @cost <= @visits.size * Size.largest()
+
   @positions[visit.member] = @visits.size
   @visits.push(visit)
   @cost += steps[visit.member].size
 }
 
 fn Search.find(self, member: Int) -> Size? {
+  proved require 0 <= member < @positions.size
+
   at = @positions[member]
   if at < @visits.size and @visits[at].member == member { at } else { none }
 }
 
 // Goes one step further from the winner. If a step leads to someone whom `other` has found, it
 // stops, and returns the positions of that step's two ends, here and in `other`.
-fn Search.widen(edit self, other: Search, steps: [List<Int>], places: [Int]) -> (Size, Size)? {
-  winner = @visits[0].member
+fn Search.widen(
+  edit self,
+  other: Search,
+  steps: [List<Int>],
+  places: [Int],
+  winner: Int,
+) -> (Size, Size)? {
+  spec radius = (old self).radius()
+
+  proved require can_search(steps, places)
+    and @is_sound(steps, places, winner)
+    and @done < @visits.size
+  proved require other.positions.size == steps.size and other.has(winner) and @is_apart_from(other)
+  claim @is_tree(steps, winner) and @is_apart_from(other)
+  claim if result is some((here, there)) {
+    here < @visits.size
+      and there < other.visits.size
+      and @visits[here].distance == radius
+      and yields(steps, @visits[here].member, other.visits[there].member)
+  } else {
+    @is_sound(steps, places, winner) and @done > old @done
+  }
+
   end = @visits.size
   while @done < end {
+    invariant @is_tree(steps, winner) and @is_apart_from(other) and @is_widening(end, radius)
+    invariant @has_followed_done(steps, places, winner)
+
     from = @visits[@done]
-    for member in steps[from.member] {
+    spec done = @done
+    for followed, member in steps[from.member] {
+      invariant @is_tree(steps, winner) and @is_apart_from(other) and @is_widening(end, radius)
+      invariant @has_followed_done(steps, places, winner)
+        and @done == done
+        and @visits[done] == from
+      invariant @covers(steps[from.member][..followed], radius + 1, places, winner)
+
       if not may_join(places, winner, member) { continue }
       if other.find(member) is some(at) { return (@done, at) }
       if @find(member) is none {
@@ -110,21 +199,30 @@ fn Search.widen(edit self, other: Search, steps: [List<Int>], places: [Int]) -> 
 
 // Nobody who is lower than a winner, or stands ahead of it, is in its circles.
 fn may_join(places: [Int], winner: Int, member: Int) -> Bool {
+  proved require 0 <= winner < places.size and member < places.size
+
   winner <= member and places[winner] <= places[member]
 }
 
-// The circle that goes out to the forward visit at `last`, and back from the backward one at
-// `next`.
-fn joined(forward: Search, last: Size, backward: Search, next: Size) -> List<Int> {
-  [forward.visits[0].member] + forward.trail(last).reversed() + backward.trail(next)
-}
+// The members from the visit at `last` back to the winner. This takes `steps` only for its claims.
+fn Search.trail(self, last: Size, steps: [List<Int>]) -> List<Int> {
+  proved require last < @visits.size and @is_tree(steps, @visits[0].member)
+  claim result.size == @visits[last].distance + 1 and result.all_distinct(i => i)
+  claim result[0] == @visits[last].member and result[result.size - 1] == @visits[0].member
+  claim every k in 1..result.size { yields(steps, result[k], result[k - 1]) }
+  claim every i in result { @has(i) }
 
-// The members from the visit at `last` back to the winner, who is left out.
-fn Search.trail(self, last: Size) -> List<Int> {
-  var trail = List<Int>(), at = last
+  var trail: List<Int> = [@visits[last].member], at = last
   while at > 0 {
-    trail.push(@visits[at].member)
+    invariant at <= last and trail.size == @visits[last].distance - @visits[at].distance + 1
+    invariant trail.size > 0 and trail.all_distinct(i => i)
+    invariant trail[0] == @visits[last].member and trail[trail.size - 1] == @visits[at].member
+    invariant every k in 1..trail.size { yields(steps, trail[k], trail[k - 1]) }
+    invariant every i in trail { @has(i) and @positions[i] >= at }
+    decreases at
+
     at = @visits[at].from
+    trail.push(@visits[at].member)
   }
 
   trail

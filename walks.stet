@@ -24,6 +24,15 @@ pub spec fn is_circle(yields_to: [List<Int>], members: [Int]) -> Bool {
     and every member in members { members[0] <= member }
 }
 
+// Whether this is a circle, and no other with the same lowest member is shorter.
+pub spec fn is_shortest_circle(yields_to: [List<Int>], members: [Int]) -> Bool {
+  is_circle(yields_to, members) and every other: Walk {
+    if is_circle(yields_to, other.stops) and other.stops[0] == members[0] {
+      members.size <= other.stops.size
+    }
+  }
+}
+
 // This has a type of its own so that `any` and `every` cover walks of any length.
 pub spec data Walk { stops: List<Int> }
 

@@ -151,8 +151,9 @@ spec fn are_others_in(zones: [Text], i: Int, others: [Int], users: Map<Text, Lis
 // to a zone many times, and going through its users each time would multiply the work on each pair.
 fn positions_in(users: Map<Text, List<Int>>, zones: [Text]) -> List<Int> {
   claim result.all_distinct(at => at)
-  claim every at: Int {
-    result.has(at) == any zone in zones { users.position(zone) == at }
+  claim every at in result { 0 <= at < users.size and zones.has(users.key_at(at)) }
+  claim every zone in zones {
+    if users.position(zone) is some(at) { result.has(at) }
   }
 
   var found = zones.filter_map(zone => users.position(zone))
@@ -166,7 +167,14 @@ fn others_in(zones: [Text], i: Int, users: Map<Text, List<Int>>) -> List<Int> {
   claim are_others_in(zones, i, result, users)
 
   var found = Set<Int>()
-  for at in positions_in(users, zones) { found.extend(users.value_at(at)) }
+  positions = positions_in(users, zones)
+  for done, at in positions {
+    invariant every j: Int {
+      found.has(j) == any used in positions[..done] { users.value_at(used).has(j) }
+    }
+
+    found.extend(users.value_at(at))
+  }
 
   found.swap_remove(i)
   found.keys().sorted()

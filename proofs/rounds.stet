@@ -213,6 +213,34 @@ spec fn Scene.is_report_of(self, entry: Circle, circle: circles.Circle) -> Bool 
     and are_ids_at(@parties, entry.passed, circle.passed)
 }
 
+proof fn Scene.agrees_on_shortest(
+  self,
+  policy: Policy,
+  order: [Request],
+  yields_to: [List<Int>],
+  members: [Request],
+  stops: [Int],
+) {
+  require @stands_for(policy, order, yields_to), @are_at(members, stops)
+  require walks.is_shortest_circle(yields_to, stops)
+  claim policy.wins_none_shorter(members, order, @now)
+
+  prove every other: Round {
+    if policy.is_circle(other.members, order, @now) and other.members[0] == members[0] {
+      members.size <= other.members.size
+    }
+  } by {
+    walk = Walk {
+      stops: other.members.map(
+        member => @parties.find_where(party => party.request == member) else 0
+      ),
+    }
+
+    @agrees_on_circle(policy, order, yields_to, other.members, walk.stops)
+    prove walk.stops[0] == stops[0]
+  }
+}
+
 proof fn Scene.reports_truly(
   self,
   policy: Policy,
@@ -227,6 +255,7 @@ proof fn Scene.reports_truly(
 
   round = Round { members: requests_at(@parties, circle.members) }
   @agrees_on_circle(policy, order, yields_to, round.members, circle.members)
+  @agrees_on_shortest(policy, order, yields_to, round.members, circle.members)
   prove every at, id in entry.passed {
     any other in order {
       other.id == id and policy.passes(round.members[0], other, order, @now)
