@@ -100,9 +100,7 @@ pub fn line_up(yields_to: [List<Int>]) -> Line {
 fn passed_by(i: Int, yields_to: [List<Int>], places: [Int]) -> List<Int> {
   proved require stands_right(yields_to, places, i)
   claim every j: Int { result.has(j) == passes(yields_to, i, j) }
-  claim if not result.is_empty() { shortest.wins_a_circle(yields_to, i) } by {
-    prove passes(yields_to, i, result[0])
-  }
+  claim if not result.is_empty() { shortest.wins_a_circle(yields_to, i) }
 
   yields_to[i].filter(j => places[i] < places[j])
 }

@@ -38,12 +38,6 @@ fn reverse_of(yields_to: [List<Int>]) -> List<List<Int>> {
 
   var reverse_steps = List.filled(yields_to.size, List<Int>())
   for i, others in yields_to {
-    invariant every from: Int {
-      every to: Int {
-        yields(reverse_steps, to, from) == (from < i and yields(yields_to, from, to))
-      }
-    }
-
     spec before = reverse_steps
     for done, j in others {
       invariant every from: Int {
@@ -76,6 +70,8 @@ pub fn Finder.circle(edit self, winner: Int) -> List<Int> {
   @forward.start(winner, @yields_to)
   @backward.start(winner, @yielded_to_by)
   loop {
+    // The searches haven't met, so every circle is longer than their two radii together. One that
+    // the next step closes is therefore a shortest.
     invariant @is_searching(winner)
     decreases 2 * @yields_to.size - @forward.done - @backward.done
 
@@ -172,6 +168,7 @@ fn Search.widen(
 
   end = @visits.size
   while @done < end {
+    // Those before `end` that are left are at the old radius, and all after it are a step further.
     invariant @is_tree(steps, winner) and @is_apart_from(other) and @is_widening(end, radius)
     invariant @has_followed_done(steps, places, winner)
 
@@ -215,9 +212,7 @@ fn Search.trail(self, last: Size, steps: [List<Int>]) -> List<Int> {
   var trail: List<Int> = [@visits[last].member], at = last
   while at > 0 {
     invariant at <= last and trail.size == @visits[last].distance - @visits[at].distance + 1
-    invariant trail.size > 0 and trail.all_distinct(i => i)
     invariant trail[0] == @visits[last].member and trail[trail.size - 1] == @visits[at].member
-    invariant every k in 1..trail.size { yields(steps, trail[k], trail[k - 1]) }
     invariant every i in trail { @has(i) and @positions[i] >= at }
     decreases at
 

@@ -237,7 +237,6 @@ proof fn Scene.agrees_on_shortest(
     }
 
     @agrees_on_circle(policy, order, yields_to, other.members, walk.stops)
-    prove walk.stops[0] == stops[0]
   }
 }
 

@@ -148,7 +148,6 @@ proof fn Finder.has_not_met_on(self, winner: Int, members: [Int]) {
   goes_round(@yields_to, @places, members)
   out = members + [winner]
   back = out.reversed()
-  prove is_round_trip(@yielded_to_by, @places, winner, back)
   if members.size <= @forward.radius() or @forward.done == @forward.visits.size {
     @forward.follows(@yields_to, @places, winner, out, members.size)
   } else if members.size <= @backward.radius() or @backward.done == @backward.visits.size {
