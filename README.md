@@ -63,8 +63,8 @@ those who are still to go. Once nobody is moving on "out", you can change it or 
 
 ## Rules
 For two requests that share a zone, the first rule that tells one to yield, and not the other,
-decides, unless it's [set aside in a circle](#circles-and-ties). Answers name a rule by its position,
-from 0.
+decides, unless it's [set aside in a circle](#circles-and-ties). Answers name a rule by its
+position, from 0.
 
 | Rule | Who yields |
 |-|-|
@@ -299,14 +299,19 @@ items, are assumed. No rule is left to a check at run time.
 - The zones that a conflict names, and the order of `conflicts`, `unsettled` and a gap's cases, with
   nothing listed twice.
 - Which error a refused policy or an invalid request gets, and the wording of errors.
-- That time keeps in step with a call's arguments and answer on large floors of many shapes
-  ([test/growth.stet](test/growth.stet)).
+- That time stays within a fixed allowance for each item of a call's arguments and answer, on large
+  grids, scattered jobs and crowds whose movements repeat their zones
+  ([test/growth.stet](test/growth.stet)). [Speed](#speed) says where it grows faster than they do.
 
 ## Speed
 Time grows with the conflicting pairs, times the zones that each pair shares and the rules tried for
 it. A rule costs as much as its lists are long. As measured by [test/large.stet](test/large.stet),
 10,000 robots on a grid take about 20 ms, 22,500 in a tangle of circles take 0.15 s, and 1,000 under
 a table of 1,000 rules take 25 ms.
+
+A zone that a movement lists again is read again for each request on it, whether waiting, moving or
+standing, but adds nothing for each pair. 1,000 who wait for a shuttle take 45 ms if it lists its
+two zones once, and 60 ms if it lists them 1,000 times over.
 
 Standing adds time for each zone that's stood in or wanted, and for each wait that it causes, times
 the zones involved. Conflicts with the stuck cost nothing. A row of 100,000 robots takes 0.25 s, and
@@ -321,9 +326,17 @@ machines take about 20 ms for 10 classes, and 13 s for 100.
 
 A crowd that all wants one zone is the worst case, since every pair conflicts. Both time and memory
 then grow with the square of the crowd: first come, first served takes 40 ms for 1,000, and up to a
-second and 700 MB for 4,000. If nearly all of them are in circles too, finding each winner's
-shortest grows with the cube: 0.15 s for 1,000, and 5 s for 4,000.
+second and 700 MB for 4,000.
 
-Each winner's circle is searched for separately, so time also grows with the square of the circles
-that all pass through one request, such as a sweep of the whole floor. With or without standing,
-32,000 such circles among 96,000 robots take about 2 s.
+Each winner's shortest circle is searched for separately, from both ends, so circles can make time
+grow faster than the arguments and the answer. At worst, it grows with the winners times the
+conflicting pairs. These are the cases that are known:
+
+- **Scattered jobs.** Where each job's few rivals are anywhere on the floor, time grows about as the
+  jobs times their square root. With three machines each, drawn from as many as there are jobs, and
+  classes that yield in a circle, 25,000 take 0.3 s, 100,000 take 2 s and a million take 50 s. With
+  no circles, they take 0.1 s, 0.5 s and 7 s.
+- **A crowd at one zone.** If nearly all are in circles of three, 1,000 take 0.1 s and 4,000 take
+  2 s. With longer circles, time grows with the cube of the crowd: 0.2 s, and 5 to 7 s.
+- **Two sweeps of the whole floor.** Time can grow with the square of the circles that all pass
+  through two such requests: 32,000 take 3 s. Through just one, 100,000 take 1 s.

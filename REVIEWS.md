@@ -1,4 +1,6 @@
 # Reviews
+Both slow cases below have since been mended, and README.md now warns of points 1, 6 and 7. The
+owner has settled point 4 as built.
 
 ## 2027-01-09, after zones left behind (28cc4af)
 I found no wrong answer and no panic, and one slow case.
