@@ -97,6 +97,7 @@ pub fn line_up(yields_to: [List<Int>]) -> Line {
   Line { places, circles }
 }
 
+// Those whom i yields to, but stands ahead of.
 fn passed_by(i: Int, yields_to: [List<Int>], places: [Int]) -> List<Int> {
   proved require stands_right(yields_to, places, i)
   claim every j: Int { result.has(j) == passes(yields_to, i, j) }

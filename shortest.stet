@@ -10,7 +10,7 @@ import ./walks { Walk, is_circle, is_shortest_circle, is_walk, is_well_formed, y
 // The searches are kept between winners, so that a short one costs little in a large crowd.
 pub type Finder {
   pub readonly yields_to: [List<Int>],
-  pub readonly places: [Int],
+  places: [Int],
   yielded_to_by: List<List<Int>>,
   forward: Search,
   backward: Search,
@@ -21,7 +21,7 @@ pub type Finder {
 
 pub fn Finder.new(yields_to: [List<Int>], places: [Int]) -> Finder {
   proved require is_well_formed(yields_to) and order.are_right(yields_to, places)
-  claim identical(result.yields_to, yields_to) and identical(result.places, places)
+  claim identical(result.yields_to, yields_to)
 
   Finder {
     yields_to,
@@ -63,7 +63,7 @@ pub spec fn wins_a_circle(yields_to: [List<Int>], winner: Int) -> Bool {
 // A shortest one of the circles that `winner` wins, which starts with it.
 pub fn Finder.circle(edit self, winner: Int) -> List<Int> {
   proved require 0 <= winner < @yields_to.size and wins_a_circle(@yields_to, winner)
-  claim identical(@yields_to, old @yields_to) and identical(@places, old @places)
+  claim identical(@yields_to, old @yields_to)
   claim is_shortest_circle(@yields_to, result) and result[0] == winner
   claim result.all_distinct(i => i) and every i in result { i < @yields_to.size }
 
@@ -92,9 +92,9 @@ pub fn Finder.circle(edit self, winner: Int) -> List<Int> {
 // The circle that goes out to the forward visit at `last`, and back from the backward one at
 // `next`.
 fn Finder.joined(self, last: Size, next: Size) -> List<Int> {
-  proved require last < @forward.visits.size and next < @backward.visits.size
-
   spec winner = @forward.visits[0].member
+
+  proved require last < @forward.visits.size and next < @backward.visits.size
   proved require @forward.is_tree(@yields_to, winner) and @backward.is_tree(@yielded_to_by, winner)
   proved require @forward.is_apart_from(@backward)
   proved require yields(@yields_to, @forward.visits[last].member, @backward.visits[next].member)
