@@ -1,15 +1,9 @@
 import yields { Circle, Decision, Request, Rule, TieBreak, Wait }
+import ./answers { going, waits_of }
 import ./crossroads { at, crossroads, gives_way, vehicle }
 
 fn to_the_right() -> List<Rule> {
   [gives_way("N", "W"), gives_way("W", "S"), gives_way("S", "E"), gives_way("E", "N")]
-}
-
-fn going(decision: Decision) -> List<Text> { decision.go.map(request => request.id) }
-
-fn waits(decision: Decision, id: Text) -> List<Wait> {
-  held = decision.held.first_where(held => held.request.id == id) else panic("{id} isn't held")
-  held.waits_for
 }
 
 test "with nobody waiting, there's nothing to decide" {
@@ -26,27 +20,27 @@ test "even an ambulance waits for someone under way" {
   policy = crossroads([:by_class(["ambulance"])])
   decision = policy.decide([vehicle("north")], [vehicle("west", 0, "ambulance")], at(0))
   expect decision.go.is_empty()
-  expect waits(decision, "west") == [Wait { id: "north", reason: :under_way }]
+  expect waits_of(decision, "west") == [Wait { id: "north", reason: :under_way }]
 }
 
 test "two who are already in the same zone are left alone" {
   decision = crossroads([]).decide([vehicle("north"), vehicle("east")], [vehicle("south")], at(0))
   expect decision.held.size == 1
-  expect waits(decision, "south") == [Wait { id: "east", reason: :under_way }]
+  expect waits_of(decision, "south") == [Wait { id: "east", reason: :under_way }]
 }
 
 test "right of way holds while its owner is held up" {
   policy = crossroads(to_the_right())
   decision = policy.decide([vehicle("south")], [vehicle("north"), vehicle("west")], at(0))
   expect decision.go.is_empty()
-  expect waits(decision, "north") == [Wait { id: "west", reason: :rule(0) }]
+  expect waits_of(decision, "north") == [Wait { id: "west", reason: :rule(0) }]
 }
 
 test "without right of way, someone who is held up holds nobody else" {
   waiting = [vehicle("north", 5), vehicle("west", 0)]
   decision = crossroads([]).decide([vehicle("south")], waiting, at(9))
   expect going(decision) == ["north"]
-  expect waits(decision, "west")
+  expect waits_of(decision, "west")
     == [Wait { id: "north", reason: :unsettled }, Wait { id: "south", reason: :under_way }]
 }
 
@@ -57,7 +51,7 @@ test "four who all yield to the right are a circle, which the longest wait wins"
   expect decision.circles
     == [Circle { members: ["south", "east", "north", "west"], passed: ["east"] }]
   expect decision.held.map(held => held.request.id) == ["west", "north", "east"]
-  expect waits(decision, "east")
+  expect waits_of(decision, "east")
     == [Wait { id: "south", reason: :circle(2) }, Wait { id: "north", reason: :rule(3) }]
 }
 

@@ -1,39 +1,31 @@
-// The traps that README.md warns of, and the cures that it gives. Each zone is a letter.
-import yields { Circle, Decision, Group, Held, Movement, Policy, Request, Rule, TieBreak, Wait }
+// The traps that README.md warns of, and the cures that it gives.
+import yields { Circle, Group, Held, Movement, Policy, Request, Rule, TieBreak, Wait }
+import ./answers { going }
+import ./floors { classes, floor, forklift, letters, medic, mover, now, picker }
 
-const now = Moment.epoch()
-
-fn letters(text: Str) -> List<Text> { text.char_list().map(letter => "{letter}") }
-
-fn movement(name: Text, zones: Str) -> Movement {
-  Movement { name, approach: name, zones: letters(zones) }
+// A policy whose movements have these names and zones, so that a name can change its zones.
+fn policy_of(routes: [(Text, Text)]) -> Policy {
+  movements = routes.map(((name, zones)) => Movement { name, zones: letters(zones) })
+  Policy.new(movements, [], [:longest_wait], classes)
 }
-
-fn request(id: Text, movement: Text, waited: Duration, class: Text = "") -> Request {
-  Request { id, movement, class, arrived: now - waited }
-}
-
-fn going(decision: Decision) -> List<Text> { decision.go.map(each => each.id) }
-
-fn policy_of(movements: [Movement]) -> Policy { Policy.new(movements, [], [:longest_wait]) }
 
 test "a new policy can't tell that a moving request was released on other zones, or in another order" {
-  ada = request("Ada", "out", 9s)
-  bo = request("Bo", "a", 2s)
-  rerouted = policy_of([movement("out", "b"), movement("a", "a")])
+  ada = picker("Ada", "out", 9s)
+  bo = picker("Bo", "a", 2s)
+  rerouted = policy_of([("out", "b"), ("a", "a")])
   expect going(rerouted.decide([ada], [bo], now)) == ["Bo"]
 
   // She was released on "ba", and has left b.
-  reordered = policy_of([movement("out", "ab"), movement("a", "a")])
-  expect going(reordered.decide([Request { ..ada, left_behind: 1 }], [bo], now)) == ["Bo"]
+  reordered = policy_of([("out", "ab"), ("a", "a")])
+  expect going(reordered.decide([mover("Ada", "out", 1)], [bo], now)) == ["Bo"]
 }
 
 test "a moving request keeps its zones under a new policy that gives the changed route a new name" {
-  ada = request("Ada", "out", 9s)
-  bo = request("Bo", "a", 2s)
-  expect policy_of([movement("out", "a"), movement("a", "a")]).decide([], [ada], now).go == [ada]
+  ada = picker("Ada", "out", 9s)
+  bo = picker("Bo", "a", 2s)
+  expect policy_of([("out", "a"), ("a", "a")]).decide([], [ada], now).go == [ada]
 
-  policy = policy_of([movement("out", "a"), movement("detour", "b"), movement("a", "a")])
+  policy = policy_of([("out", "a"), ("detour", "b"), ("a", "a")])
   decision = policy.decide([ada], [bo], now)
   expect decision.go.is_empty()
   expect decision.held
@@ -43,17 +35,17 @@ test "a moving request keeps its zones under a new policy that gives the changed
 // The second at which Bo, who arrives at 1 for bc, is released between two streams of carts. A cart
 // takes a second for each of its two zones.
 fn turn_among_carts(rules: List<Rule>, carts_report: Bool) -> Int? {
-  policy = Policy.new(["ab", "ac", "bc"].map(name => movement(name, name)), rules, [:longest_wait])
+  policy = floor(["ab", "ac", "bc"], rules)
   var moving = List<Request>(), waiting = List<Request>()
   for second in 0..300 {
     time = Moment.from_seconds(second)
     if second == 1 {
-      waiting.push(Request { id: "Bo", movement: "bc", arrived: time })
+      waiting.push(Request { ..picker("Bo", "bc", 0s), arrived: time })
     }
 
     for name in ["ab", "ac"] {
       if not waiting.any(cart => cart.movement == name) {
-        waiting.push(Request { id: "cart {name} {second}", movement: name, arrived: time })
+        waiting.push(Request { ..picker("cart {name} {second}", name, 0s), arrived: time })
       }
     }
 
@@ -75,23 +67,15 @@ test "reporting zones left behind can starve someone, unless overdue is the firs
 }
 
 fn ward(tie_break: List<TieBreak>) -> Policy {
-  Policy.new(
-    movements: ["ab", "ac", "ad", "e"].map(name => movement(name, name)),
-    rules: [
-      :yields(Group { classes: ["picker"] }, Group { classes: ["medic"] }),
-      :by_approach(["ab", "ac", "ad"]),
-    ],
-    tie_break: tie_break,
-    classes: ["picker", "forklift", "medic"],
-  )
+  rules: List<Rule> = [
+    :yields(Group { classes: ["picker"] }, Group { classes: ["medic"] }),
+    :by_approach(["ab", "ac", "ad"]),
+  ]
+  floor(["ab", "ac", "ad", "e"], rules, tie_break)
 }
 
 fn picker_forklift_and_medic() -> List<Request> {
-  [
-    request("Ada", "ab", 9s, "picker"),
-    request("Bo", "ac", 1s, "forklift"),
-    request("Cy", "ad", 2s, "medic"),
-  ]
+  [picker("Ada", "ab", 9s), forklift("Bo", "ac", 1s), medic("Cy", "ad", 2s)]
 }
 
 test "a circle can set aside even the first rule" {
@@ -108,7 +92,7 @@ test "a class that's first in the tie-break wins its circles" {
 }
 
 test "standing can still bring another ahead of the class that's first in the tie-break" {
-  var waiting = picker_forklift_and_medic() + [request("Di", "e", 5s, "medic")]
+  var waiting = picker_forklift_and_medic() + [medic("Di", "e", 5s)]
   waiting[0].stands_in = ["e"]
   decision = ward([:by_class(["medic"]), :longest_wait]).decide([], waiting, now)
   expect going(decision) == ["Ada"]
