@@ -1,5 +1,6 @@
 import graph { Graph }
 import sim
+import ./graphs { any_graph }
 
 test "without a circle, everyone stands behind those that they yield to" {
   expect line_up([[2], [0, 2], []]) == Line { places: [1, 2, 0], circles: [] }
@@ -84,11 +85,9 @@ test "larger crowds are too" (sparseness: u8) {
 test "a winner's circle is as short as the graph library's shortest path among higher numbers" (
   sparseness: u8,
 ) {
-  everyone = List.filled_by(20, i => i)
-  yields_to =
-    everyone.map(i => everyone.filter(j => j != i and Sim.below(2 + sparseness % 30) == 0))
+  yields_to = any_graph(20, sparseness)
   circles = line_up(yields_to).circles
-  for winner in everyone {
+  for winner in 0..yields_to.size {
     higher = Graph.of_lists(yields_to.map(others => others.filter(j => j >= winner)))
     circle = circles.first_where(each => each.members[0] == winner)
     expect higher.shortest_path(winner, i => i == winner).map(path => path.size - 1)

@@ -1,5 +1,5 @@
 import graph { Graph }
-import sim
+import ./graphs { any_graph }
 
 test "a knot comes before those that it yields to" {
   yields_to: List<List<Int>> = [[3], [4], [0, 1], [2], [], [2]]
@@ -15,13 +15,8 @@ test "a search ignores those who aren't its members, whatever was searched befor
   expect finder.knots([]).is_empty()
 }
 
-fn any_crowd(count: Size, sparseness: u8) -> List<List<Int>> {
-  everyone = List.filled_by(count, i => i)
-  everyone.map(i => everyone.filter(j => j != i and Sim.below(2 + sparseness % 30) == 0))
-}
-
 test "the knots are the graph library's components" (sparseness: u8) {
-  yields_to = any_crowd(20, sparseness)
+  yields_to = any_graph(20, sparseness)
   components = Graph.of_lists(yields_to).strongly_connected_components().to_lists()
   var finder = Finder(yields_to)
   expect finder.knots(List.filled_by(20, i => i))

@@ -1,6 +1,6 @@
 // A slow, plain version of the package, which calls none of its code.
-import random
-import yields { Circle, Decision, Group, Jam, Reason, Request, Rule, Wait }
+import random { Rng }
+import yields { Circle, Decision, Group, Jam, Reason, Request, RequestError, Rule, Wait }
 import ./worlds { World }
 
 const now = Moment.epoch()
@@ -194,15 +194,47 @@ fn Model.expect_agreement(self, decision: Decision) {
   }
 }
 
+// A policy and its requests, to be decided by both the package and the plain version.
+data Trial { world: World, moving: List<Request>, waiting: List<Request> }
+
+fn Trial.new(edit rng: Rng, take world: World, moving_limit: Size) -> Trial {
+  moving = world.crowd(edit rng, "moving", moving_limit, now)
+  waiting = world.crowd(edit rng, "waiting", 13, now)
+  Trial { world, moving, waiting }
+}
+
+fn Trial.stand(edit self, edit rng: Rng, rarity: Int) {
+  @world.stand(edit rng, edit @moving, rarity)
+  @world.stand(edit rng, edit @waiting, rarity)
+}
+
+fn Trial.decide(self) -> Decision { @world.policy().decide(@moving, @waiting, now) }
+
+// The package's decision or its gridlock, which has to be the plain version's too.
+fn Trial.compare(self) -> Decision {
+  model = Model(@world, @moving, @waiting)
+  policy = @world.policy()
+  decision = policy.decide(@moving, @waiting, now) catch :gridlock(jams) {
+    expect model.is_gridlock() and jams == model.jams
+    fail RequestError.gridlock(jams)
+  }
+
+  model.expect_agreement(decision)
+  expect policy.decide(@moving.reversed(), @waiting.reversed(), now) == decision
+  decision
+}
+
+fn Trial.has_standing_step(self, circle: Circle) -> Bool {
+  members = circle.members.flat_map(id => @waiting.filter(a => a.id == id))
+  any i, member in members { @world.has_in_way(member, members[(i + 1) % members.size]) }
+}
+
 test "decisions agree with the plain version" {
   set_time_limit(120s)
   var rng = random.new(1), with_circles = 0, with_several = 0
   for _ in 0..10_000 {
     world = World(edit rng)
-    moving = world.crowd(edit rng, "moving", 3, now)
-    waiting = world.crowd(edit rng, "waiting", 13, now)
-    decision = world.policy().decide(moving, waiting, now)
-    Model(world, moving, waiting).expect_agreement(decision)
+    decision = Trial(edit rng, world, moving_limit: 3).compare()
     with_circles += Int(decision.circles.size > 0)
     with_several += Int(decision.circles.size > 1)
   }
@@ -216,32 +248,20 @@ test "decisions and gridlock agree with the plain version when requests stand so
   var rng = random.new(2), gridlocks = 0, with_jams = 0, with_several = 0, with_mixed_circles = 0
   for _ in 0..20_000 {
     world = World(edit rng)
-    var moving = world.crowd(edit rng, "moving", 3, now)
-    var waiting = world.crowd(edit rng, "waiting", 13, now)
+    var trial = Trial(edit rng, world, moving_limit: 3)
     rarity = 1 + rng.below(5)
-    world.stand(edit rng, edit moving, rarity)
-    world.stand(edit rng, edit waiting, rarity)
-    model = Model(world, moving, waiting)
-    policy = world.policy()
-    decision = policy.decide(moving, waiting, now) catch :gridlock(jams) {
-      expect model.is_gridlock() and jams == model.jams
+    trial.stand(edit rng, rarity)
+    decision = trial.compare() catch :gridlock(_) {
       gridlocks += 1
       continue
     }
 
-    model.expect_agreement(decision)
-    expect policy.decide(moving.reversed(), waiting.reversed(), now) == decision
     with_jams += Int(decision.jams.size > 0)
     with_several += Int(decision.jams.size > 1)
-    with_mixed_circles += Int(decision.circles.any(circle => model.has_standing_step(circle)))
+    with_mixed_circles += Int(decision.circles.any(circle => trial.has_standing_step(circle)))
   }
 
   expect gridlocks >= 100 and with_jams >= 1000 and with_several >= 50 and with_mixed_circles >= 100
-}
-
-fn Model.has_standing_step(self, circle: Circle) -> Bool {
-  members = circle.members.flat_map(id => @order.filter(a => a.id == id))
-  any i, member in members { @world.has_in_way(member, members[(i + 1) % members.size]) }
 }
 
 test "decisions agree with the plain version when zones are left behind, and circles and jams stay" {
@@ -252,18 +272,13 @@ test "decisions agree with the plain version when zones are left behind, and cir
     edit looping = world.movements[0].zones
     if looping.size > 1 and rng.below(2) == 0 { looping.push(looping[0]) }
 
-    var moving = world.crowd(edit rng, "moving", 4, now)
-    var waiting = world.crowd(edit rng, "waiting", 13, now)
-    if moving.is_empty() { continue }
+    var trial = Trial(edit rng, world, moving_limit: 4)
+    if trial.moving.is_empty() { continue }
     rarity = 2 + rng.below(20)
-    world.stand(edit rng, edit moving, rarity)
-    world.stand(edit rng, edit waiting, rarity)
-    policy = world.policy()
-    before = policy.decide(moving, waiting, now)
-    for edit request in moving { world.advance(edit rng, edit request) }
-    decision = policy.decide(moving, waiting, now)
-    Model(world, moving, waiting).expect_agreement(decision)
-    expect policy.decide(moving.reversed(), waiting.reversed(), now) == decision
+    trial.stand(edit rng, rarity)
+    before = trial.decide()
+    for edit request in trial.moving { trial.world.advance(edit rng, edit request) }
+    decision = trial.compare()
     expect decision.circles == before.circles
     expect decision.jams == before.jams and decision.stuck == before.stuck
     if decision.held == before.held { continue }
@@ -278,10 +293,9 @@ test "decisions agree with the plain version when zones are left behind, and cir
 test "the order of the lists makes no difference" (seed: u32) {
   var rng = random.new(seed)
   world = World(edit rng)
-  var moving = world.crowd(edit rng, "moving", 4, now)
-  var waiting = world.crowd(edit rng, "waiting", 13, now)
-  decision = world.policy().decide(moving, waiting, now)
-  rng.shuffle(edit moving)
-  rng.shuffle(edit waiting)
-  expect world.policy().decide(moving, waiting, now) == decision
+  var trial = Trial(edit rng, world, moving_limit: 4)
+  decision = trial.decide()
+  rng.shuffle(edit trial.moving)
+  rng.shuffle(edit trial.waiting)
+  expect trial.decide() == decision
 }
