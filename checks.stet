@@ -1,7 +1,86 @@
-// Refuses a policy with a slip in it. A rule that misspells a name would otherwise never apply, and
-// nobody would be told.
+// Refuses what a caller got wrong: first in a decision's requests, and then in a policy.
 
 part of yields
+
+// Refuses a bad request, or returns the moving and then the waiting, each in tie-break order. Of
+// several faults, it reports the first that it comes to, so callers would notice a new order here.
+fn Policy.check_requests(self, moving: [Request], waiting: [Request]) -> (List<Party>, List<Party>)
+    fails RequestError {
+  claim succeeds == @are_valid(moving, waiting)
+  claim never fails :gridlock(_)
+  claim if succeeds {
+    @is_ranking_of(result.0, moving) and @is_ranking_of(result.1, waiting)
+  }
+
+  everyone = waiting + moving
+  check_ids(everyone)
+  @check_zones(everyone)
+  ranked = @in_tie_break_order(@check_names(waiting))
+  under_way = @in_tie_break_order(@check_names(moving))
+  check_left_behind(under_way, waiting)
+  proof @ranks_parties(under_way, moving)
+  proof @ranks_parties(ranked, waiting)
+  (under_way, ranked)
+}
+
+fn check_ids(requests: [Request]) fails RequestError {
+  claim succeeds == requests.all_distinct(request => request.id)
+  claim never fails :gridlock(_)
+
+  var ids = Set<Text>()
+  for request in requests {
+    if not ids.add(request.id) { fail :repeated_id(request.id) }
+  }
+}
+
+fn Policy.check_zones(self, requests: [Request]) fails RequestError {
+  claim succeeds == every request in requests { @has_zones(request.stands_in) }
+  claim never fails :gridlock(_)
+
+  for request in requests {
+    if request.stands_in.first_where(zone => not @zones.has(zone)) is some(zone) {
+      fail :unknown_zone(request, zone)
+    }
+  }
+}
+
+// This returns what it looks up, so that a decision needn't look for each movement again.
+fn Policy.check_names(self, requests: [Request]) -> List<Party> fails RequestError {
+  claim succeeds == every request in requests { @knows(request) }
+  claim never fails :gridlock(_)
+  claim if succeeds {
+    result.map(party => party.request) == requests and @are_looked_up(result)
+  }
+
+  requests.map(request => @party(request))
+}
+
+fn Policy.party(self, request: Request) -> Party fails RequestError {
+  movement = @movements.get(request.movement) else fail :unknown_movement(request)
+  if not @classes.has(request.class) { fail :unknown_class(request) }
+  Party { request, movement }
+}
+
+fn check_left_behind(moving: [Party], waiting: [Request]) fails RequestError {
+  claim succeeds
+    == ((every request in waiting { request.left_behind == 0 })
+      and every party in moving { party.has_left_none_to_all() })
+  claim never fails :gridlock(_)
+
+  for request in waiting {
+    if request.left_behind != 0 { fail :bad_left_behind(request, request.left_behind) }
+  }
+
+  for party in moving {
+    count = party.request.left_behind
+    if count < 0 or count > party.movement.zones.size {
+      fail :bad_left_behind(party.request, count)
+    }
+  }
+}
+
+// The rest of this file checks a policy. A rule that misspells a name would otherwise never apply,
+// and nobody would be told.
 
 pub type Kind = movement | class | approach
 

@@ -81,6 +81,14 @@ pub spec fn Policy.clash(self, first: Request, second: Request) -> Bool {
     and zones.overlap(@definition(first.movement).zones, @definition(second.movement).zones)
 }
 
+// Whether no id is repeated, no name is unknown, and no number of zones left behind is bad.
+pub spec fn Policy.are_valid(self, moving: [Request], waiting: [Request]) -> Bool {
+  everyone = waiting + moving
+  everyone.all_distinct(request => request.id)
+    and @can_have_left(moving, waiting)
+    and every request in everyone { @knows(request) and @has_zones(request.stands_in) }
+}
+
 // Whether nobody who waits has left a zone behind, and each who is moving has left from none to
 // all.
 pub spec fn Policy.can_have_left(self, moving: [Request], waiting: [Request]) -> Bool {

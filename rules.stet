@@ -135,6 +135,14 @@ spec fn is_listed_before(order: [Text], name: Text, other: Text) -> Bool {
   any at in 0..order.size { order[at] == name and not order[..at + 1].has(other) }
 }
 
+fn Policy.in_tie_break_order(self, take parties: List<Party>) -> List<Party> {
+  claim is_permutation(old parties, result) and is_in_order(@tie_break, result)
+
+  parties.sort_by(party => (scores(@tie_break, party), party.request.id[..]))
+  proof sorting_follows_tie_break(@tie_break, parties)
+  parties
+}
+
 fn scores(tie_break: [TieBreak], party: Party) -> List<Int> {
   tie_break.map(step => step.score(party))
 }

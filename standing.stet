@@ -5,14 +5,10 @@ part of yields
 // The free are those who aren't stuck, in the clearing order. The stuck are in tie-break order.
 type Queue { free: List<Party>, stuck: List<Party>, jams: List<Jam> }
 
-fn Policy.queue(self, waiting: [Request]) -> Queue fails RequestError {
-  proved require waiting.all_distinct(request => request.id)
-  claim succeeds == every request in waiting { @knows(request) }
-  claim never fails :gridlock(_)
-  claim if succeeds { result.is_for(self, waiting) }
-
-  parties = @in_tie_break_order(waiting)
-  proof @ranks_parties(parties, waiting)
+// `parties` are those who wait, in tie-break order. This takes `waiting` only for its claims.
+fn Policy.queue(self, take parties: List<Party>, waiting: [Request]) -> Queue {
+  proved require @is_ranking_of(parties, waiting)
+  claim result.is_for(self, waiting)
 
   // The searches would give the same answer, but would add a fifth to the decision's time.
   if parties.all(party => party.request.stands_in.is_empty()) {

@@ -169,17 +169,14 @@ pub fn Policy.new(
 // makes no difference.
 pub fn Policy.decide(self, moving: [Request], waiting: [Request], now: Moment) -> Decision
     fails RequestError {
-  spec everyone = waiting + moving
-  spec is_valid = everyone.all_distinct(request => request.id)
-    and @can_have_left(moving, waiting)
-    and every request in everyone { @knows(request) and @has_zones(request.stands_in) }
+  spec is_valid = @are_valid(moving, waiting)
 
   claim terminates
   claim succeeds == (is_valid and not @is_gridlock(moving, waiting))
   claim (fails :gridlock(_)) == (is_valid and @is_gridlock(moving, waiting))
   claim if fails :gridlock(found) { @are_the_jams(found, waiting) }
   claim if succeeds {
-    result.is_safe(self, moving) and result.runs_into_nobody(self, everyone)
+    result.is_safe(self, moving) and result.runs_into_nobody(self, waiting + moving)
   }
 
   claim if succeeds { result.leaves_alone(moving) and result.accounts_for(waiting) }
@@ -200,12 +197,9 @@ pub fn Policy.decide(self, moving: [Request], waiting: [Request], now: Moment) -
   claim if succeeds { @only_jams_go_round(result.held, waiting) }
   claim if succeeds { result.comes_from_the_waiting(self, waiting, now) }
 
-  requests = waiting + moving
-  check_ids(requests)
-  @check_zones(requests)
-  queue = @queue(waiting)
-  under_way = @in_tie_break_order(moving)
-  check_left_behind(under_way, waiting)
+  (under_way, ranked) = @check_requests(moving, waiting)
+  spec parties = ranked
+  queue = @queue(ranked, waiting)
   proof queue.has_the_free(self, waiting)
   if moving.is_empty() and not waiting.is_empty() and queue.free.is_empty() {
     fail :gridlock(queue.jams)
@@ -213,7 +207,6 @@ pub fn Policy.decide(self, moving: [Request], waiting: [Request], now: Moment) -
 
   scene = Scene(queue, under_way, @rules, now)
   spec order = queue.free.map(party => party.request)
-  proof @ranks_parties(under_way, moving)
   proof scene.is_for_its_parties(self, moving, waiting, queue, under_way)
   proof scene.ranks_by_position(self, moving, waiting, order)
   yields_to = scene.yielding()
@@ -235,61 +228,8 @@ pub fn Policy.decide(self, moving: [Request], waiting: [Request], now: Moment) -
   proof scene.reports_circles(self, order, yields_to, line, decision.circles)
   proof scene.only_jams_go_round(self, moving, waiting, line, goes, decision.held)
   prove are_circles_by(queue.free, @rules, now, yields_to, decision.circles)
+  prove decision.comes_from(self, parties, waiting, now)
   decision
-}
-
-fn check_ids(requests: [Request]) fails RequestError {
-  claim succeeds == requests.all_distinct(request => request.id)
-  claim never fails :gridlock(_)
-
-  var ids = Set<Text>()
-  for request in requests {
-    if not ids.add(request.id) { fail :repeated_id(request.id) }
-  }
-}
-
-fn Policy.check_zones(self, requests: [Request]) fails RequestError {
-  claim succeeds == every request in requests { @has_zones(request.stands_in) }
-  claim never fails :gridlock(_)
-
-  for request in requests {
-    if request.stands_in.first_where(zone => not @zones.has(zone)) is some(zone) {
-      fail :unknown_zone(request, zone)
-    }
-  }
-}
-
-fn check_left_behind(moving: [Party], waiting: [Request]) fails RequestError {
-  claim succeeds
-    == ((every request in waiting { request.left_behind == 0 })
-      and every party in moving { party.has_left_none_to_all() })
-  claim never fails :gridlock(_)
-
-  for request in waiting {
-    if request.left_behind != 0 { fail :bad_left_behind(request, request.left_behind) }
-  }
-
-  for party in moving {
-    count = party.request.left_behind
-    if count < 0 or count > party.movement.zones.size {
-      fail :bad_left_behind(party.request, count)
-    }
-  }
-}
-
-fn Policy.in_tie_break_order(self, requests: [Request]) -> List<Party> fails RequestError {
-  claim succeeds == every request in requests { @knows(request) }
-  claim never fails :gridlock(_)
-  claim if succeeds {
-    @are_parties_for(result, requests) and is_in_order(@tie_break, result)
-  }
-
-  var parties = requests.map(request => @party(request))
-  spec unsorted = parties
-  prove unsorted.map(party => party.request) == requests
-  parties.sort_by(party => (scores(@tie_break, party), party.request.id[..]))
-  proof sorting_follows_tie_break(@tie_break, parties)
-  parties
 }
 
 // Says which of two requests the rules would have yield, whether or not their movements conflict.
@@ -306,12 +246,6 @@ pub fn Policy.ruling(self, first: Request, second: Request, now: Moment) -> Ruli
   }
 
   ruling_between(@rules, @party(first), @party(second), now)
-}
-
-fn Policy.party(self, request: Request) -> Party fails RequestError {
-  movement = @movements.get(request.movement) else fail :unknown_movement(request)
-  if not @classes.has(request.class) { fail :unknown_class(request) }
-  Party { request, movement }
 }
 
 // Lists each pair of different movements that share a zone.

@@ -71,13 +71,35 @@ internal spec fn Decision.comes_from_the_waiting(
   now: Moment,
 ) -> Bool {
   opaque
-  waiting.all_distinct(request => request.id)
-    and policy.queue(waiting) returns queue
-    and @jams == queue.jams
-    and @stuck == queue.stuck.map(party => party.request.id)
-    and any steps: List<List<Int>> {
-      are_circles_by(queue.free, policy.rules, now, steps, @circles)
-    }
+  any ranked: List<Party> { @comes_from(policy, ranked, waiting, now) }
+}
+
+spec fn Decision.comes_from(
+  self,
+  policy: Policy,
+  ranked: [Party],
+  waiting: [Request],
+  now: Moment,
+) -> Bool {
+  policy.is_ranking_of(ranked, waiting) and policy.queue(ranked, waiting) returns _ and {
+    queue = policy.queue(ranked, waiting)
+    @jams == queue.jams
+      and @stuck == queue.stuck.map(party => party.request.id)
+      and any steps: List<List<Int>> {
+        are_circles_by(queue.free, policy.rules, now, steps, @circles)
+      }
+  }
+}
+
+proof fn Policy.has_one_ranking(self, one: [Party], other: [Party], requests: [Request]) {
+  require @is_ranking_of(one, requests), @is_ranking_of(other, requests)
+  claim identical(one, other)
+
+  same_members_sorted(
+    one.map(party => party.request),
+    other.map(party => party.request),
+    (a, b) => @wins_tie(a, b),
+  )
 }
 
 internal proof fn Decision.agrees_with(
@@ -91,4 +113,15 @@ internal proof fn Decision.agrees_with(
     other.comes_from_the_waiting(policy, waiting, now)
   claim @jams == other.jams and @stuck == other.stuck
   claim @circles == other.circles
+
+  prove every one: List<Party> {
+    every another: List<Party> {
+      if @comes_from(policy, one, waiting, now)
+          and other.comes_from(policy, another, waiting, now) {
+        @jams == other.jams and @stuck == other.stuck and @circles == other.circles
+      }
+    }
+  } by {
+    policy.has_one_ranking(one, another, waiting)
+  }
 }

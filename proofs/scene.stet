@@ -132,12 +132,6 @@ proof fn Scene.holds_everyone(self, held: [Held], free: [Int], line: Line, goes:
   }
 }
 
-spec fn Policy.are_parties_for(self, parties: [Party], requests: [Request]) -> Bool {
-  is_permutation(requests, parties.map(party => party.request)) and every party in parties {
-    @movements.get(party.request.movement) is some(movement) and identical(movement, party.movement)
-  }
-}
-
 spec fn Scene.has_distinct_ids(self) -> Bool {
   every i in 0..@parties.size {
     every j in 0..@parties.size { i == j or @parties[i].request.id != @parties[j].request.id }

@@ -21,6 +21,16 @@ spec fn Policy.is_ranking_of(self, parties: [Party], requests: [Request]) -> Boo
   }
 }
 
+spec fn Policy.are_looked_up(self, parties: [Party]) -> Bool {
+  every party in parties {
+    @movements.get(party.request.movement) is some(movement) and identical(movement, party.movement)
+  }
+}
+
+spec fn Policy.are_parties_for(self, parties: [Party], requests: [Request]) -> Bool {
+  is_permutation(requests, parties.map(party => party.request)) and @are_looked_up(parties)
+}
+
 spec fn Queue.is_for(self, policy: Policy, waiting: [Request]) -> Bool {
   policy.are_all_of(@free + @stuck, waiting)
     and policy.is_clearing_order(@free.map(party => party.request), waiting)
