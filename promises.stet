@@ -414,6 +414,9 @@ pub spec fn Decision.is_true_reason(
 }
 
 // Whoever must yield is held for that reason, unless the other is told that it lost in a circle.
+// `breaks_just_the_circles` says this too, and also which of the two happens. This one is kept
+// since it doesn't rest on the long definitions of a circle and the clearing order. So even with a
+// slip in those, no rule could be dropped silently.
 pub spec fn Decision.follows_rules(self, policy: Policy, waiting: [Request], now: Moment) -> Bool {
   every request in waiting {
     every other in waiting {

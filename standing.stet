@@ -9,6 +9,9 @@ type Queue { free: List<Party>, stuck: List<Party>, jams: List<Jam> }
 fn Policy.queue(self, take parties: List<Party>, waiting: [Request]) -> Queue {
   proved require @is_ranking_of(parties, waiting)
   claim result.is_for(self, waiting)
+  claim result.free.is_empty() == every request in waiting { @is_stuck(request, waiting) } by {
+    result.has_the_free(self, waiting)
+  }
 
   // The searches would give the same answer, but would add a fifth to the decision's time.
   if parties.all(party => party.request.stands_in.is_empty()) {

@@ -9,7 +9,7 @@ must not panic
 
 part rules, checks, standing, scene, gaps, promises
 part proofs/standing, proofs/scene, proofs/ties, proofs/rounds, proofs/waits, proofs/gaps
-part proofs/moving
+part proofs/moving, proofs/decide
 
 import ./circles { Line }
 import ./clearing
@@ -166,53 +166,60 @@ pub fn Policy.new(
 }
 
 // Says who may go now, and whom each of the others is waiting for. The order of the two lists
-// makes no difference.
+// makes no difference to a decision.
 pub fn Policy.decide(self, moving: [Request], waiting: [Request], now: Moment) -> Decision
     fails RequestError {
   spec is_valid = @are_valid(moving, waiting)
 
+  // Every call comes back, and only a bad request or gridlock makes it fail.
   claim terminates
   claim succeeds == (is_valid and not @is_gridlock(moving, waiting))
   claim (fails :gridlock(_)) == (is_valid and @is_gridlock(moving, waiting))
-  claim if fails :gridlock(found) { @are_the_jams(found, waiting) }
+
+  // Who goes: nobody collides, is revoked or is lost, and someone is released.
   claim if succeeds {
     result.is_safe(self, moving) and result.runs_into_nobody(self, waiting + moving)
   }
 
   claim if succeeds { result.leaves_alone(moving) and result.accounts_for(waiting) }
   claim if succeeds and moving.is_empty() and not waiting.is_empty() { result.go.size > 0 }
-  claim if succeeds { result.is_explained(self, moving, waiting, now) }
-  claim if succeeds { result.follows_rules(self, waiting, now) }
-  claim if succeeds { result.names_everyone_in_the_way(self, moving, waiting, now) }
-  claim if succeeds { result.clears_the_way(self, waiting, now) }
+
+  // Jams: they and the stuck are reported exactly.
+  claim if fails :gridlock(found) { @are_the_jams(found, waiting) }
   claim if succeeds {
     @are_the_jams(result.jams, waiting) and @are_the_stuck(result.stuck, waiting)
   }
 
   claim if succeeds { are_last(result.held, result.stuck) }
+
+  // Circles: the clearing order breaks them and the ties, whoever is moving.
+  claim if succeeds { result.clears_the_way(self, waiting, now) }
+  claim if succeeds { result.comes_from_the_waiting(self, waiting, now) }
+
+  // Waits: they're true, leave out nobody, and only go round within a jam. `follows_rules` overlaps
+  // `clears_the_way` on purpose, and its comment says why.
+  claim if succeeds { result.is_explained(self, moving, waiting, now) }
+  claim if succeeds { result.names_everyone_in_the_way(self, moving, waiting, now) }
+  claim if succeeds { result.follows_rules(self, waiting, now) }
   claim if succeeds {
     has_no_circle(result.held, result.held.size - result.stuck.size)
   }
 
   claim if succeeds { @only_jams_go_round(result.held, waiting) }
-  claim if succeeds { result.comes_from_the_waiting(self, waiting, now) }
 
+  // A bad request is refused first, and then gridlock.
   (under_way, ranked) = @check_requests(moving, waiting)
   spec parties = ranked
   queue = @queue(ranked, waiting)
-  proof queue.has_the_free(self, waiting)
   if moving.is_empty() and not waiting.is_empty() and queue.free.is_empty() {
     fail :gridlock(queue.jams)
   }
 
+  // Find who yields to whom, break the circles, and release all who then have nobody to wait for.
   scene = Scene(queue, under_way, @rules, now)
-  spec order = queue.free.map(party => party.request)
-  proof scene.is_for_its_parties(self, moving, waiting, queue, under_way)
-  proof scene.ranks_by_position(self, moving, waiting, order)
   yields_to = scene.yielding()
   line = circles.line_up(yields_to)
   goes = scene.releases(line)
-  proof scene.stands_behind_blockers(yields_to, line)
   decision = Decision {
     go: scene.released(goes),
     held: scene.held(line, goes),
@@ -221,13 +228,9 @@ pub fn Policy.decide(self, moving: [Request], waiting: [Request], now: Moment) -
     stuck: queue.stuck.map(party => party.request.id),
   }
 
-  proof scene.keeps_promises(self, moving, waiting, line, goes, decision)
-  proof scene.follows_order(self, moving, waiting, order, line, goes, decision)
-  proof scene.agrees_on_passing(self, moving, waiting, order, yields_to)
-  proof scene.breaks_just_the_circles(self, moving, waiting, order, yields_to, line, goes, decision)
-  proof scene.reports_circles(self, order, yields_to, line, decision.circles)
-  proof scene.only_jams_go_round(self, moving, waiting, line, goes, decision.held)
-  prove are_circles_by(queue.free, @rules, now, yields_to, decision.circles)
+  proof scene.keeps_promises(
+    self, moving, waiting, queue, under_way, yields_to, line, goes, decision,
+  )
   prove decision.comes_from(self, parties, waiting, now)
   decision
 }

@@ -246,33 +246,6 @@ spec fn Scene.led_to(
     and @lists_held(decision.held, line, goes)
 }
 
-proof fn Scene.keeps_promises(
-  self,
-  policy: Policy,
-  moving: [Request],
-  waiting: [Request],
-  line: Line,
-  goes: [Bool],
-  decision: Decision,
-) {
-  require @led_to(policy, moving, waiting, line, goes, decision)
-  require if moving.is_empty() and not waiting.is_empty() { @free_count > 0 }
-  claim decision.is_safe(policy, moving)
-  claim decision.runs_into_nobody(policy, waiting + moving)
-  claim decision.leaves_alone(moving)
-  claim decision.accounts_for(waiting)
-  claim if moving.is_empty() and not waiting.is_empty() { decision.go.size > 0 }
-  claim decision.is_explained(policy, moving, waiting, @now)
-  claim decision.follows_rules(policy, waiting, @now)
-  claim decision.names_everyone_in_the_way(policy, moving, waiting, @now)
-
-  @is_safe(policy, moving, waiting, line, goes, decision)
-  @releases_someone(line, goes)
-  @is_explained(policy, moving, waiting, line, goes, decision)
-  @follows_rules(policy, moving, waiting, line, goes, decision)
-  @names_everyone(policy, moving, waiting, line, goes, decision)
-}
-
 proof fn Scene.is_safe(
   self,
   policy: Policy,
