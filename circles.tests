@@ -25,33 +25,31 @@ test "one long circle is broken once" {
 }
 
 // The fewest steps from `start` to `winner`, by way of higher numbers only.
-fn steps_back(yields_to: [List<Int>], start: Int, winner: Int) -> Int? {
+fn distance_back(steps: [List<Int>], start: Int, winner: Int) -> Int? {
   var reached: List<Int> = [start]
-  for steps in 0..yields_to.size {
-    if reached.has(winner) { return steps }
-    reached = Set.of(reached.filter(i => i > winner).flat_map(i => yields_to[i])).keys()
+  for distance in 0..steps.size {
+    if reached.has(winner) { return distance }
+    reached = Set.of(reached.filter(i => i > winner).flat_map(i => steps[i])).keys()
   }
 
   none
 }
 
-fn expect_exact_breaks(yields_to: [List<Int>]) {
-  line = line_up(yields_to)
-  expect line.places.sorted() == List.filled_by(yields_to.size, i => i)
+fn expect_exact_breaks(steps: [List<Int>]) {
+  line = line_up(steps)
+  expect line.places.sorted() == List.filled_by(steps.size, i => i)
 
   var reported = 0
-  for i, others in yields_to {
-    passed = others.filter(j => steps_back(yields_to, j, i) is not none)
+  for i, others in steps {
+    passed = others.filter(j => distance_back(steps, j, i) is not none)
     expect others.filter(j => line.places[i] < line.places[j]) == passed
-    shortest = passed.filter_map(j => steps_back(yields_to, j, i)).min() else continue
+    shortest = passed.filter_map(j => distance_back(steps, j, i)).min() else continue
 
     Circle { members, passed: said } = line.circles[reported]
     reported += 1
     expect said == passed and members[0] == i and members.min() == i
     expect members.size == shortest + 1
-    for at, member in members {
-      expect yields_to[member].has(members[(at + 1) % members.size])
-    }
+    for at, member in members { expect steps[member].has(members[(at + 1) % members.size]) }
   }
 
   expect line.circles.size == reported
@@ -59,16 +57,16 @@ fn expect_exact_breaks(yields_to: [List<Int>]) {
 
 // Each pair has three choices: one yields, the other does, or neither.
 fn crowd(count: Size, choose: fn(Int) -> Int) -> List<List<Int>> {
-  var yields_to = List.filled(count, List<Int>()), pair = 0
+  var steps = List.filled(count, List<Int>()), pair = 0
   for i in 0..count {
     for j in 0..i {
       choice = choose(pair)
-      if choice == 0 { yields_to[i].push(j) } else if choice == 1 { yields_to[j].push(i) }
+      if choice == 0 { steps[i].push(j) } else if choice == 1 { steps[j].push(i) }
       pair += 1
     }
   }
 
-  yields_to
+  steps
 }
 
 test "every way that five can yield is broken exactly where a circle's lowest member yields" {
@@ -85,19 +83,19 @@ test "larger crowds are too" (sparseness: u8) {
 test "a winner's circle is as short as the graph library's shortest path among higher numbers" (
   sparseness: u8,
 ) {
-  yields_to = any_graph(20, sparseness)
-  circles = line_up(yields_to).circles
-  for winner in 0..yields_to.size {
-    higher = Graph.of_lists(yields_to.map(others => others.filter(j => j >= winner)))
+  steps = any_graph(20, sparseness)
+  circles = line_up(steps).circles
+  for winner in 0..steps.size {
+    higher = Graph.of_lists(steps.map(others => others.filter(j => j >= winner)))
     circle = circles.first_where(each => each.members[0] == winner)
     expect higher.shortest_path(winner, i => i == winner).map(path => path.size - 1)
       == circle.map(each => each.members.size)
     members = circle?.members else []
     for at, member in members {
-      expect member >= winner and yields_to[member].has(members[(at + 1) % members.size])
+      expect member >= winner and steps[member].has(members[(at + 1) % members.size])
     }
 
-    passed = yields_to[winner].filter(j => steps_back(yields_to, j, winner) is not none)
+    passed = steps[winner].filter(j => distance_back(steps, j, winner) is not none)
     expect (circle?.passed else []) == passed
   }
 }

@@ -5,7 +5,7 @@
 part proofs/jams
 
 import ./knots { Finder, Knot, are_stacked, has_member }
-import ./walks { is_well_formed, onward, reaches, yields }
+import ./walks { has_step, is_well_formed, onward, reaches }
 
 // Each group is a jam's members in rising order, and the groups are in order of their first
 // members.

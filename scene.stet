@@ -132,8 +132,8 @@ fn is_listed(rising: [Int], i: Int) -> Bool {
 
 // Lists, for each who is free, the steps that a circle could take: to those whom the rules have it
 // yield to, and to those who wait in its way.
-fn Scene.yielding(self) -> List<List<Int>> {
-  claim @is_yielding(result)
+fn Scene.steps(self) -> List<List<Int>> {
+  claim @are_steps(result)
   claim are_steps_among(@parties[..@free_count], @rules, @now, result)
 
   List.filled_by(@free_count, i => @steps_from(i))

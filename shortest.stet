@@ -5,45 +5,45 @@
 part proofs/shortest
 
 import ./order
-import ./walks { Walk, is_circle, is_shortest_circle, is_walk, is_well_formed, yields }
+import ./walks { Walk, has_step, is_circle, is_shortest_circle, is_walk, is_well_formed }
 
 // The searches are kept between winners, so that a short one costs little in a large crowd.
 pub type Finder {
-  pub readonly yields_to: [List<Int>],
+  pub readonly steps: [List<Int>],
   places: [Int],
-  yielded_to_by: List<List<Int>>,
+  reverse_steps: List<List<Int>>,
   forward: Search,
   backward: Search,
 }
-  claim is_well_formed(@yields_to) and order.are_right(@yields_to, @places)
-  claim is_reverse_of(@yielded_to_by, @yields_to)
-  claim @forward.positions.size == @backward.positions.size == @yields_to.size
+  claim is_well_formed(@steps) and order.are_right(@steps, @places)
+  claim is_reverse_of(@reverse_steps, @steps)
+  claim @forward.positions.size == @backward.positions.size == @steps.size
 
-pub fn Finder.new(yields_to: [List<Int>], places: [Int]) -> Finder {
-  proved require is_well_formed(yields_to) and order.are_right(yields_to, places)
-  claim identical(result.yields_to, yields_to)
+pub fn Finder.new(steps: [List<Int>], places: [Int]) -> Finder {
+  proved require is_well_formed(steps) and order.are_right(steps, places)
+  claim identical(result.steps, steps)
 
   Finder {
-    yields_to,
+    steps,
     places,
-    yielded_to_by: reverse_of(yields_to),
-    forward: Search { positions: List.filled(yields_to.size, Size(0)) },
-    backward: Search { positions: List.filled(yields_to.size, Size(0)) },
+    reverse_steps: reverse_of(steps),
+    forward: Search { positions: List.filled(steps.size, Size(0)) },
+    backward: Search { positions: List.filled(steps.size, Size(0)) },
   }
 }
 
-fn reverse_of(yields_to: [List<Int>]) -> List<List<Int>> {
-  proved require is_well_formed(yields_to)
-  claim is_reverse_of(result, yields_to)
+fn reverse_of(steps: [List<Int>]) -> List<List<Int>> {
+  proved require is_well_formed(steps)
+  claim is_reverse_of(result, steps)
 
-  var reverse_steps = List.filled(yields_to.size, List<Int>())
-  for i, others in yields_to {
+  var reverse_steps = List.filled(steps.size, List<Int>())
+  for i, others in steps {
     spec before = reverse_steps
     for done, j in others {
       invariant every from: Int {
         every to: Int {
-          yields(reverse_steps, to, from)
-            == (yields(before, to, from) or (from == i and others[..done].has(to)))
+          has_step(reverse_steps, to, from)
+            == (has_step(before, to, from) or (from == i and others[..done].has(to)))
         }
       }
 
@@ -54,36 +54,34 @@ fn reverse_of(yields_to: [List<Int>]) -> List<List<Int>> {
   reverse_steps
 }
 
-pub spec fn wins_a_circle(yields_to: [List<Int>], winner: Int) -> Bool {
-  any circle: Walk {
-    is_circle(yields_to, circle.stops) and circle.stops[0] == winner
-  }
+pub spec fn wins_a_circle(steps: [List<Int>], winner: Int) -> Bool {
+  any circle: Walk { is_circle(steps, circle.stops) and circle.stops[0] == winner }
 }
 
 // A shortest one of the circles that `winner` wins, which starts with it.
 pub fn Finder.circle(edit self, winner: Int) -> List<Int> {
-  proved require 0 <= winner < @yields_to.size and wins_a_circle(@yields_to, winner)
-  claim identical(@yields_to, old @yields_to)
-  claim is_shortest_circle(@yields_to, result) and result[0] == winner
-  claim result.all_distinct(i => i) and every i in result { i < @yields_to.size }
+  proved require 0 <= winner < @steps.size and wins_a_circle(@steps, winner)
+  claim identical(@steps, old @steps)
+  claim is_shortest_circle(@steps, result) and result[0] == winner
+  claim result.all_distinct(i => i) and every i in result { i < @steps.size }
 
-  @forward.start(winner, @yields_to)
-  @backward.start(winner, @yielded_to_by)
+  @forward.start(winner, @steps)
+  @backward.start(winner, @reverse_steps)
   loop {
     // The searches haven't met, so every circle is longer than their two radii together. One that
     // the next step closes is therefore a shortest.
     invariant @is_searching(winner)
-    decreases 2 * @yields_to.size - @forward.done - @backward.done
+    decreases 2 * @steps.size - @forward.done - @backward.done
 
     proof @has_not_met(winner)
 
     // Taking the cheaper side keeps a search from reading the long list of someone who conflicts
     // with everyone, or from following a long queue that leads into the circle.
     if @forward.cost <= @backward.cost {
-      if @forward.widen(@backward, @yields_to, @places, winner) is some((last, next)) {
+      if @forward.widen(@backward, @steps, @places, winner) is some((last, next)) {
         return @joined(last, next)
       }
-    } else if @backward.widen(@forward, @yielded_to_by, @places, winner) is some((next, last)) {
+    } else if @backward.widen(@forward, @reverse_steps, @places, winner) is some((next, last)) {
       return @joined(last, next)
     }
   }
@@ -95,15 +93,15 @@ fn Finder.joined(self, last: Size, next: Size) -> List<Int> {
   spec winner = @forward.visits[0].member
 
   proved require last < @forward.visits.size and next < @backward.visits.size
-  proved require @forward.is_tree(@yields_to, winner) and @backward.is_tree(@yielded_to_by, winner)
+  proved require @forward.is_tree(@steps, winner) and @backward.is_tree(@reverse_steps, winner)
   proved require @forward.is_apart_from(@backward)
-  proved require yields(@yields_to, @forward.visits[last].member, @backward.visits[next].member)
-  claim is_circle(@yields_to, result) and result[0] == winner
-  claim result.all_distinct(i => i) and every i in result { i < @yields_to.size }
+  proved require has_step(@steps, @forward.visits[last].member, @backward.visits[next].member)
+  claim is_circle(@steps, result) and result[0] == winner
+  claim result.all_distinct(i => i) and every i in result { i < @steps.size }
   claim result.size == @forward.visits[last].distance + 1 + @backward.visits[next].distance
 
-  out = @forward.trail(last, @yields_to).reversed()
-  back = @backward.trail(next, @yielded_to_by)
+  out = @forward.trail(last, @steps).reversed()
+  back = @backward.trail(next, @reverse_steps)
   out + back[..back.size - 1]
 }
 
@@ -161,7 +159,7 @@ fn Search.widen(
     here < @visits.size
       and there < other.visits.size
       and @visits[here].distance == radius
-      and yields(steps, @visits[here].member, other.visits[there].member)
+      and has_step(steps, @visits[here].member, other.visits[there].member)
   } else {
     @is_sound(steps, places, winner) and @done > old @done
   }
@@ -206,7 +204,7 @@ fn Search.trail(self, last: Size, steps: [List<Int>]) -> List<Int> {
   proved require last < @visits.size and @is_tree(steps, @visits[0].member)
   claim result.size == @visits[last].distance + 1 and result.all_distinct(i => i)
   claim result[0] == @visits[last].member and result[result.size - 1] == @visits[0].member
-  claim every k in 1..result.size { yields(steps, result[k], result[k - 1]) }
+  claim every k in 1..result.size { has_step(steps, result[k], result[k - 1]) }
   claim every i in result { @has(i) }
 
   var trail: List<Int> = [@visits[last].member], at = last

@@ -215,10 +215,10 @@ pub fn Policy.decide(self, moving: [Request], waiting: [Request], now: Moment) -
     fail :gridlock(queue.jams)
   }
 
-  // Find who yields to whom, break the circles, and release all who then have nobody to wait for.
+  // Find who comes after whom, break the circles, and release all who then have nobody to wait for.
   scene = Scene(queue, under_way, @rules, now)
-  yields_to = scene.yielding()
-  line = circles.line_up(yields_to)
+  steps = scene.steps()
+  line = circles.line_up(steps)
   goes = scene.releases(line)
   decision = Decision {
     go: scene.released(goes),
@@ -228,9 +228,7 @@ pub fn Policy.decide(self, moving: [Request], waiting: [Request], now: Moment) -
     stuck: queue.stuck.map(party => party.request.id),
   }
 
-  proof scene.keeps_promises(
-    self, moving, waiting, queue, under_way, yields_to, line, goes, decision,
-  )
+  proof scene.keeps_promises(self, moving, waiting, queue, under_way, steps, line, goes, decision)
   prove decision.comes_from(self, parties, waiting, now)
   decision
 }

@@ -10,7 +10,7 @@ proof fn Scene.keeps_promises(
   waiting: [Request],
   queue: Queue,
   under_way: [Party],
-  yields_to: [List<Int>],
+  steps: [List<Int>],
   line: Line,
   goes: [Bool],
   decision: Decision,
@@ -21,7 +21,7 @@ proof fn Scene.keeps_promises(
   require identical(@rules, policy.rules[..]),
     identical(@parties, queue.free + queue.stuck + under_way)
   require @free_count == queue.free.size, @waiting_count == queue.free.size + queue.stuck.size
-  require @is_yielding(yields_to), line.is_for(yields_to)
+  require @are_steps(steps), line.is_for(steps)
   require @is_settled(line, goes), @favors_earlier(line, goes)
   require @lists_released(decision.go, goes), @keeps_order(decision.go)
   require @lists_held(decision.held, line, goes), @ends_with_stuck(decision.held)
@@ -48,7 +48,7 @@ proof fn Scene.keeps_promises(
   queue.has_the_free(policy, waiting)
   @is_for_its_parties(policy, moving, waiting, queue, under_way)
   @ranks_by_position(policy, moving, waiting, order)
-  @stands_behind_blockers(yields_to, line)
+  @stands_behind_blockers(steps, line)
 
   // Who goes.
   @is_safe(policy, moving, waiting, line, goes, decision)
@@ -63,7 +63,7 @@ proof fn Scene.keeps_promises(
   // Circles and ties.
   @follows_rules(policy, moving, waiting, line, goes, decision)
   @follows_order(policy, moving, waiting, order, line, goes, decision)
-  @agrees_on_passing(policy, moving, waiting, order, yields_to)
-  @breaks_just_the_circles(policy, moving, waiting, order, yields_to, line, goes, decision)
-  @reports_circles(policy, order, yields_to, line, decision.circles)
+  @agrees_on_passing(policy, moving, waiting, order, steps)
+  @breaks_just_the_circles(policy, moving, waiting, order, steps, line, goes, decision)
+  @reports_circles(policy, order, steps, line, decision.circles)
 }

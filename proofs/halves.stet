@@ -2,10 +2,10 @@
 
 part of order
 
-spec fn are_apart(yields_to: [List<Int>], groups: [Knot]) -> Bool {
+spec fn are_apart(steps: [List<Int>], groups: [Knot]) -> Bool {
   every g in 0..groups.size {
     every i in groups[g] {
-      0 <= i < yields_to.size and every h in 0..groups.size { h == g or not groups[h].has(i) }
+      0 <= i < steps.size and every h in 0..groups.size { h == g or not groups[h].has(i) }
     }
   }
 }
@@ -20,52 +20,52 @@ spec fn is_index_of(group_of: Map<Int, Int>, groups: [Knot]) -> Bool {
   }
 }
 
-spec fn group_yields(yields_to: [List<Int>], groups: [Knot], g: Int, h: Int) -> Bool {
+spec fn has_group_step(steps: [List<Int>], groups: [Knot], g: Int, h: Int) -> Bool {
   0 <= g < groups.size and 0 <= h < groups.size and g != h and any i in groups[g] {
-    any j in groups[h] { yields(yields_to, i, j) }
+    any j in groups[h] { has_step(steps, i, j) }
   }
 }
 
-spec fn is_merged(yields_to: [List<Int>], groups: [Knot], crowd: [List<Int>]) -> Bool {
+spec fn is_merged(steps: [List<Int>], groups: [Knot], crowd: [List<Int>]) -> Bool {
   crowd.size == groups.size and is_well_formed(crowd) and every g: Int {
-    every h: Int { yields(crowd, g, h) == group_yields(yields_to, groups, g, h) }
+    every h: Int { has_step(crowd, g, h) == has_group_step(steps, groups, g, h) }
   }
 }
 
 // Whether the groups are the knot's first `half` members, each alone, and then the knots of the
 // rest.
-spec fn is_halved(yields_to: [List<Int>], knot: [Int], half: Int, groups: [Knot]) -> Bool {
+spec fn is_halved(steps: [List<Int>], knot: [Int], half: Int, groups: [Knot]) -> Bool {
   0 < half <= knot.size
     and half <= groups.size
-    and is_knot(yields_to, knot)
-    and is_whole(yields_to, knot)
-    and are_apart(yields_to, groups)
+    and is_knot(steps, knot)
+    and is_whole(steps, knot)
+    and are_apart(steps, groups)
     and (every i: Int { has_member(groups, i) == knot.has(i) })
-    and (every g in 0..groups.size { is_knot(yields_to, groups[g]) })
+    and (every g in 0..groups.size { is_knot(steps, groups[g]) })
     and (every g in 0..half { groups[g].size == 1 and groups[g][0] == knot[g] })
     and every g in half..groups.size {
-      is_whole(yields_to, groups[g])
+      is_whole(steps, groups[g])
         and (every i in groups[g] { knot[half - 1] < i })
-        and every h in half..g { knots.is_clear_of(yields_to, groups[g], groups[h]) }
+        and every h in half..g { knots.is_clear_of(steps, groups[g], groups[h]) }
     }
 }
 
-proof fn groups_halves(yields_to: [List<Int>], knot: [Int], half: Int, groups: [Knot]) {
-  require is_knot(yields_to, knot), is_whole(yields_to, knot), 0 < half <= knot.size
-  require half <= groups.size, are_knots_of(yields_to, knot[half..], groups[half..])
+proof fn groups_halves(steps: [List<Int>], knot: [Int], half: Int, groups: [Knot]) {
+  require is_knot(steps, knot), is_whole(steps, knot), 0 < half <= knot.size
+  require half <= groups.size, are_knots_of(steps, knot[half..], groups[half..])
   require every g in 0..half { groups[g].size == 1 and groups[g][0] == knot[g] }
-  claim is_halved(yields_to, knot, half, groups)
+  claim is_halved(steps, knot, half, groups)
 
   rest = groups[half..]
 
   // The rest is whole, and so each of its knots is.
-  end_is_whole(yields_to, knot, half)
-  knots_are_in_line(yields_to, knot[half..], rest)
-  prove every g in 0..half { is_knot(yields_to, groups[g]) } by {
-    walks.reaches_directly(yields_to, groups[g], knot[g], knot[g])
+  end_is_whole(steps, knot, half)
+  knots_are_in_line(steps, knot[half..], rest)
+  prove every g in 0..half { is_knot(steps, groups[g]) } by {
+    walks.reaches_directly(steps, groups[g], knot[g], knot[g])
   }
 
-  prove are_apart(yields_to, groups)
+  prove are_apart(steps, groups)
 }
 
 spec fn group_with(groups: [Knot], i: Int) -> Int {
@@ -87,15 +87,15 @@ spec fn members_from(knot: [Int], groups: [Knot], g: Int) -> [Int] {
   knot.filter(i => group_with(groups, i) >= g)
 }
 
-proof fn group_reaches(yields_to: [List<Int>], group: [Int], among: [Int], from: Int, to: Int) {
-  require is_knot(yields_to, group), group.has(from), group.has(to)
+proof fn group_reaches(steps: [List<Int>], group: [Int], among: [Int], from: Int, to: Int) {
+  require is_knot(steps, group), group.has(from), group.has(to)
   require every i in group { among.has(i) }
-  claim reaches(yields_to, among, from, to)
+  claim reaches(steps, among, from, to)
 }
 
 // A walk among members is a walk among their groups.
 proof fn walk_merges(
-  yields_to: [List<Int>],
+  steps: [List<Int>],
   groups: [Knot],
   crowd: [List<Int>],
   among: [Int],
@@ -103,7 +103,7 @@ proof fn walk_merges(
   from: Int,
   to: Int,
 ) {
-  require is_merged(yields_to, groups, crowd), reaches(yields_to, among, from, to), among.has(from)
+  require is_merged(steps, groups, crowd), reaches(steps, among, from, to), among.has(from)
   require every i in among {
     has_member(groups, i) and among_groups.has(group_with(groups, i))
   }
@@ -114,19 +114,19 @@ proof fn walk_merges(
   walks.reaches_directly(crowd, among_groups, start, start)
   prove every i in among {
     every j in among {
-      if reaches(crowd, among_groups, start, group_with(groups, i)) and yields(yields_to, i, j) {
+      if reaches(crowd, among_groups, start, group_with(groups, i)) and has_step(steps, i, j) {
         reaches(crowd, among_groups, start, group_with(groups, j))
       }
     }
   } by {
     g = group_with(groups, i)
     h = group_with(groups, j)
-    prove g == h or group_yields(yields_to, groups, g, h)
+    prove g == h or has_group_step(steps, groups, g, h)
     walks.reaches_through(crowd, among_groups, start, g, h)
   }
 
   walks.carries_to(
-    yields_to,
+    steps,
     among,
     from,
     to,
@@ -134,19 +134,13 @@ proof fn walk_merges(
   )
 }
 
-spec fn reaches_group(
-  yields_to: [List<Int>],
-  groups: [Knot],
-  among: [Int],
-  from: Int,
-  g: Int,
-) -> Bool {
-  0 <= g < groups.size and every i in groups[g] { reaches(yields_to, among, from, i) }
+spec fn reaches_group(steps: [List<Int>], groups: [Knot], among: [Int], from: Int, g: Int) -> Bool {
+  0 <= g < groups.size and every i in groups[g] { reaches(steps, among, from, i) }
 }
 
 // A walk among groups is a walk among their members, since each group is a knot.
 proof fn walk_unmerges(
-  yields_to: [List<Int>],
+  steps: [List<Int>],
   groups: [Knot],
   crowd: [List<Int>],
   among: [Int],
@@ -155,32 +149,32 @@ proof fn walk_unmerges(
   last: Int,
   from: Int,
 ) {
-  require is_merged(yields_to, groups, crowd), reaches(crowd, among_groups, first, last)
+  require is_merged(steps, groups, crowd), reaches(crowd, among_groups, first, last)
   require every g in among_groups {
-    0 <= g < groups.size and is_knot(yields_to, groups[g]) and every i in groups[g] { among.has(i) }
+    0 <= g < groups.size and is_knot(steps, groups[g]) and every i in groups[g] { among.has(i) }
   }
 
   require among_groups.has(first), groups[first].has(from)
-  claim reaches_group(yields_to, groups, among, from, last)
+  claim reaches_group(steps, groups, among, from, last)
 
-  prove every i in groups[first] { reaches(yields_to, among, from, i) }
+  prove every i in groups[first] { reaches(steps, among, from, i) }
 
   prove every g in among_groups {
     every h in among_groups {
       every i in groups[g] {
         every j in groups[h] {
           every k in groups[h] {
-            if reaches(yields_to, among, from, i) and yields(yields_to, i, j) {
-              reaches(yields_to, among, from, k)
+            if reaches(steps, among, from, i) and has_step(steps, i, j) {
+              reaches(steps, among, from, k)
             }
           }
         }
       }
     }
   } by {
-    walks.reaches_directly(yields_to, among, i, j)
-    group_reaches(yields_to, groups[h], among, j, k)
-    walks.reaches_through(yields_to, among, from, i, j)
+    walks.reaches_directly(steps, among, i, j)
+    group_reaches(steps, groups[h], among, j, k)
+    walks.reaches_through(steps, among, from, i, j)
   }
 
   walks.carries_to(
@@ -188,13 +182,13 @@ proof fn walk_unmerges(
     among_groups,
     first,
     last,
-    g => reaches_group(yields_to, groups, among, from, g),
+    g => reaches_group(steps, groups, among, from, g),
   )
 }
 
 // One of the lower half beats just those whose groups it beats in the smaller crowd.
 proof fn lower_beats_alike(
-  yields_to: [List<Int>],
+  steps: [List<Int>],
   knot: [Int],
   half: Int,
   groups: [Knot],
@@ -203,9 +197,9 @@ proof fn lower_beats_alike(
   h: Int,
   j: Int,
 ) {
-  require is_halved(yields_to, knot, half, groups), is_merged(yields_to, groups, crowd)
+  require is_halved(steps, knot, half, groups), is_merged(steps, groups, crowd)
   require 0 <= g < half, 0 <= h < groups.size, g != h, groups[h].has(j)
-  claim beats(yields_to, knot[g], j) == beats(crowd, g, h)
+  claim beats(steps, knot[g], j) == beats(crowd, g, h)
 
   i = knot[g]
   among = members_from(knot, groups, g)
@@ -220,24 +214,24 @@ proof fn lower_beats_alike(
 
   prove every member: Int { among.has(member) == (knot.has(member) and i <= member) }
   prove groups[g].has(i)
-  walks.beats_only_higher(yields_to, i)
-  if beats(yields_to, i, j) {
-    walks.beats_among(yields_to, among, i, j)
-    walk_merges(yields_to, groups, crowd, among, among_groups, i, j)
-    walk_merges(yields_to, groups, crowd, among, among_groups, j, i)
+  walks.beats_only_higher(steps, i)
+  if beats(steps, i, j) {
+    walks.beats_among(steps, among, i, j)
+    walk_merges(steps, groups, crowd, among, among_groups, i, j)
+    walk_merges(steps, groups, crowd, among, among_groups, j, i)
     prove beats(crowd, g, h)
   }
 
   if beats(crowd, g, h) {
-    walk_unmerges(yields_to, groups, crowd, among, among_groups, g, h, i)
-    walk_unmerges(yields_to, groups, crowd, among, among_groups, h, g, j)
-    walks.beats_by(yields_to, among, i, j)
+    walk_unmerges(steps, groups, crowd, among, among_groups, g, h, i)
+    walk_unmerges(steps, groups, crowd, among, among_groups, h, g, j)
+    walks.beats_by(steps, among, i, j)
   }
 }
 
-// The knots of the rest only yield to later ones, so none beats another.
+// The knots of the rest only lead to later ones, so none beats another.
 proof fn upper_beats_none(
-  yields_to: [List<Int>],
+  steps: [List<Int>],
   knot: [Int],
   half: Int,
   groups: [Knot],
@@ -245,7 +239,7 @@ proof fn upper_beats_none(
   g: Int,
   h: Int,
 ) {
-  require is_halved(yields_to, knot, half, groups), is_merged(yields_to, groups, crowd), half <= g
+  require is_halved(steps, knot, half, groups), is_merged(steps, groups, crowd), half <= g
   claim not beats(crowd, g, h)
 
   if beats(crowd, g, h) {
@@ -254,7 +248,7 @@ proof fn upper_beats_none(
 }
 
 proof fn groups_may_lead(
-  yields_to: [List<Int>],
+  steps: [List<Int>],
   knot: [Int],
   half: Int,
   groups: [Knot],
@@ -262,20 +256,20 @@ proof fn groups_may_lead(
   g: Int,
   h: Int,
 ) {
-  require is_halved(yields_to, knot, half, groups), is_merged(yields_to, groups, crowd)
+  require is_halved(steps, knot, half, groups), is_merged(steps, groups, crowd)
   require 0 <= g < groups.size, 0 <= h < groups.size, g != h, not goes_before(crowd, h, g)
-  claim may_lead(yields_to, groups[g], groups[h])
+  claim may_lead(steps, groups[g], groups[h])
 
   prove every i in groups[g] {
-    every j in groups[h] { i != j and not goes_before(yields_to, j, i) }
+    every j in groups[h] { i != j and not goes_before(steps, j, i) }
   } by {
-    beats_alike(yields_to, knot, half, groups, crowd, g, h, i, j)
-    beats_alike(yields_to, knot, half, groups, crowd, h, g, j, i)
+    beats_alike(steps, knot, half, groups, crowd, g, h, i, j)
+    beats_alike(steps, knot, half, groups, crowd, h, g, j, i)
   }
 }
 
 proof fn beats_alike(
-  yields_to: [List<Int>],
+  steps: [List<Int>],
   knot: [Int],
   half: Int,
   groups: [Knot],
@@ -285,19 +279,19 @@ proof fn beats_alike(
   i: Int,
   j: Int,
 ) {
-  require is_halved(yields_to, knot, half, groups), is_merged(yields_to, groups, crowd)
+  require is_halved(steps, knot, half, groups), is_merged(steps, groups, crowd)
   require 0 <= g < groups.size, 0 <= h < groups.size, g != h, groups[g].has(i), groups[h].has(j)
-  claim beats(yields_to, i, j) == beats(crowd, g, h)
+  claim beats(steps, i, j) == beats(crowd, g, h)
 
   if g < half {
-    lower_beats_alike(yields_to, knot, half, groups, crowd, g, h, j)
+    lower_beats_alike(steps, knot, half, groups, crowd, g, h, j)
   } else {
-    upper_beats_none(yields_to, knot, half, groups, crowd, g, h)
+    upper_beats_none(steps, knot, half, groups, crowd, g, h)
   }
 }
 
 proof fn halves(
-  yields_to: [List<Int>],
+  steps: [List<Int>],
   knot: [Int],
   half: Int,
   groups: [Knot],
@@ -306,15 +300,15 @@ proof fn halves(
   line: [Int],
   parts: [Knot],
 ) {
-  require is_halved(yields_to, knot, half, groups), is_merged(yields_to, groups, crowd)
+  require is_halved(steps, knot, half, groups), is_merged(steps, groups, crowd)
   require are_right(crowd, places), is_last_first(line, places), parts.size == line.size
   require every at in 0..parts.size { identical(parts[at], groups[line[at]]) }
-  claim is_split(yields_to, knot, parts)
+  claim is_split(steps, knot, parts)
 
   prove every later in 0..parts.size {
-    every earlier in 0..later { may_lead(yields_to, parts[later], parts[earlier]) }
+    every earlier in 0..later { may_lead(steps, parts[later], parts[earlier]) }
   } by {
-    groups_may_lead(yields_to, knot, half, groups, crowd, line[later], line[earlier])
+    groups_may_lead(steps, knot, half, groups, crowd, line[later], line[earlier])
   }
 
   prove every i: Int { has_member(parts, i) == has_member(groups, i) } by {

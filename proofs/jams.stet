@@ -133,7 +133,7 @@ proof fn stays_free(links: [List<Int>], count: Int, knot: [Int], i: Int) {
   everyone = onward(links, 0)
   prove every j in everyone {
     every k in everyone {
-      if yields(links, j, k) and leads_to_jam(links, count, k) { leads_to_jam(links, count, j) }
+      if has_step(links, j, k) and leads_to_jam(links, count, k) { leads_to_jam(links, count, j) }
     }
   } by {
     walks.reaches_directly(links, everyone, j, k)

@@ -3,8 +3,8 @@
 part of knots
 
 spec fn Search.is_sound(self, members: [Int]) -> Bool {
-  is_well_formed(@yields_to)
-    and @marks.size == @yields_to.size
+  is_well_formed(@steps)
+    and @marks.size == @steps.size
     and @marks_agree(members)
     and @knots_are_closed()
     and @has_sound_path(members)
@@ -28,36 +28,36 @@ spec fn Search.is_outside(self, i: Int) -> Bool { 0 <= i < @marks.size and @mark
 
 spec fn Search.knots_are_closed(self) -> Bool {
   (every knot in @knots {
-    is_knot(@yields_to, knot) and every i in knot {
-      every j in @yields_to[i] { @is_outside(j) }
+    is_knot(@steps, knot) and every i in knot {
+      every j in @steps[i] { @is_outside(j) }
     }
   })
     and every later in 0..@knots.size {
-      every earlier in 0..later { is_clear_of(@yields_to, @knots[earlier], @knots[later]) }
+      every earlier in 0..later { is_clear_of(@steps, @knots[earlier], @knots[later]) }
     }
 }
 
-// Each step answers for the part of `open` from its own position up to the next step's.
+// Each frame answers for the part of `open` from its own position up to the next frame's.
 spec fn Search.has_sound_path(self, members: [Int]) -> Bool {
   if @path.is_empty() { return @open.is_empty() }
   @path[0].at == 0
-    and @is_step(@last(), @open.size, members)
-    and (every k in 1..@path.size { @is_step(@path[k - 1], @path[k].at, members) })
+    and @is_frame(@last(), @open.size, members)
+    and (every k in 1..@path.size { @is_frame(@path[k - 1], @path[k].at, members) })
     and every later in 0..@path.size {
       every earlier in 0..later { @path[earlier].at < @path[later].at }
     }
 }
 
-spec fn Search.is_step(self, step: Step, end: Int, members: [Int]) -> Bool {
-  step.low <= step.at < end <= @open.size
-    and @open[step.at] == step.member
-    and 0 <= step.member < @yields_to.size
-    and step.followed <= @yields_to[step.member].size
-    and (every k in 0..step.followed { @is_no_lower(@yields_to[step.member][k], step.low) })
-    and (every at in step.at + 1..end { @leads_no_lower(@open[at], step.low) })
-    and (every at in 0..end { reaches(@yields_to, members, @open[at], step.member) })
-    and (every at in step.at..end { reaches(@yields_to, members, step.member, @open[at]) })
-    and reaches(@yields_to, members, step.member, @open[step.low])
+spec fn Search.is_frame(self, frame: Frame, end: Int, members: [Int]) -> Bool {
+  frame.low <= frame.at < end <= @open.size
+    and @open[frame.at] == frame.member
+    and 0 <= frame.member < @steps.size
+    and frame.followed <= @steps[frame.member].size
+    and (every k in 0..frame.followed { @is_no_lower(@steps[frame.member][k], frame.low) })
+    and (every at in frame.at + 1..end { @leads_no_lower(@open[at], frame.low) })
+    and (every at in 0..end { reaches(@steps, members, @open[at], frame.member) })
+    and (every at in frame.at..end { reaches(@steps, members, frame.member, @open[at]) })
+    and reaches(@steps, members, frame.member, @open[frame.low])
 }
 
 spec fn Search.is_no_lower(self, i: Int, low: Int) -> Bool {
@@ -69,10 +69,10 @@ spec fn Search.is_no_lower(self, i: Int, low: Int) -> Bool {
 }
 
 spec fn Search.leads_no_lower(self, i: Int, low: Int) -> Bool {
-  0 <= i < @yields_to.size and every j in @yields_to[i] { @is_no_lower(j, low) }
+  0 <= i < @steps.size and every j in @steps[i] { @is_no_lower(j, low) }
 }
 
-spec fn Search.last(self) -> Step {
+spec fn Search.last(self) -> Frame {
   require @path.size > 0
 
   @path[@path.size - 1]
@@ -80,35 +80,33 @@ spec fn Search.last(self) -> Step {
 
 spec fn Search.has_followed_all(self) -> Bool {
   @path.size > 0
-    and 0 <= @last().member < @yields_to.size
-    and @last().followed == @yields_to[@last().member].size
+    and 0 <= @last().member < @steps.size
+    and @last().followed == @steps[@last().member].size
 }
 
 spec fn Search.can_enter(self, i: Int) -> Bool {
   0 <= i < @marks.size
     and @marks[i] == :unseen
-    and (@path.is_empty() or yields(@yields_to, @last().member, i))
+    and (@path.is_empty() or has_step(@steps, @last().member, i))
 }
 
 // Whether nobody's mark has gone back a stage since `before`.
 spec fn Search.follows(self, before: Search) -> Bool {
-  identical(@yields_to, before.yields_to)
-    and @marks.size == before.marks.size
-    and every i, mark in @marks {
-      (if before.marks[i] == :outside { mark == :outside })
-        and if mark == :unseen { before.marks[i] == :unseen }
-    }
+  identical(@steps, before.steps) and @marks.size == before.marks.size and every i, mark in @marks {
+    (if before.marks[i] == :outside { mark == :outside })
+      and if mark == :unseen { before.marks[i] == :unseen }
+  }
 }
 
 proof fn Search.all_reach(self, member: Int, members: [Int]) {
   require @is_sound(members), @can_enter(member)
-  claim reaches(@yields_to, members, member, member)
-  claim every i in @open { reaches(@yields_to, members, i, member) }
+  claim reaches(@steps, members, member, member)
+  claim every i in @open { reaches(@steps, members, i, member) }
 
-  walks.reaches_directly(@yields_to, members, member, member)
+  walks.reaches_directly(@steps, members, member, member)
   if @path.size > 0 {
-    prove every i in @open { reaches(@yields_to, members, i, member) } by {
-      walks.reaches_through(@yields_to, members, i, @last().member, member)
+    prove every i in @open { reaches(@steps, members, i, member) } by {
+      walks.reaches_through(@steps, members, i, @last().member, member)
     }
   }
 }
@@ -116,38 +114,38 @@ proof fn Search.all_reach(self, member: Int, members: [Int]) {
 proof fn Search.joins_previous(self, members: [Int]) {
   require @is_sound(members), @has_followed_all(), @last().low != @last().at
   claim @path.size > 1
-    and @is_step(
-      Step { ..@path[@path.size - 2], low: min(@path[@path.size - 2].low, @last().low) },
+    and @is_frame(
+      Frame { ..@path[@path.size - 2], low: min(@path[@path.size - 2].low, @last().low) },
       @open.size,
       members,
     )
 
-  step = @last()
+  frame = @last()
   previous = @path[@path.size - 2]
-  prove @is_step(previous, step.at, members)
+  prove @is_frame(previous, frame.at, members)
 
   // The last member leads back to someone earlier, and everyone earlier leads to the previous one.
-  walks.reaches_through(@yields_to, members, step.member, @open[step.low], previous.member)
+  walks.reaches_through(@steps, members, frame.member, @open[frame.low], previous.member)
 }
 
 proof fn Search.closes_knot(self, knot: [Int], members: [Int]) {
   require @is_sound(members), @has_followed_all(), @last().low == @last().at
   require is_permutation(knot, @open[@last().at..]), knot.sorted((i, j) => i < j)
-  claim is_knot(@yields_to, knot)
+  claim is_knot(@steps, knot)
   claim every i: Int {
     knot.has(i) == (0 <= i < @marks.size and @marks[i] is :at(at) and at >= @last().at)
   }
 
   claim every i in knot { @leads_no_lower(i, @last().at) }
 
-  step = @last()
-  prove every i in knot { @leads_no_lower(i, step.at) }
+  frame = @last()
+  prove every i in knot { @leads_no_lower(i, frame.at) }
   prove every i in knot {
-    every j in knot { reaches(@yields_to, knot, i, j) }
+    every j in knot { reaches(@steps, knot, i, j) }
   } by {
-    walks.reaches_through(@yields_to, members, i, step.member, j)
+    walks.reaches_through(@steps, members, i, frame.member, j)
     prove every walk: Walk {
-      if walk.leads(@yields_to, members, i, j) { reaches(@yields_to, knot, i, j) }
+      if walk.leads(@steps, members, i, j) { reaches(@steps, knot, i, j) }
     } by {
       @stays_in_knot(walk, knot, members, i, j)
     }
@@ -156,15 +154,15 @@ proof fn Search.closes_knot(self, knot: [Int], members: [Int]) {
 
 // A walk can only leave the knot for one that's closed already, and could never come back.
 proof fn Search.stays_in_knot(self, walk: Walk, knot: [Int], members: [Int], from: Int, to: Int) {
-  require @marks.size == @yields_to.size, @marks_agree(members), @knots_are_closed()
-  require walk.leads(@yields_to, members, from, to), knot.has(from), knot.has(to)
+  require @marks.size == @steps.size, @marks_agree(members), @knots_are_closed()
+  require walk.leads(@steps, members, from, to), knot.has(from), knot.has(to)
   require every i in knot {
     0 <= i < @marks.size
       and not @is_outside(i)
-      and every j in @yields_to[i] { knot.has(j) or @is_outside(j) }
+      and every j in @steps[i] { knot.has(j) or @is_outside(j) }
   }
 
-  claim walk.leads(@yields_to, knot, from, to)
+  claim walk.leads(@steps, knot, from, to)
 
   walks.carries_on(walk.stops, i => @is_outside(i))
 

@@ -4,7 +4,7 @@ part of shortest
 
 spec fn is_reverse_of(reverse_steps: [List<Int>], steps: [List<Int>]) -> Bool {
   reverse_steps.size == steps.size and is_well_formed(reverse_steps) and every i: Int {
-    every j: Int { yields(reverse_steps, j, i) == yields(steps, i, j) }
+    every j: Int { has_step(reverse_steps, j, i) == has_step(steps, i, j) }
   }
 }
 
@@ -36,7 +36,7 @@ spec fn Search.is_tree(self, steps: [List<Int>], winner: Int) -> Bool {
     and every at in 1..@visits.size {
       @visits[at].from < at
         and @visits[at].distance == @visits[@visits[at].from].distance + 1
-        and yields(steps, @visits[@visits[at].from].member, @visits[at].member)
+        and has_step(steps, @visits[@visits[at].from].member, @visits[at].member)
     }
 }
 
@@ -110,72 +110,68 @@ proof fn Search.follows(
   if at > 0 { @follows(steps, places, winner, stops, at - 1) }
 }
 
-proof fn goes_round(yields_to: [List<Int>], places: [Int], members: [Int]) {
-  require is_well_formed(yields_to),
-    order.are_right(yields_to, places),
-    is_circle(yields_to, members)
-  claim is_round_trip(yields_to, places, members[0], members + [members[0]])
+proof fn goes_round(steps: [List<Int>], places: [Int], members: [Int]) {
+  require is_well_formed(steps), order.are_right(steps, places), is_circle(steps, members)
+  claim is_round_trip(steps, places, members[0], members + [members[0]])
 
   winner = members[0]
   stops = members + [winner]
-  prove is_walk(yields_to, stops)
-  prove every at in 0..members.size { yields(yields_to, stops[at], stops[at + 1]) }
+  prove is_walk(steps, stops)
+  prove every at in 0..members.size { has_step(steps, stops[at], stops[at + 1]) }
   prove every at in 1..members.size {
-    if members[at] != winner { walks.beats(yields_to, winner, members[at]) }
+    if members[at] != winner { walks.beats(steps, winner, members[at]) }
   } by {
-    walks.reaches_by(Walk { stops: stops[..at + 1] }, yields_to, members, winner, members[at])
-    walks.reaches_by(Walk { stops: stops[at..] }, yields_to, members, members[at], winner)
-    walks.beats_by(yields_to, members, winner, members[at])
+    walks.reaches_by(Walk { stops: stops[..at + 1] }, steps, members, winner, members[at])
+    walks.reaches_by(Walk { stops: stops[at..] }, steps, members, members[at], winner)
+    walks.beats_by(steps, members, winner, members[at])
   }
 }
 
 spec fn Finder.is_searching(self, winner: Int) -> Bool {
-  is_well_formed(@yields_to)
-    and order.are_right(@yields_to, @places)
-    and is_reverse_of(@yielded_to_by, @yields_to)
-    and @forward.is_sound(@yields_to, @places, winner)
-    and @backward.is_sound(@yielded_to_by, @places, winner)
+  is_well_formed(@steps)
+    and order.are_right(@steps, @places)
+    and is_reverse_of(@reverse_steps, @steps)
+    and @forward.is_sound(@steps, @places, winner)
+    and @backward.is_sound(@reverse_steps, @places, winner)
     and @forward.is_apart_from(@backward)
     and @backward.is_apart_from(@forward)
 }
 
 // A circle that was no longer than the two radii would have a member whom both searches had found.
 proof fn Finder.has_not_met_on(self, winner: Int, members: [Int]) {
-  require @is_searching(winner), is_circle(@yields_to, members), members[0] == winner
+  require @is_searching(winner), is_circle(@steps, members), members[0] == winner
   claim members.size > @forward.radius() + @backward.radius()
   claim @forward.done < @forward.visits.size and @backward.done < @backward.visits.size
 
-  goes_round(@yields_to, @places, members)
+  goes_round(@steps, @places, members)
   out = members + [winner]
   back = out.reversed()
   if members.size <= @forward.radius() or @forward.done == @forward.visits.size {
-    @forward.follows(@yields_to, @places, winner, out, members.size)
+    @forward.follows(@steps, @places, winner, out, members.size)
   } else if members.size <= @backward.radius() or @backward.done == @backward.visits.size {
-    @backward.follows(@yielded_to_by, @places, winner, back, members.size)
+    @backward.follows(@reverse_steps, @places, winner, back, members.size)
   } else if members.size <= @forward.radius() + @backward.radius() {
-    @forward.follows(@yields_to, @places, winner, out, @forward.radius())
-    @backward.follows(@yielded_to_by, @places, winner, back, members.size - @forward.radius())
+    @forward.follows(@steps, @places, winner, out, @forward.radius())
+    @backward.follows(@reverse_steps, @places, winner, back, members.size - @forward.radius())
   }
 }
 
-spec fn has_none_shorter(yields_to: [List<Int>], winner: Int, size: Int) -> Bool {
+spec fn has_none_shorter(steps: [List<Int>], winner: Int, size: Int) -> Bool {
   every circle: Walk {
-    if is_circle(yields_to, circle.stops) and circle.stops[0] == winner {
-      size <= circle.stops.size
-    }
+    if is_circle(steps, circle.stops) and circle.stops[0] == winner { size <= circle.stops.size }
   }
 }
 
 proof fn Finder.has_not_met(self, winner: Int) {
-  require @is_searching(winner), wins_a_circle(@yields_to, winner)
-  claim has_none_shorter(@yields_to, winner, @forward.radius() + @backward.radius() + 1)
-  claim @forward.done < @forward.visits.size <= @yields_to.size
-  claim @backward.done < @backward.visits.size <= @yields_to.size
+  require @is_searching(winner), wins_a_circle(@steps, winner)
+  claim has_none_shorter(@steps, winner, @forward.radius() + @backward.radius() + 1)
+  claim @forward.done < @forward.visits.size <= @steps.size
+  claim @backward.done < @backward.visits.size <= @steps.size
 
-  pigeonhole_in_range(@forward.visits, visit => visit.member, 0, @yields_to.size)
-  pigeonhole_in_range(@backward.visits, visit => visit.member, 0, @yields_to.size)
+  pigeonhole_in_range(@forward.visits, visit => visit.member, 0, @steps.size)
+  pigeonhole_in_range(@backward.visits, visit => visit.member, 0, @steps.size)
   prove every circle: Walk {
-    if is_circle(@yields_to, circle.stops) and circle.stops[0] == winner {
+    if is_circle(@steps, circle.stops) and circle.stops[0] == winner {
       circle.stops.size > @forward.radius() + @backward.radius()
         and @forward.done < @forward.visits.size
         and @backward.done < @backward.visits.size

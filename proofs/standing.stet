@@ -188,7 +188,7 @@ spec fn Policy.gets_to(
 ) -> Bool {
   if 0 <= node < parties.size { return @is_behind(request, parties[node].request, waiting) }
   any i in 0..parties.size {
-    @is_behind(request, parties[i].request, waiting) and walks.yields(links, i, node)
+    @is_behind(request, parties[i].request, waiting) and walks.has_step(links, i, node)
   }
 }
 
