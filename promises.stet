@@ -155,8 +155,12 @@ pub spec fn Policy.is_step(self, request: Request, next: Request, now: Moment) -
   @gives_way(request, next, now) or @has_in_way(request, next)
 }
 
-// Some requests in a row. This has a type of its own so that `any` covers rows of any length.
-pub spec data Round { members: List<Request> }
+// Some requests, one after another, such as a row, a circle or the clearing order. This has a type
+// of its own so that `any` and `every` cover lists of any length.
+pub spec data Sequence { members: List<Request> }
+
+// Its earlier name, which a caller's own proofs may use.
+pub type Round = Sequence
 
 // Whether `other` stands in a zone of `request`'s movement.
 pub spec fn Policy.has_in_way(self, request: Request, other: Request) -> Bool {
@@ -173,7 +177,7 @@ pub spec fn Policy.is_row(self, members: [Request], waiting: [Request]) -> Bool 
 // Whether `other` is `request` itself, or is in its way, directly or through others who wait.
 pub spec fn Policy.is_behind(self, request: Request, other: Request, waiting: [Request]) -> Bool {
   opaque
-  any row: Round {
+  any row: Sequence {
     @is_row(row.members, waiting)
       and row.members[0] == request
       and row.members[row.members.size - 1] == other
@@ -281,7 +285,7 @@ pub spec fn Policy.is_in_first_row(
   waiting: [Request],
 ) -> Bool {
   opaque
-  any row: Round {
+  any row: Sequence {
     @is_first_row(row.members, taken, waiting) and row.members.last() == request
   }
 }
@@ -323,7 +327,7 @@ pub spec fn Policy.passes(
   now: Moment,
 ) -> Bool {
   opaque
-  any round: Round {
+  any round: Sequence {
     @is_circle(round.members, order, now)
       and round.members[0] == request
       and round.members[1] == other
@@ -450,10 +454,10 @@ pub spec fn Decision.breaks_just_the_circles(
   }
 }
 
-// Every circle's winner has one entry, in tie-break order, and each entry is true.
+// Every circle's winner has one entry, in the clearing order, and each entry is true.
 pub spec fn Policy.are_reported(self, entries: [Circle], order: [Request], now: Moment) -> Bool {
   (every entry in entries {
-    any round: Round { @is_entry_for(entry, round.members, order, now) }
+    any round: Sequence { @is_entry_for(entry, round.members, order, now) }
   })
     and (every request in order {
       every other in order {
@@ -502,7 +506,7 @@ pub spec fn Policy.wins_none_shorter(
   now: Moment,
 ) -> Bool {
   opaque
-  every other: Round {
+  every other: Sequence {
     if @is_circle(other.members, order, now) and other.members.first() == members.first() {
       members.size <= other.members.size
     }
@@ -558,7 +562,7 @@ pub spec fn Decision.follows_order(self, order: [Request]) -> Bool {
 // The clearing order breaks the ties and the circles, and each circle's winner is reported.
 pub spec fn Decision.clears_the_way(self, policy: Policy, waiting: [Request], now: Moment) -> Bool {
   opaque
-  any order: Round {
+  any order: Sequence {
     policy.is_clearing_order(order.members, waiting)
       and @follows_order(order.members)
       and @breaks_just_the_circles(policy, order.members, now)

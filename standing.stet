@@ -34,7 +34,7 @@ fn Policy.queue(self, take parties: List<Party>, waiting: [Request]) -> Queue {
   queue = Queue(parties, order, stuck, found.groups)
   proof @reports_jams(ranked, waiting, links, found.groups, queue.jams)
   proof @reports_stuck(ranked, waiting, stuck, queue.stuck)
-  proof @clears_the_way(ranked, waiting, in_way, free, order, queue.free)
+  proof @gives_clearing_order(ranked, waiting, in_way, free, order, queue.free)
   proof @keeps_everyone(ranked, waiting, order, stuck, queue)
   queue
 }

@@ -64,14 +64,14 @@ pub data Overlap { pair: (Int, Int), zones: List<Text> }
 // position that has a zone is paired with itself too.
 pub fn overlaps(occupants: [[Text]], with_itself: Bool) -> List<Overlap> {
   claim every pair: (Int, Int) {
-    has_pair(result, pair) == is_rival_pair(pair, occupants, with_itself)
+    has_pair(result, pair) == is_overlapping_pair(pair, occupants, with_itself)
   }
 
   users = users_by_zone(occupants)
   var found = List<Overlap>()
   for i in 0..occupants.size {
     invariant every pair: (Int, Int) {
-      has_pair(found, pair) == (pair.0 < i and is_rival_pair(pair, occupants, with_itself))
+      has_pair(found, pair) == (pair.0 < i and is_overlapping_pair(pair, occupants, with_itself))
     }
 
     from = if with_itself { i } else { i + 1 }
@@ -86,7 +86,7 @@ pub spec fn has_pair(overlaps: [Overlap], pair: (Int, Int)) -> Bool {
   any each in overlaps { each.pair == pair }
 }
 
-pub spec fn is_rival_pair(pair: (Int, Int), occupants: [[Text]], with_itself: Bool) -> Bool {
+pub spec fn is_overlapping_pair(pair: (Int, Int), occupants: [[Text]], with_itself: Bool) -> Bool {
   0 <= pair.0 <= pair.1 < occupants.size
     and (with_itself or pair.0 != pair.1)
     and overlap(occupants[pair.0], occupants[pair.1])

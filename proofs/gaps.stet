@@ -156,7 +156,7 @@ proof fn Policy.conflicts_are_complete(
   require identical(movements, @movements.values()[..]), conflicts.size == pairs.size
   require every pair: (Int, Int) {
     pairs.has(pair)
-      == zones.is_rival_pair(pair, movements.map(movement => movement.zones[..]), with_itself)
+      == zones.is_overlapping_pair(pair, movements.map(movement => movement.zones[..]), with_itself)
   }
 
   require every at, pair in pairs {

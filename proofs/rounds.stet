@@ -75,7 +75,7 @@ proof fn Scene.passes_as_requests(
   require @stands_for(policy, order, steps), circles.starts_circle(walk, steps, i, j)
   claim policy.passes(@parties[i].request, @parties[j].request, order, @now)
 
-  round = Round { members: requests_at(@parties, walk.stops) }
+  round = Sequence { members: requests_at(@parties, walk.stops) }
   @agrees_on_circle(policy, order, steps, round.members, walk.stops)
 }
 
@@ -84,7 +84,7 @@ proof fn Scene.passes_as_positions(
   policy: Policy,
   order: [Request],
   steps: [List<Int>],
-  round: Round,
+  round: Sequence,
   i: Int,
   j: Int,
 ) {
@@ -130,7 +130,7 @@ proof fn Scene.agrees_on_pair(
     @passes_as_requests(policy, order, steps, walk, i, j)
   }
 
-  prove every round: Round {
+  prove every round: Sequence {
     if policy.is_circle(round.members, order, @now)
         and round.members[0] == request
         and round.members[1] == other {
@@ -225,7 +225,7 @@ proof fn Scene.agrees_on_shortest(
   require walks.is_shortest_circle(steps, stops)
   claim policy.wins_none_shorter(members, order, @now)
 
-  prove every other: Round {
+  prove every other: Sequence {
     if policy.is_circle(other.members, order, @now) and other.members[0] == members[0] {
       members.size <= other.members.size
     }
@@ -250,9 +250,9 @@ proof fn Scene.reports_truly(
 ) {
   require @stands_for(policy, order, steps), @passes_alike(policy, order, steps)
   require circle.is_true(steps), @is_report_of(entry, circle)
-  claim any round: Round { policy.is_entry_for(entry, round.members, order, @now) }
+  claim any round: Sequence { policy.is_entry_for(entry, round.members, order, @now) }
 
-  round = Round { members: requests_at(@parties, circle.members) }
+  round = Sequence { members: requests_at(@parties, circle.members) }
   @agrees_on_circle(policy, order, steps, round.members, circle.members)
   @agrees_on_shortest(policy, order, steps, round.members, circle.members)
   prove every at, id in entry.passed {
@@ -281,7 +281,7 @@ proof fn Scene.reports_circles(
   claim policy.are_reported(entries, order, @now)
 
   prove every at, entry in entries {
-    any round: Round { policy.is_entry_for(entry, round.members, order, @now) }
+    any round: Sequence { policy.is_entry_for(entry, round.members, order, @now) }
   } by {
     @reports_truly(policy, order, steps, entry, line.circles[at])
   }

@@ -80,7 +80,7 @@ proof fn Policy.ranks_parties(self, parties: [Party], requests: [Request]) {
 
 proof fn Policy.ends_first_row(
   self,
-  row: Round,
+  row: Sequence,
   request: Request,
   taken: [Request],
   waiting: [Request],
@@ -98,7 +98,7 @@ proof fn Policy.needs_no_clearing(self, queue: Queue, waiting: [Request]) {
     every other in waiting { not @has_in_way(request, other) }
   }
 
-  prove every row: Round {
+  prove every row: Sequence {
     if @is_row(row.members, waiting) { row.members.size == 1 }
   }
 
@@ -110,7 +110,7 @@ proof fn Policy.needs_no_clearing(self, queue: Queue, waiting: [Request]) {
   prove every at, request in order { @is_in_first_row(request, order[..at], waiting) } by {
     prove every i in 0..at { order[..at].has(queue.free[i].request) }
 
-    @ends_first_row(Round { members: [request] }, request, order[..at], waiting)
+    @ends_first_row(Sequence { members: [request] }, request, order[..at], waiting)
   }
 }
 
@@ -141,7 +141,7 @@ spec fn Policy.are_links_for(
 
 proof fn Policy.is_behind_by(
   self,
-  row: Round,
+  row: Sequence,
   request: Request,
   other: Request,
   waiting: [Request],
@@ -163,18 +163,18 @@ proof fn Policy.rows_grow(self, request: Request, waiting: [Request]) {
       }
     }
   } by {
-    prove every row: Round {
+    prove every row: Sequence {
       if @is_row(row.members, waiting)
           and row.members[0] == request
           and row.members[row.members.size - 1] == last {
         @is_behind(request, next, waiting)
       }
     } by {
-      @is_behind_by(Round { members: row.members + [next] }, request, next, waiting)
+      @is_behind_by(Sequence { members: row.members + [next] }, request, next, waiting)
     }
   }
 
-  @is_behind_by(Round { members: [request] }, request, request, waiting)
+  @is_behind_by(Sequence { members: [request] }, request, request, waiting)
 }
 
 // Whether `request` is behind the party at `node`, or behind someone who wants the zone there.
@@ -247,7 +247,7 @@ proof fn Policy.row_makes_links(
   parties: [Party],
   waiting: [Request],
   links: [List<Int>],
-  row: Round,
+  row: Sequence,
   at: Int,
   i: Int,
 ) {
@@ -286,7 +286,7 @@ proof fn Policy.agrees_on_rows(
   claim jams.leads(links, i, j) == @is_behind(parties[i].request, parties[j].request, waiting)
 
   if jams.leads(links, i, j) { @links_make_row(parties, waiting, links, i, j) }
-  prove every row: Round {
+  prove every row: Sequence {
     if @is_row(row.members, waiting)
         and row.members[0] == parties[i].request
         and row.members[row.members.size - 1] == parties[j].request {
@@ -413,14 +413,14 @@ proof fn Policy.sticks_behind(self, request: Request, other: Request, waiting: [
   prove every member in waiting {
     if @is_behind(other, member, waiting) { @is_behind(request, member, waiting) }
   } by {
-    prove every row: Round {
+    prove every row: Sequence {
       if @is_row(row.members, waiting)
           and row.members[0] == other
           and row.members[row.members.size - 1] == member {
         @is_behind(request, member, waiting)
       }
     } by {
-      @is_behind_by(Round { members: [request] + row.members }, request, member, waiting)
+      @is_behind_by(Sequence { members: [request] + row.members }, request, member, waiting)
     }
   }
 }
@@ -503,12 +503,12 @@ proof fn Policy.takes_in_turn(
       @is_in_first_row(parties[i].request, taken, waiting)
     }
   } by {
-    row = Round { members: requests_at(parties, walk.stops) }
+    row = Sequence { members: requests_at(parties, walk.stops) }
     @descent_is_first_row(parties, waiting, in_way, free, done, taken, walk.stops, row.members)
   }
 }
 
-proof fn Policy.clears_the_way(
+proof fn Policy.gives_clearing_order(
   self,
   parties: [Party],
   waiting: [Request],

@@ -82,8 +82,8 @@ proof fn Scene.ranks_by_position(
 
 // Whether nobody is held only by the release of those after them.
 spec fn Scene.favors_earlier(self, line: Line, goes: [Bool]) -> Bool {
-  every i, is_free in goes {
-    is_free or any j in 0..@parties.size {
+  every i, is_released in goes {
+    is_released or any j in 0..@parties.size {
       @is_held_by(i, j, line, goes) and (j < i or not @explains(:unsettled, i, j))
     }
   }
