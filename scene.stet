@@ -17,22 +17,6 @@ type Scene {
   claim @blockers.size == @waiting_count and are_blockers(@parties, @blockers)
   claim @rivals.size == @waiting_count and are_rival_lists(@parties, @free_count, @rivals)
 
-spec fn are_blockers(parties: [Party], blockers: [List<Int>]) -> Bool {
-  every i, others in blockers {
-    others.strictly_sorted((j, k) => j < k)
-      and every j: Int { others.has(j) == is_blocked_by(parties, blockers.size, i, j) }
-  }
-}
-
-// Whether j stands in a zone of i's movement, or is moving and still holds one.
-spec fn is_blocked_by(parties: [Party], waiting_count: Int, i: Int, j: Int) -> Bool {
-  0 <= i < waiting_count <= parties.size
-    and 0 <= j < parties.size
-    and i != j
-    and (zones.overlap(parties[i].movement.zones, parties[j].request.stands_in)
-      or (j >= waiting_count and parties[j].still_holds_any(parties[i].movement.zones)))
-}
-
 spec fn are_rival_lists(parties: [Party], free_count: Int, rivals: [List<Int>]) -> Bool {
   every i, others in rivals {
     others.strictly_sorted((j, k) => j < k)
@@ -69,32 +53,16 @@ fn Scene.new(queue: Queue, moving: [Party], rules: [Rule], now: Moment) -> Scene
   Scene { parties, free_count, waiting_count, blockers, rivals, rules, now }
 }
 
-fn find_blockers(parties: [Party], waiting_count: Size) -> List<List<Int>> {
-  proved require waiting_count <= parties.size
-  proved require every i in waiting_count..parties.size { parties[i].has_left_none_to_all() }
-  claim result.size == waiting_count and are_blockers(parties, result)
-
-  occupied: List<List<Text>> = List.filled_by(parties.size, i => {
-    party = parties[i]
-    if i < waiting_count {
-      party.request.stands_in
-    } else {
-      // The set keeps a zone that's listed many times from being copied as many.
-      remaining = Set.of(party.movement.zones[party.request.left_behind..])
-      party.request.stands_in + remaining.into_list()
-    }
-  })
-
-  wanted = parties[..waiting_count].map(party => party.movement.zones[..])
-  zones.occupiers(wanted, occupied.map(names => names[..]))
-}
-
 fn find_rivals(parties: [Party], free_count: Size, blockers: [List<Int>]) -> List<List<Int>> {
   proved require free_count <= blockers.size <= parties.size and are_blockers(parties, blockers)
   claim result.size == blockers.size and are_rival_lists(parties, free_count, result)
 
   free = parties[..free_count]
-  sharing = zones.rivals(free.map(party => party.movement.zones[..]))
+  wanted = wanted_zones(free)
+  sharing = zones.occupiers(wanted, wanted)
+
+  // If none of the free stands anywhere, none is in another's way. Sifting would then only copy the
+  // lists, which have an entry for every conflicting pair, so it's skipped for speed.
   var rivals = if free.all(party => party.request.stands_in.is_empty()) {
     sharing
   } else {
@@ -121,13 +89,6 @@ fn clear_of(i: Int, others: [Int], blockers: [List<Int>]) -> List<Int> {
   }
 
   clear
-}
-
-fn is_listed(rising: [Int], i: Int) -> Bool {
-  proved require rising.sorted((j, k) => j < k)
-  claim result == rising.has(i)
-
-  rising.get(rising.partition_point(j => j < i)) == i
 }
 
 // Lists, for each who is free, the steps that a circle could take: to those whom the rules have it
@@ -211,20 +172,6 @@ fn held_in_line(line: Line, goes: [Bool]) -> List<Int> {
   claim is_held_in_line(result, line, goes)
 
   positions(goes, false).sorted_by(i => line.place(i))
-}
-
-fn positions(flags: [Bool], wanted: Bool) -> List<Int> {
-  claim result.size == flags.count_of(wanted) and result.strictly_sorted((i, j) => i < j)
-  claim every i: Int {
-    result.has(i) == (0 <= i < flags.size and flags[i] == wanted)
-  }
-
-  var found = List<Int>()
-  for i, flag in flags {
-    if flag == wanted { found.push(i) }
-  }
-
-  found
 }
 
 fn Scene.waits(self, i: Int, line: Line, goes: [Bool]) -> List<Wait> {

@@ -53,30 +53,3 @@ fn Queue.new(take parties: List<Party>, free: [Int], stuck: [Int], groups: [List
     jams: groups.map(group => Jam { members: ids_at(parties, group) }),
   }
 }
-
-fn find_links(parties: [Party]) -> List<List<Int>> {
-  claim are_links(parties, result) and walks.is_well_formed(result)
-
-  zones.links(
-    parties.map(party => party.movement.zones[..]),
-    parties.map(party => party.request.stands_in[..]),
-  )
-}
-
-// The stuck get empty lists, since in gridlock theirs could be far longer than the answer.
-fn find_in_way(parties: [Party], is_stuck: [Bool]) -> List<List<Int>> {
-  proved require is_stuck.size == parties.size
-  claim result.size == parties.size
-  claim every i, others in result { is_stuck[i] or are_in_way(parties, i, others) }
-
-  wanted =
-    List.filled_by(parties.size, i => if is_stuck[i] { [] } else { parties[i].movement.zones[..] })
-  zones.occupiers(wanted, parties.map(party => party.request.stands_in[..]))
-}
-
-fn ids_at(parties: [Party], positions: [Int]) -> List<Text> {
-  proved require are_below(positions, parties.size)
-  claim are_ids_at(parties, result, positions)
-
-  positions.map(i => parties[i].request.id)
-}

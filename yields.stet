@@ -7,7 +7,7 @@ pub module
 // public function also claims that it terminates.
 must not panic
 
-part rules, checks, standing, scene, gaps, promises
+part rules, checks, standing, scene, in_way, positions, gaps, promises
 part proofs/standing, proofs/scene, proofs/ties, proofs/rounds, proofs/waits, proofs/gaps
 part proofs/moving, proofs/decide
 

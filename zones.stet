@@ -1,26 +1,21 @@
-// Finds who shares a zone with whom, without comparing every pair.
+// Finds who shares a zone with whom, without comparing every pair. Each function indexes the users
+// by zone, and answers in another shape: `occupiers` as lists, `links` as a graph that stays small
+// however many share a zone, and `overlaps` as pairs with the zones that they share.
 
 pub spec fn overlap(first: [Text], second: [Text]) -> Bool {
   any zone in first { second.has(zone) }
 }
 
-// Given the zones of each occupant, returns for each the positions of the others that share one
-// with it, in rising order.
-pub fn rivals(occupants: [[Text]]) -> List<List<Int>> {
-  claim result.size == occupants.size
-  claim every i, others in result { are_rivals_of(i, others, occupants) }
-
-  users = users_by_zone(occupants)
-  List.filled_by(occupants.size, i => others_in(occupants[i], i, users))
-}
-
 // For each list of wanted zones, returns the positions of the occupants of any of them, in rising
-// order. The occupant at the list's own position is left out.
+// order. The occupant at the list's own position is left out, so with one list passed twice, this
+// gives the others that each shares a zone with.
 pub fn occupiers(wanted: [[Text]], occupants: [[Text]]) -> List<List<Int>> {
   claim result.size == wanted.size
   claim every i, others in result { are_occupiers_of(wanted[i], i, others, occupants) }
 
   users = users_by_zone(occupants)
+
+  // This is only for speed. Where nobody stands or moves, it saves a search for each who waits.
   if users.is_empty() { return List.filled(wanted.size, List<Int>()) }
   List.filled_by(wanted.size, i => others_in(wanted[i], i, users))
 }
@@ -90,13 +85,6 @@ pub spec fn is_overlapping_pair(pair: (Int, Int), occupants: [[Text]], with_itse
   0 <= pair.0 <= pair.1 < occupants.size
     and (with_itself or pair.0 != pair.1)
     and overlap(occupants[pair.0], occupants[pair.1])
-}
-
-// Whether `others` has all the occupants that share a zone with the one at i, and nothing else.
-pub spec fn are_rivals_of(i: Int, others: [Int], occupants: [[Text]]) -> Bool {
-  0 <= i < occupants.size and others.strictly_sorted((j, k) => j < k) and every j: Int {
-    others.has(j) == (0 <= j < occupants.size and j != i and overlap(occupants[i], occupants[j]))
-  }
 }
 
 spec fn lists(users: Map<Text, List<Int>>, zone: Text, i: Int) -> Bool {

@@ -2,7 +2,8 @@ type Zone = a | b | c | d | e
 
 test "the index finds what comparing every pair finds" (drawn: List<List<Zone>>) {
   occupants = drawn.map(zones => zones.map(zone => "{zone.name}"))
-  found = rivals(occupants.map(zones => zones[..]))
+  slices = occupants.map(zones => zones[..])
+  found = occupiers(slices, slices)
   expect found.size == drawn.size
   for i, zones in drawn {
     var expected = List<Int>()
