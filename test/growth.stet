@@ -1,54 +1,44 @@
 // Draws large floors of many shapes, and checks that each call takes time in step with the size of
 // its arguments and its answer. On floors this large, work that grows with their square stands out.
+// common/timing.stet says which script a new check belongs in.
 import random { Rng }
-import yields { Conflict, Decision, Group, Movement, Policy, Request, Rule, TieBreak }
+import yields { Conflict, Decision, Movement, Policy, Request, Rule, TieBreak }
+import ./common/floors { cell, gives_way, going_round, grid, now }
+import ./common/timing { TooSlow, judge, time_of }
 
 const side = 70
 const cells = side * side
 const approaches: List<Text> = ["N", "E", "S", "W"]
-const now = Moment.epoch()
-
-data TooSlow { floor: Int, call: Text, took: Duration, allowed: Duration }
 
 // What this machine takes to make a million names and put them in sets, so that a slow machine is
 // allowed more.
 fn yardstick() -> Duration {
-  start = Clock.monotonic()
-  for _ in 0..100 {
-    _ = Set.of(List.filled_by(10_000, i => cell(i / side, i % side)))
-  }
-
-  Clock.monotonic() - start
+  time_of(() => {
+    for _ in 0..100 {
+      _ = Set.of(List.filled_by(10_000, i => cell(i / side, i % side)))
+    }
+  })
 }
 
 // `work` returns how many items it was given and answered with, each of which may take as long as
 // `names` names do. It gets three tries, in case the machine is busy.
 fn check<E>(floor: Int, call: Str, names: Int, work: fn() -> Int fails E) fails E | TooSlow {
   for attempt in 1..=3 {
-    start = Clock.monotonic()
-    items = work()
-    took = Clock.monotonic() - start
-    allowed = yardstick() * names * items / 1_000_000
-    Console.print("floor {floor}, {call}: {took.ms()} ms, of {allowed.ms()} ms allowed")
-    if took <= allowed { return }
-    if attempt == 3 { fail TooSlow { floor, call, took, allowed } }
+    var items = 0
+    took = time_of(() => { items = work() })
+    judge("floor {floor}, {call}", took, yardstick() * names * items / 1_000_000) catch slow {
+      if attempt < 3 { continue }
+      fail slow
+    }
+
+    return
   }
 }
-
-fn cell(x: Int, y: Int) -> Text { "{x},{y}" }
 
 // From each cell, a movement goes a short way in each direction. Up to two more, anywhere in the
 // list, go far: they sweep much of the floor, or go back and forth many times.
 fn any_grid(edit rng: Rng) -> List<Movement> {
-  reach = 2 + rng.below(2)
-  var movements = List<Movement>()
-  for i in 0..cells {
-    for (approach, dx, dy) in [("N", 0, 1), ("E", -1, 0), ("S", 0, -1), ("W", 1, 0)] {
-      zones = List.filled_by(reach, step => cell(i / side + step * dx, i % side + step * dy))
-      movements.push(Movement { name: "{i} {approach}", approach, zones })
-    }
-  }
-
+  var movements = grid(side, reach: 2 + rng.below(2))
   for far in 0..rng.below(3) {
     covered = if rng.below(2) == 0 { cells - rng.below(cells / 2) } else { 2 }
     zones = List.filled_by(4 * cells, step => cell(step % covered / side, step % covered % side))
@@ -77,7 +67,7 @@ fn any_rules(edit rng: Rng) -> List<Rule> {
   var rules = List<Rule>()
   for (a, b) in [("N", "E"), ("N", "S"), ("N", "W"), ("E", "S"), ("E", "W"), ("S", "W")] {
     (from, to) = if rng.below(2) == 0 { (a, b) } else { (b, a) }
-    rules.push(:yields(Group { approaches: [from] }, Group { approaches: [to] }))
+    rules.push(gives_way(from, to))
   }
 
   rules.insert(rng.below(rules.size + 1), :first_come(rng.below(60) * 1s))
@@ -85,11 +75,7 @@ fn any_rules(edit rng: Rng) -> List<Rule> {
 }
 
 // Three or four of the approaches each yield to the next, so that there are sure to be circles.
-fn any_round(edit rng: Rng) -> List<Rule> {
-  count = 3 + rng.below(2)
-  groups = approaches[..count].map(approach => Group { approaches: [approach] })
-  List.filled_by(count, i => :yields(groups[i], groups[(i + 1) % count]))
-}
+fn any_round(edit rng: Rng) -> List<Rule> { going_round(approaches[..3 + rng.below(2)]) }
 
 fn size_of(conflicts: [Conflict]) -> Int { conflicts.sum(conflict => 1 + conflict.zones.size) }
 

@@ -2,65 +2,23 @@
 import crc
 import random
 import yields { Case, Decision, Group, Held, Movement, Policy, Request, Rule, Wait }
-
-const classes: List<Text> = ["picker", "forklift", "urgent"]
-const now = Moment.epoch()
+import ./common/floors { cell, classes, crowd, going_round, grid, now }
+import ./common/timing { ample, time_of, within }
 
 data WrongAnswer { job: Text }
-data TooSlow { job: Text }
-
-fn timed<T, E>(job: Str, work: fn() -> T fails E) -> T fails E {
-  start = Clock.monotonic()
-  answer = work()
-  Console.print("{job}: {(Clock.monotonic() - start).ms()} ms")
-  answer
-}
-
-// Fails if the work takes over `times` as long as the usual work, which is of the same size.
-fn compare<E>(job: Str, usual: fn() fails E, work: fn() fails E, times: Int = 50)
-    fails E | TooSlow {
-  start = Clock.monotonic()
-  usual()
-  middle = Clock.monotonic()
-  timed(job, () => work())
-  if Clock.monotonic() - middle > (middle - start) * times { fail TooSlow { job } }
-}
-
-fn crowd(count: Size, movement_of: fn(Int) -> Text) -> List<Request> {
-  var rng = random.new(1)
-  List.filled_by(count, i => Request {
-    id: "robot {i}",
-    movement: movement_of(i),
-    class: classes[i % 3],
-    arrived: now - rng.below(60_000) * 1ms,
-  })
-}
-
-// A grid of cells, with a movement from each in each direction, which takes `reach` cells.
-fn grid(side: Size, reach: Size = 2) -> List<Movement> {
-  var movements = List<Movement>()
-  for x in 0..side {
-    for y in 0..side {
-      for (approach, dx, dy) in [("N", 0, 1), ("E", -1, 0), ("S", 0, -1), ("W", 1, 0)] {
-        zones = List.filled_by(reach, step => "{x + step * dx},{y + step * dy}")
-        movements.push(Movement { name: "{x},{y} {approach}", approach, zones })
-      }
-    }
-  }
-
-  movements
-}
 
 fn warehouse(side: Size) {
   movements = grid(side)
   rules: List<Rule> = [:by_class(["urgent"]), :first_come(20s), :by_approach(["N", "E", "S", "W"])]
-  policy = timed(
+  policy = within(
+    ample,
     "a policy of {movements.size} movements",
     () => Policy.new(movements, rules, [:longest_wait], classes),
   )
-  gaps = timed("its unsettled pairs", () => policy.unsettled())
+  gaps = within(ample, "its unsettled pairs", () => policy.unsettled())
   waiting = crowd(side * side, i => movements[4 * i + i * i / 7 % 4].name)
-  decision = timed("{waiting.size} robots on its grid", () => policy.decide([], waiting, now))
+  decision =
+    within(ample, "{waiting.size} robots on its grid", () => policy.decide([], waiting, now))
   if gaps.all(gap => gap.conflict.first == gap.conflict.second)
       or decision.go.is_empty()
       or decision.go.size + decision.held.size != waiting.size {
@@ -72,42 +30,34 @@ fn warehouse(side: Size) {
 fn swept_warehouse(side: Size) {
   sweep = Movement {
     name: "sweep",
-    zones: List.filled_by(side * side, i => "{i / side},{i % side}"),
+    zones: List.filled_by(side * side, i => cell(i / side, i % side)),
   }
 
   plain = Policy.new(grid(side), [], [])
   swept = Policy.new(grid(side) + [sweep], [], [])
-  compare(
-    "its conflicts, with a sweep of the whole floor",
-    () => { _ = plain.conflicts() },
-    () => {
-      if swept.conflicts().count(conflict => conflict.second == "sweep") != 4 * side * side {
-        fail WrongAnswer { job: "sweep" }
-      }
-    },
-  )
+  usual = time_of(() => { _ = plain.conflicts() })
+  within(usual * 50, "its conflicts, with a sweep of the whole floor", () => {
+    if swept.conflicts().count(conflict => conflict.second == "sweep") != 4 * side * side {
+      fail WrongAnswer { job: "sweep" }
+    }
+  })
 }
 
 // There's a robot in every cell, and each yields to the right, so they make one tangle of
 // circles.
 fn tangle(side: Size) {
   movements = grid(side, reach: 4)
-  to_the_right: List<Rule> = [("N", "W"), ("W", "S"), ("S", "E"), ("E", "N")].map(
-    ((from, to)) => :yields(Group { approaches: [from] }, Group { approaches: [to] })
-  )
+  to_the_right = going_round(["N", "W", "S", "E"])
   calm = Policy.new(movements, [:first_come(0s)], [:longest_wait], classes)
   tangled = Policy.new(movements, to_the_right + [:first_come(0s)], [:longest_wait], classes)
   var rng = random.new(1)
   waiting = crowd(side * side, i => movements[4 * i + rng.below(4)].name)
-  compare(
-    "{waiting.size} robots in a tangle",
-    () => { _ = calm.decide([], waiting, now) },
-    () => {
-      if tangled.decide([], waiting, now).circles.size < waiting.size / 3 {
-        fail WrongAnswer { job: "tangle" }
-      }
-    },
-  )
+  usual = time_of(() => { _ = calm.decide([], waiting, now) })
+  within(usual * 50, "{waiting.size} robots in a tangle", () => {
+    if tangled.decide([], waiting, now).circles.size < waiting.size / 3 {
+      fail WrongAnswer { job: "tangle" }
+    }
+  })
 }
 
 // Everyone wants the same machine, so every pair conflicts.
@@ -115,7 +65,8 @@ fn one_machine(job: Str, count: Size, rules: List<Rule>) -> Decision {
   policy =
     Policy.new([Movement { name: "press", zones: ["press"] }], rules, [:longest_wait], classes)
   waiting = crowd(count, _ => "press")
-  decision = timed("{count} jobs at one machine, {job}", () => policy.decide([], waiting, now))
+  decision =
+    within(ample, "{count} jobs at one machine, {job}", () => policy.decide([], waiting, now))
   if decision.go.size != 1 or decision.held.size != count - 1 { fail WrongAnswer { job } }
   decision
 }
@@ -134,14 +85,9 @@ fn shuttle(count: Size, trips: Size) {
     arrived: now - (count - i) * 1ms,
   })
 
-  var decision = Decision { go: [], held: [], circles: [] }
-  compare(
-    "{count} robots at a shuttle of {trips} trips",
-    () => { _ = once.decide([], waiting, now) },
-    () => { decision = repeated.decide([], waiting, now) },
-    times: 15,
-  )
-
+  usual = time_of(() => { _ = once.decide([], waiting, now) })
+  job = "{count} robots at a shuttle of {trips} trips"
+  decision = within(usual * 15, job, () => repeated.decide([], waiting, now))
   waits = waiting.map(request => Wait { id: request.id, reason: :rule(0) })
   held = List.filled_by(count - 1, i => Held { request: waiting[i + 1], waits_for: waits[..i + 1] })
   if decision != (Decision { go: [waiting[0]], held, circles: [] }) {
@@ -159,8 +105,9 @@ fn ring(size: Size) {
   )
   policy = Policy.new(movements, rules, [:longest_wait], classes)
   waiting = crowd(size, i => "m{i}")
-  gaps = timed("unsettled pairs under {size} rules", () => policy.unsettled())
-  decision = timed("{size} robots under {size} rules", () => policy.decide([], waiting, now))
+  gaps = within(ample, "unsettled pairs under {size} rules", () => policy.unsettled())
+  decision =
+    within(ample, "{size} robots under {size} rules", () => policy.decide([], waiting, now))
 
   // The table says nothing of classes, so just each movement against itself is open.
   open = gaps.map(gap => (gap.conflict.first, gap.conflict.second, gap.cases.size))
@@ -175,7 +122,7 @@ fn workshop(machines: Size, ranked: Size) {
   movements = List.filled_by(machines, i => Movement { name: "m{i}", zones: ["z{i}"] })
   ranking = List.filled_by(ranked, i => "class {i}")
   policy = Policy.new(movements, [:by_class(ranking)], [], ranking + ["routine", "trial"])
-  gaps = timed("unsettled classes at {machines} machines", () => policy.unsettled())
+  gaps = within(ample, "unsettled classes at {machines} machines", () => policy.unsettled())
   open = Case { first_class: "routine", second_class: "trial", depends_on_timing: false }
   if gaps.size != machines or gaps.any(gap => gap.cases != [open]) {
     fail WrongAnswer { job: "workshop" }
@@ -200,15 +147,11 @@ fn standing_crowd(
   (Policy.new(movements, [], [:longest_wait]), waiting)
 }
 
-// Fails if the decision takes more than a few seconds. Gridlock comes back with nobody held.
-fn decide_promptly(job: Str, policy: Policy, moving: [Request], waiting: [Request]) -> Decision {
-  start = Clock.monotonic()
-  decision = timed(job, () => policy.decide(moving, waiting, now) catch :gridlock(jams) {
+// Gridlock comes back as a decision with nobody held.
+fn timed_decision(job: Str, policy: Policy, moving: [Request], waiting: [Request]) -> Decision {
+  within(ample, job, () => policy.decide(moving, waiting, now) catch :gridlock(jams) {
     Decision { go: [], held: [], circles: [], jams }
   })
-
-  if Clock.monotonic() - start > 5s { fail TooSlow { job } }
-  decision
 }
 
 fn is_gridlock_of_all(decision: Decision, waiting: [Request]) -> Bool {
@@ -219,7 +162,7 @@ fn is_gridlock_of_all(decision: Decision, waiting: [Request]) -> Bool {
 // Each robot wants its own cell and the next.
 fn row(count: Size) {
   (policy, waiting) = standing_crowd(count, i => i, i => [i, i + 1])
-  decision = decide_promptly("{count} robots in a row", policy, [], waiting)
+  decision = timed_decision("{count} robots in a row", policy, [], waiting)
   if decision.go != [waiting[count - 1]] or decision.held.size != count - 1 {
     fail WrongAnswer { job: "row" }
   }
@@ -232,14 +175,14 @@ fn row(count: Size) {
 
 fn closed_row(count: Size) {
   (policy, waiting) = standing_crowd(count, i => i, i => [i, (i + 1) % count])
-  decision = decide_promptly("{count} robots in a closed row", policy, [], waiting)
+  decision = timed_decision("{count} robots in a closed row", policy, [], waiting)
   if not is_gridlock_of_all(decision, waiting) { fail WrongAnswer { job: "closed row" } }
 }
 
 // Each is in every other's way, but the answer is just one jam.
 fn heap(count: Size) {
   (policy, waiting) = standing_crowd(count, _ => 0, _ => [0])
-  decision = decide_promptly("{count} robots in one cell", policy, [], waiting)
+  decision = timed_decision("{count} robots in one cell", policy, [], waiting)
   if not is_gridlock_of_all(decision, waiting) { fail WrongAnswer { job: "heap" } }
 }
 
@@ -248,12 +191,8 @@ fn heap(count: Size) {
 fn behind_a_jam(count: Size) {
   (policy, everyone) =
     standing_crowd(count + 1, i => i, i => [i, if i == 0 { 1 } else if i < count { 0 } else { i }])
-  decision = decide_promptly(
-    "{count} robots stuck at one cell",
-    policy,
-    everyone[count..],
-    everyone[..count],
-  )
+  decision =
+    timed_decision("{count} robots stuck at one cell", policy, everyone[count..], everyone[..count])
   if decision.stuck.size != count or decision.held.any(held => held.waits_for.size != 1) {
     fail WrongAnswer { job: "behind a jam" }
   }
@@ -263,7 +202,7 @@ fn behind_a_jam(count: Size) {
 fn car_park(count: Size) {
   (policy, waiting) =
     standing_crowd(count, _ => 0, i => List.filled(if i == 0 { count } else { 1 }, i))
-  decision = decide_promptly("{count} robots in one's way", policy, [], waiting)
+  decision = timed_decision("{count} robots in one's way", policy, [], waiting)
   if decision.go != waiting[1..] or decision.held[0].waits_for.size != count - 1 {
     fail WrongAnswer { job: "car park" }
   }
@@ -287,7 +226,7 @@ fn half_cleared_lane(count: Size) {
   }
 
   policy = Policy.new(movements, [], [:longest_wait])
-  decision = decide_promptly("{count} robots behind as many moving", policy, moving, waiting)
+  decision = timed_decision("{count} robots behind as many moving", policy, moving, waiting)
   if decision.go != waiting[..count / 2]
       or decision.held.sum(held => held.waits_for.size) != count / 2 + count / 4 {
     fail WrongAnswer { job: "half-cleared lane" }
@@ -305,27 +244,21 @@ fn circles_through_a_sweep(count: Size) {
   }
 
   movements.push(Movement { name: "sweep", approach: "sweep", zones: swept })
-  rules: List<Rule> = [("winner", "in"), ("in", "sweep"), ("sweep", "out"), ("out", "winner")].map(
-    ((from, to)) => :yields(Group { approaches: [from] }, Group { approaches: [to] })
-  )
+  rules = going_round(["winner", "in", "sweep", "out"])
   policy = Policy.new(movements, rules, [:by_approach(["winner"])])
   waiting = movements.map(each => Request { id: each.name, movement: each.name, arrived: now })
   calm = Policy.new(movements, rules[1..], [:by_approach(["winner"])])
-  compare(
-    "{count} circles through one sweep",
-    () => { _ = calm.decide([], waiting, now) },
-    () => {
-      circles = policy.decide([], waiting, now).circles
-      if circles.count(circle => circle.members.get(2) == "sweep") != count {
-        fail WrongAnswer { job: "circles through a sweep" }
-      }
-    },
-    times: 8,
-  )
+  usual = time_of(() => { _ = calm.decide([], waiting, now) })
+  within(usual * 8, "{count} circles through one sweep", () => {
+    circles = policy.decide([], waiting, now).circles
+    if circles.count(circle => circle.members.get(2) == "sweep") != count {
+      fail WrongAnswer { job: "circles through a sweep" }
+    }
+  })
 }
 
 // Each class yields to the next, round in a circle.
-fn going_round() -> List<Rule> {
+fn classes_going_round() -> List<Rule> {
   List.filled_by(
     3,
     i => :yields(Group { classes: [classes[i]] }, Group { classes: [classes[(i + 1) % 3]] }),
@@ -370,14 +303,10 @@ fn scattered_jobs(job: Str, machines: Size, per_job: Size, rules: List<Rule>, ex
 
   policy = Policy.new(movements, rules, [:longest_wait], classes)
   calm = Policy.new(movements, [:first_come(0s)], [:longest_wait], classes)
-  compare(
-    "{waiting.size} scattered jobs, {job}",
-    () => { _ = calm.decide([], waiting, now) },
-    () => {
-      if checksum(policy.decide([], waiting, now)) != expected { fail WrongAnswer { job } }
-    },
-    times: 15,
-  )
+  usual = time_of(() => { _ = calm.decide([], waiting, now) })
+  within(usual * 15, "{waiting.size} scattered jobs, {job}", () => {
+    if checksum(policy.decide([], waiting, now)) != expected { fail WrongAnswer { job } }
+  })
 }
 
 fn main() {
@@ -396,10 +325,16 @@ fn main() {
   circles_through_a_sweep(100_000)
   _ = one_machine("first come, first served", 1000, [:first_come(0s)])
 
-  knotted = one_machine("nearly all in circles", 1000, going_round())
+  knotted = one_machine("nearly all in circles", 1000, classes_going_round())
   if knotted.circles.size < 900 { fail WrongAnswer { job: "circles" } }
 
-  scattered_jobs("classes in a circle", 100_000, 3, going_round() + [:first_come(0s)], 532470519)
+  scattered_jobs(
+    "classes in a circle",
+    100_000,
+    3,
+    classes_going_round() + [:first_come(0s)],
+    532470519,
+  )
   by_margin: List<Rule> = [:first_come(30s), :by_class(classes), :first_come(0s)]
   scattered_jobs("a margin and then class", 50_000, 4, by_margin, 3221483235)
 }
