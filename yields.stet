@@ -7,7 +7,9 @@ pub module
 // public function also claims that it terminates.
 must not panic
 
-part rules, checks, standing, scene, in_way, positions, gaps, promises
+part rules, checks, standing, scene, in_way, positions, gaps
+part promises, promises/valid, promises/releases, promises/jams, promises/clearing
+part promises/circles, promises/waits, promises/gaps
 part proofs/standing, proofs/scene, proofs/ties, proofs/rounds, proofs/waits, proofs/gaps
 part proofs/moving, proofs/decide
 

@@ -67,3 +67,10 @@ proof fn Scene.keeps_promises(
   @breaks_just_the_circles(policy, moving, waiting, order, steps, line, goes, decision)
   @reports_circles(policy, order, steps, line, decision.circles)
 }
+
+// For someone who has left nothing behind, the promises are about all of their movement's zones.
+// Nothing here needs this, but the proofs of a caller that never reports such zones may.
+pub proof fn Policy.holds_all_at_first(self, request: Request, other: Request) {
+  require other.left_behind == 0
+  claim @needs_remaining(request, other) == @clash(request, other)
+}
