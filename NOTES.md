@@ -22,14 +22,16 @@ None.
    is stuck.
 7. A rule settles any two conflicting requests that differ in movement or in class, unless
    `unsettled` lists their case. Each listed case is really open when both have just arrived, and
-   its `depends_on_timing` is true just when some arrivals and some time would have a rule settle it.
+   its `depends_on_timing` is true just when some arrivals and some time would have a rule settle
+   it.
 8. No call panics or runs forever.
 9. How often a movement lists a zone never multiplies the time spent on each pair of rivals.
 
 ## Other rules that a user would notice
-- Waiting time is the time from arrival until `now`. An arrival later than `now` is accepted, so that
-  one fast clock can't stop everyone. It has waited no time, and is later than the arrivals before
-  it. So one that's dated far ahead can starve, even with `:overdue` first, and nobody is told.
+- Waiting time is the time from arrival until `now`. An arrival later than `now` is accepted, so
+  that one fast clock can't stop everyone. It has waited no time, and is later than the arrivals
+  before it. So one that's dated far ahead can starve, even with `:overdue` first, and nobody is
+  told.
 - Names are compared exactly, and ids are ordered as text, so "r10" is lower than "r2".
 - In a Group, a list that's left out admits everyone, and an empty list admits nobody.
 - A movement with no zones conflicts with nothing.
@@ -46,8 +48,8 @@ None.
   of someone who is stuck or moving brings nobody forward.
 - Among the held who aren't stuck, only those who wait for each other, directly or not, have a
   promised order.
-- Of several faults in its requests, `decide` reports a repeated id first, then an unknown zone, then
-  an unknown movement or class, and then a bad number of zones left behind. Within each of those,
-  the waiting come before the moving, in the order given. For a bad number alone, the moving are in
-  tie-break order.
+- Of several faults in its requests, `decide` reports a repeated id first, then an unknown zone,
+  then an unknown movement or class, and then a bad number of zones left behind. Within each of
+  those, the waiting come before the moving, in the order given. For a bad number alone, the moving
+  are in tie-break order.
 - `ruling` accepts a request that stands in a zone that no movement has.
