@@ -74,6 +74,7 @@ internal spec fn Decision.comes_from_the_waiting(
   any ranked: List<Party> { @comes_from(policy, ranked, waiting, now) }
 }
 
+// The same, given those who wait in tie-break order.
 spec fn Decision.comes_from(
   self,
   policy: Policy,
@@ -102,6 +103,19 @@ proof fn Policy.has_one_ranking(self, one: [Party], other: [Party], requests: [R
   )
 }
 
+proof fn Decision.agrees_given_ranking(
+  self,
+  other: Decision,
+  policy: Policy,
+  ranked: [Party],
+  waiting: [Request],
+  now: Moment,
+) {
+  require @comes_from(policy, ranked, waiting, now), other.comes_from(policy, ranked, waiting, now)
+  claim @jams == other.jams and @stuck == other.stuck
+  claim @circles == other.circles
+}
+
 internal proof fn Decision.agrees_with(
   self,
   other: Decision,
@@ -123,5 +137,6 @@ internal proof fn Decision.agrees_with(
     }
   } by {
     policy.has_one_ranking(one, another, waiting)
+    @agrees_given_ranking(other, policy, one, waiting, now)
   }
 }
