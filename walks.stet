@@ -167,6 +167,8 @@ pub proof fn beats_by(steps: [List<Int>], among: [Int], i: Int, j: Int) {
   claim beats(steps, i, j)
 
   higher = onward(steps, i)
+
+  // The way there only goes through those from i on.
   reaches_among(steps, among, higher, i, j)
 
   // And the same for the way back.
@@ -195,6 +197,7 @@ pub proof fn beats_among(steps: [List<Int>], among: [Int], i: Int, j: Int) {
   prove every k in higher {
     if reaches(steps, higher, j, k) and reaches(steps, higher, k, i) { among.has(k) }
   } by {
+    // i leads to k by way of j.
     reaches_through(steps, higher, i, j, k)
   }
 

@@ -64,8 +64,6 @@ proof fn groups_halves(steps: [List<Int>], knot: [Int], half: Int, groups: [Knot
   prove every g in 0..half { is_knot(steps, groups[g]) } by {
     walks.reaches_directly(steps, groups[g], knot[g], knot[g])
   }
-
-  prove are_apart(steps, groups)
 }
 
 spec fn group_with(groups: [Knot], i: Int) -> Int {
@@ -208,18 +206,14 @@ proof fn lower_beats_alike(
     every member in groups[k] {
       group_with(groups, member) == k and knot.has(member) and (i <= member) == (g <= k)
     }
-  } by {
-    prove has_member(groups, member)
   }
 
   prove every member: Int { among.has(member) == (knot.has(member) and i <= member) }
   prove groups[g].has(i)
-  walks.beats_only_higher(steps, i)
   if beats(steps, i, j) {
     walks.beats_among(steps, among, i, j)
     walk_merges(steps, groups, crowd, among, among_groups, i, j)
     walk_merges(steps, groups, crowd, among, among_groups, j, i)
-    prove beats(crowd, g, h)
   }
 
   if beats(crowd, g, h) {

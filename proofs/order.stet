@@ -147,6 +147,7 @@ proof fn peels(steps: [List<Int>], knot: [Int], rest: [Knot]) {
 
   // The lowest member beats all the others.
   prove every j in knot[1..] { knot[0] < j and not goes_before(steps, j, knot[0]) } by {
+    // The two lead to each other within the knot.
     walks.beats_by(steps, knot, knot[0], j)
   }
 }

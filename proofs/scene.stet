@@ -319,6 +319,7 @@ proof fn Scene.names_everyone(
   require @led_to(policy, moving, waiting, line, goes, decision)
   claim decision.names_everyone_in_the_way(policy, moving, waiting, @now)
 
+  // Being blocked, or a rival, means the same for positions as for requests.
   prove every i in 0..@waiting_count {
     every j in 0..@parties.size { @agrees_on(policy, waiting, i, j) }
   } by {

@@ -94,6 +94,7 @@ proof fn Policy.needs_no_clearing(self, queue: Queue, waiting: [Request]) {
   require every party in queue.free { party.request.stands_in.is_empty() }
   claim queue.is_for(self, waiting)
 
+  // Nobody is in anyone's way, so each row has one member, and there's no jam.
   prove every request in waiting {
     every other in waiting { not @has_in_way(request, other) }
   }
