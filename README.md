@@ -226,6 +226,10 @@ for who is moving, on which zones, how far they've come and where everyone stand
 running out of memory or how long a call takes, and they assume some facts about Stet's standard
 library. No rule is left to a check at run time.
 
+**A program that imports the package can't be released yet.** It builds and runs, and
+`stet prove deps` passes there, but its own `stet prove` and `stet release` fail to prove about a
+dozen of the package's claims again.
+
 ## What's only tested
 - No list of waits or of those passed names anyone twice, and the order of `moving` and `waiting`
   never changes a decision. About 45,000 random decisions are compared with a plain version's.
